@@ -1,0 +1,49 @@
+// An array of small numbers, packed into 64-bit words with no bits wasted.
+//
+// Entry i takes `width` bits from bit i * width on, lowest bit first, so it may straddle two words.
+
+// Every array has as many entries as sixteen bits can tell apart.
+pub const entry_count = 1 << 16
+
+pub type Width = Int where 1 <= it <= 16
+pub type Offset = Int where 0 <= it < entry_count
+
+pub type Packed { pub readonly width: Width, words: List<u64> }
+  where words.size == width * (entry_count / 64)
+
+pub fn Packed.zeros(width: Width) -> Packed {
+  Packed { width, words: List.filled(width * (entry_count / 64), u64(0)) }
+}
+
+pub inline fn Packed.get(self, at: Offset) -> u16 {
+  (word, shift) = locate(at, @width)
+  var bits = @words[word] >> shift
+
+  // Few entries straddle, so this branch is faster than always reading two words.
+  if shift + @width > 64 { bits |= @words[word + 1] <<% (64 - shift) }
+  u16(bits & low_bits(@width))
+}
+
+// Stores a value, and returns the one that was there.
+pub inline fn Packed.swap(edit self, at: Offset, value: u16) -> u16 {
+  require u64(value) <= low_bits(@width)
+  tested claim result == (old self).get(at) and @get(at) == value
+  tested claim every other in max(at - 64, 0)..min(at + 65, entry_count) {
+    other == at or @get(other) == (old self).get(other)
+  }
+
+  (word, shift) = locate(at, @width)
+  previous = @get(at)
+  flips = u64(previous ^ value)
+  @words[word] ^= flips <<% shift
+  if shift + @width > 64 { @words[word + 1] ^= flips >> (64 - shift) }
+  previous
+}
+
+// Returns the word in which an entry starts, and its first bit there.
+inline fn locate(at: Offset, width: Width) -> (Int, Int) {
+  bit = at * width
+  (bit >> 6, bit & 63)
+}
+
+inline fn low_bits(width: Width) -> u64 { (u64(1) << width) - 1 }

@@ -1,0 +1,37 @@
+test "an entry straddles two words, worked by hand" {
+  var packed = Packed.zeros(5)
+
+  // Entry 12 has bits 60 to 64.
+  expect packed.swap(12, 0b1_0110) == 0
+  expect packed.words[..3] == [0x6000_0000_0000_0000, 1, 0]
+  expect packed.swap(12, 0b0_1001) == 0b1_0110
+  expect packed.words[..3] == [0x9000_0000_0000_0000, 0, 0]
+}
+
+// The layout repeats every 64 entries, so this tries every alignment at each end of the array.
+test "a write changes its own bits and no others" {
+  width = each(1..=16)
+  ones = u16((1 << width) - 1)
+  (background, value) = each((u64(0), ones), (u64.max_value(), u16(0)))
+  blank = List.filled(width * 1024, background)
+  for start in [0, entry_count - 64] {
+    for at in start..start + 64 {
+      var packed = Packed { width, words: blank }, expected = copy blank
+      for bit in at * width..(at + 1) * width { expected[bit / 64] ^= u64(1) << (bit % 64) }
+      expect packed.swap(at, value) == ones - value
+      expect packed.get(at) == value
+      expect packed.words == expected
+    }
+  }
+}
+
+// The writes land close together, so that they share words.
+test "it agrees with a plain list" (width: Width, writes: List<(u8, u16)>) {
+  var packed = Packed.zeros(width), model = List.filled(256, u16(0))
+  for (at, number) in writes {
+    value = u16(Int(number) % (1 << width))
+    expect packed.swap(at, value) == replace(edit model[at], value)
+  }
+
+  expect List.filled_by(256, at => packed.get(at)) == model
+}
