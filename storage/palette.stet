@@ -1,0 +1,127 @@
+// The materials in a chunk, each in a numbered slot with a count of the voxels that use it.
+//
+// A slot dies when its count reaches 0, and dead slots are reused before any new one is made. So
+// if there have never been more than n materials at once, every slot's number is below n.
+
+pub type Material = u32
+pub type Slot = u16
+
+// A link is a slot's number, or this at the end of a chain.
+const end: u32 = 0xffff_ffff
+
+// With this many buckets, the few materials of a typical chunk seldom share one.
+const min_bucket_bits = 5
+
+// A live entry's `next` leads along its bucket's chain, and a dead one's to another dead entry.
+type Entry { material: Material, count: u32, next: u32 }
+
+pub type Palette {
+  entries: List<Entry>,
+  buckets: List<u32>,  // A hash table of the live entries, with a bucket or more for each entry.
+  bucket_bits: Int where min_bucket_bits <= it <= 16,
+  first_dead: u32,
+  pub readonly live_count: Size,
+}
+
+pub fn Palette.new() -> Palette {
+  Palette {
+    entries: [],
+    buckets: List.filled(1 << min_bucket_bits, end),
+    bucket_bits: min_bucket_bits,
+    first_dead: end,
+    live_count: 0,
+  }
+}
+
+pub inline fn Palette.material(self, slot: Slot) -> Material { @entries[slot].material }
+
+pub fn Palette.count(self, slot: Slot) -> Size { @entries[slot].count }
+
+// Returns the slot of a material that's in use.
+pub inline fn Palette.find(self, material: Material) -> Slot? {
+  var link = @buckets[@bucket_of(material)]
+  while link != end {
+    if @entries[link].material == material { return u16(link) }
+    link = @entries[link].next
+  }
+
+  none
+}
+
+// Counts more voxels of a material, and returns its slot, which it's given if it had none.
+pub inline fn Palette.acquire(edit self, material: Material, voxels: u32) -> Slot {
+  require voxels > 0
+
+  slot = @find(material) else return @insert(material, voxels)
+  @entries[slot].count += voxels
+  slot
+}
+
+// Counts one voxel fewer in a slot.
+pub inline fn Palette.release(edit self, slot: Slot) {
+  @entries[slot].count -= 1
+  if @entries[slot].count == 0 { @retire(slot) }
+}
+
+// Returns the count of each material that's in use.
+pub fn Palette.counts(self) -> Map<Material, Size> {
+  var counts = Map<Material, Size>()
+  for entry in @entries {
+    if entry.count > 0 { counts[entry.material] = entry.count }
+  }
+
+  counts
+}
+
+fn Palette.insert(edit self, material: Material, count: u32) -> Slot {
+  entry = Entry { material, count, next: end }
+  var slot = @first_dead
+  if slot == end {
+    if @entries.size == @buckets.size { @double_buckets() }
+    slot = u32(@entries.size)
+    @entries.push(entry)
+  } else {
+    @first_dead = @entries[slot].next
+    @entries[slot] = entry
+  }
+
+  @link(u16(slot))
+  @live_count += 1
+  u16(slot)
+}
+
+// Moves a slot from its bucket's chain to the chain of dead slots.
+fn Palette.retire(edit self, slot: Slot) {
+  bucket = @bucket_of(@entries[slot].material)
+  after = replace(edit @entries[slot].next, @first_dead)
+  @first_dead = slot
+  @live_count -= 1
+
+  var link = @buckets[bucket]
+  if link == slot {
+    @buckets[bucket] = after
+  } else {
+    while @entries[link].next != slot { link = @entries[link].next }
+    @entries[link].next = after
+  }
+}
+
+fn Palette.double_buckets(edit self) {
+  require @first_dead == end
+
+  @bucket_bits += 1
+  @buckets = List.filled(1 << @bucket_bits, end)
+  for slot in 0..@entries.size { @link(u16(slot)) }
+}
+
+fn Palette.link(edit self, slot: Slot) {
+  bucket = @bucket_of(@entries[slot].material)
+  @entries[slot].next = replace(edit @buckets[bucket], slot)
+}
+
+// Fibonacci hashing, which spreads consecutive identifiers evenly. Without the fold, those that
+// differ only in their high half would cluster.
+inline fn Palette.bucket_of(self, material: Material) -> Int {
+  folded = material ^ (material >> 16)
+  Int((u64(folded) *% 0x9e37_79b9_7f4a_7c15) >> (64 - @bucket_bits))
+}
