@@ -15,6 +15,29 @@ pub fn Packed.zeros(width: Width) -> Packed {
   Packed { width, words: List.filled(width * (entry_count / 64), u64(0)) }
 }
 
+pub fn Packed.filled_by(width: Width, value_at: fn(Offset) -> u16) -> Packed {
+  var words = List<u64>(), pending = u64(0), pending_bits = 0
+  words.reserve_exact(width * (entry_count / 64))
+  for at in 0..entry_count {
+    value = u64(value_at(at))
+    if value > low_bits(width) { panic("a value is too wide for its array") }
+    pending |= value <<% pending_bits
+    pending_bits += width
+    if pending_bits >= 64 {
+      words.push(pending)
+      pending_bits -= 64
+      pending = value >> (width - pending_bits)
+    }
+  }
+
+  Packed { width, words }
+}
+
+// Returns an array of another width, whose entries are this one's after `convert`.
+pub fn Packed.repacked(self, width: Width, convert: fn(u16) -> u16) -> Packed {
+  Packed.filled_by(width, at => convert(@get(at)))
+}
+
 pub inline fn Packed.get(self, at: Offset) -> u16 {
   (word, shift) = locate(at, @width)
   var bits = @words[word] >> shift

@@ -35,3 +35,17 @@ test "it agrees with a plain list" (width: Width, writes: List<(u8, u16)>) {
 
   expect List.filled_by(256, at => packed.get(at)) == model
 }
+
+// Scrambles an offset, so that every bit of every entry is tried both ways.
+fn sample(at: Offset, width: Width) -> u16 { u16((u32(at) *% 0x9e37_79b9) >> (32 - width)) }
+
+test "repacking to a wider or narrower array converts every entry" {
+  from = each(1..=16)
+  to = each(from % 16 + 1, 17 - from)
+  packed = Packed.filled_by(from, at => sample(at, from))
+  repacked = packed.repacked(to, value => u16((Int(value) + 1) % (1 << to)))
+  for at in 0..entry_count {
+    expect packed.get(at) == sample(at, from)
+    expect repacked.get(at) == (Int(sample(at, from)) + 1) % (1 << to)
+  }
+}

@@ -1,0 +1,45 @@
+// The plain version of a chunk, which stores a whole identifier for each voxel.
+import terrain { Chunk, Material, size_x, size_y, size_z, volume }
+
+pub type Model { voxels: List<Material> }
+
+pub fn Model.new(material: Material) -> Model { Model { voxels: List.filled(volume, material) } }
+
+pub fn Model.get(self, x: Int, y: Int, z: Int) -> Material {
+  @voxels[(x * size_y + y) * size_z + z]
+}
+
+pub fn Model.set(edit self, x: Int, y: Int, z: Int, material: Material) -> Material {
+  replace(edit @voxels[(x * size_y + y) * size_z + z], material)
+}
+
+pub fn Model.tally(self) -> Map<Material, Size> {
+  var tally = Map<Material, Size>()
+  for run in @voxels.chunks_by(material => material) { tally.get_or_insert(run[0], 0) += run.size }
+  tally
+}
+
+// Makes the same write to a chunk and to its model.
+pub fn set_both(edit chunk: Chunk, edit model: Model, at: (Int, Int, Int), material: Material) {
+  (x, y, z) = at
+  expect chunk.set(x, y, z, material) == model.set(x, y, z, material)
+}
+
+// Compares every voxel, and the palette's counts with a fresh tally.
+pub fn expect_same(chunk: Chunk, model: Model) {
+  for x in 0..size_x {
+    for y in 0..size_y {
+      for z in 0..size_z { expect chunk.get(x, y, z) == model.get(x, y, z) }
+    }
+  }
+
+  tally = model.tally()
+  expect chunk.counts() == tally and chunk.material_count() == tally.size
+  expect tally.all((material, count) => chunk.count(material) == count)
+}
+
+// Gives each number below `volume` a position of its own, far from that of the number before.
+pub fn scattered(number: Int) -> (Int, Int, Int) {
+  n = number * 40_503 % volume
+  (n % size_x, n / size_x % size_y, n / (size_x * size_y))
+}

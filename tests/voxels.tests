@@ -1,0 +1,45 @@
+import terrain { Chunk, Material, volume }
+import ./model { Model, expect_same, scattered, set_both }
+
+test "a new chunk is all one material, at one bit a voxel" {
+  material: Material = each(0, 7, u32.max_value())
+  chunk = Chunk.new(material)
+  expect_same(chunk, Model.new(material))
+  expect chunk.bits_per_voxel() == 1 and chunk.count(1) == 0
+}
+
+test "a write returns what was there, and moves the counts" {
+  var chunk = Chunk.new(5)
+  expect chunk.set(31, 63, 31, 9) == 5
+  expect chunk.set(31, 63, 31, 9) == 9
+  expect chunk.get(31, 63, 31) == 9 and chunk.get(30, 63, 31) == 5
+  expect chunk.counts() == Map.of_pairs([(u32(5), volume - 1), (u32(9), 1)])
+}
+
+test "replacing the last voxel of a material reuses its palette entry" {
+  var chunk = Chunk.new(0)
+  for material in 1..100 { chunk.set(3, 4, 5, u32(material)) }
+  expect chunk.get(3, 4, 5) == 99 and chunk.material_count() == 2
+  expect chunk.bits_per_voxel() == 1 and chunk.repack_count == 0
+}
+
+// Each write adds a material, until there's one for every voxel.
+test "a chunk widens a bit at a time, all the way to sixteen" {
+  set_time_limit(120s)
+  var chunk = Chunk.new(0), model = Model.new(0), bits = 1
+  for n in 1..volume {
+    set_both(edit chunk, edit model, scattered(n), u32(n * 65_521))
+    if n + 1 > 1 << bits {
+      bits += 1
+      expect_same(chunk, model)
+    }
+
+    expect chunk.bits_per_voxel() == bits
+  }
+
+  expect bits == 16 and chunk.material_count() == volume
+
+  // Even a full palette takes new materials.
+  for n in 0..100 { set_both(edit chunk, edit model, scattered(n), u32(n + 1)) }
+  expect_same(chunk, model)
+}
