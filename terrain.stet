@@ -7,8 +7,8 @@
 pub module
 
 import hint
-import ./storage/packed { Offset, Packed }
-import ./storage/palette { Palette }
+import ./storage/packed { Offset, Packed, Width }
+import ./storage/palette { Palette, Slot }
 import ./storage/widths
 
 // A chunk has 2^16 voxels, so sixteen bits are enough even if each has a material of its own.
@@ -29,7 +29,7 @@ pub type Chunk {
   indices: Packed,
   palette: Palette,
 
-  // How many times the indices have been rewritten at another width.
+  // How many times the indices have been rewritten.
   pub readonly repack_count: Int = 0,
 }
 
@@ -52,8 +52,7 @@ pub fn Chunk.set(edit self, x: X, y: Y, z: Z, material: Material) -> ignorable M
 
   // Releasing comes first, so that the last voxel of a material can hand its slot to the new one.
   @palette.release(old_slot)
-  slot = @palette.acquire(material, 1)
-  @widen_if_full()
+  slot = @admit(material, 1)
   _ = @indices.swap(at, slot)
   previous
 }
@@ -72,13 +71,27 @@ pub fn Chunk.material_count(self) -> Size { @palette.live_count }
 
 pub fn Chunk.bits_per_voxel(self) -> Int { @indices.width }
 
-inline fn Chunk.widen_if_full(edit self) {
-  if @palette.live_count > 1 << @indices.width { @widen() }
+// Narrows the chunk to the fewest bits that its materials need, and drops dead palette entries.
+// That leaves no slack, so it's for a chunk that won't be edited for a while.
+pub fn Chunk.compact(edit self) { @repack(widths.needed(@palette.live_count)) }
+
+// Counts voxels that are about to be given a material, and returns the index to store in them.
+// Their old materials have to be released first. The width then suits the finished edit.
+inline fn Chunk.admit(edit self, material: Material, voxels: u32) -> Slot {
+  slot = @palette.acquire(material, voxels)
+  if widths.suits(@indices.width, @palette.live_count) { slot } else { @refit(material) }
 }
 
-fn Chunk.widen(edit self) {
+// Widens or narrows the chunk, and returns the slot that a material has afterward.
+fn Chunk.refit(edit self, material: Material) -> Slot {
   hint.no_inline()
-  @indices = @indices.repacked(widths.needed(@palette.live_count), slot => slot)
+  @repack(widths.after_edit(@indices.width, @palette.live_count))
+  @palette.find(material) else panic("repacking keeps every live material")
+}
+
+fn Chunk.repack(edit self, width: Width) {
+  renumbered = @palette.compact()
+  @indices = @indices.repacked(width, slot => renumbered[slot])
   @repack_count += 1
 }
 

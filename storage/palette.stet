@@ -1,7 +1,7 @@
 // The materials in a chunk, each in a numbered slot with a count of the voxels that use it.
 //
 // A slot dies when its count reaches 0, and dead slots are reused before any new one is made. So
-// if there have never been more than n materials at once, every slot's number is below n.
+// every slot's number is below the most materials that there have been since it was compacted.
 
 pub type Material = u32
 pub type Slot = u16
@@ -71,6 +71,17 @@ pub fn Palette.counts(self) -> Map<Material, Size> {
   }
 
   counts
+}
+
+// Drops the dead slots, and returns the new number of each old slot. A dead one's is 0.
+pub fn Palette.compact(edit self) -> List<Slot> {
+  previous = replace(edit self, Palette.new())
+  @entries.reserve_exact(previous.live_count)
+  previous.entries.map(entry => if entry.count > 0 {
+    @insert(entry.material, entry.count)
+  } else {
+    0
+  })
 }
 
 fn Palette.insert(edit self, material: Material, count: u32) -> Slot {

@@ -62,3 +62,16 @@ test "evenly spaced identifiers make short chains" {
   for n in 0..size { _ = palette.acquire(u32(n * spacing), 1) }
   expect palette.longest_chain() <= 8
 }
+
+test "compacting keeps the live materials, and says where they went" {
+  var palette = Palette.new()
+  for material in 0..100 {
+    _ = palette.acquire(u32(material), if material % 40 == 9 { 3 } else { 1 })
+  }
+
+  for slot in 0..100 { palette.release(u16(slot)) }
+  renumbered = palette.compact()
+  expect [renumbered[9], renumbered[49], renumbered[89]] == [0, 1, 2]
+  expect palette.find(49) == 1 and palette.count(1) == 2 and palette.find(50) is none
+  expect palette.entries.size == 3 and palette.buckets.size == 32
+}

@@ -11,3 +11,35 @@ pub fn needed(materials: MaterialCount) -> Width {
 
   max(u64(materials - 1).bit_width(), 1)
 }
+
+// Whether a chunk can keep its width, which it can while its palette is over a quarter full.
+pub inline fn suits(width: Width, materials: MaterialCount) -> Bool {
+  (1 << width) / 4 < materials <= 1 << width
+}
+
+// Returns the width for a chunk that an edit has left with this many materials. Narrowing stops
+// where the palette is half full, so that it takes many new materials to widen it again.
+pub fn after_edit(width: Width, materials: MaterialCount) -> Width {
+  // Every material fits, and at most one bit is spare.
+  claim materials <= 1 << result
+  claim result <= needed(materials) + 1
+
+  // The width only changes when it has to.
+  claim (result == width) == suits(width, materials)
+  claim (result > width) == (materials > 1 << width)
+
+  // A chunk of one material is as small as it can be.
+  claim if materials == 1 { result == 1 }
+
+  if suits(width, materials) { return width }
+  if materials > 1 << width { needed(materials) } else { needed(2 * materials) }
+}
+
+// Placing a block and mining it takes a chunk between two numbers of materials that are at most one
+// apart. Once it has been at both, neither changes its width again.
+pub proof fn one_block_settles(width: Width, placed: MaterialCount, mined: MaterialCount) {
+  require -1 <= placed - mined <= 1
+
+  spec settled = after_edit(after_edit(width, placed), mined)
+  claim after_edit(settled, placed) == settled and after_edit(settled, mined) == settled
+}

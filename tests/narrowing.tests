@@ -1,0 +1,64 @@
+import terrain { Chunk, volume }
+import ./model { Model, expect_same, scattered, set_both }
+
+// Material 0 is the background, and each other has one voxel.
+fn with_materials(count: Int) -> (Chunk, Model) {
+  var chunk = Chunk.new(0), model = Model.new(0)
+  for n in 1..count { set_both(edit chunk, edit model, scattered(n), u32(n)) }
+  (chunk, model)
+}
+
+// The oldest materials go first, so every repack has to renumber the ones that are left.
+test "a chunk narrows each time its palette is a quarter full, from sixteen bits to one" {
+  set_time_limit(120s)
+  var (chunk, model) = with_materials(volume)
+  var bits = 16
+  for n in 1..volume {
+    set_both(edit chunk, edit model, scattered(n), 0)
+    if (volume - n) * 4 == 1 << bits {
+      bits -= 1
+      expect_same(chunk, model)
+    }
+
+    expect chunk.bits_per_voxel() == bits
+  }
+
+  expect bits == 1 and chunk.repack_count == 30
+}
+
+test "placing and mining one block repacks once, when the palette was full" {
+  bits = each(1..=15)
+  var (chunk, model) = with_materials(1 << bits)
+  before = chunk.repack_count
+  for _ in 0..50 {
+    set_both(edit chunk, edit model, scattered(0), 999_999)
+    set_both(edit chunk, edit model, scattered(0), 0)
+  }
+
+  expect chunk.repack_count == before + 1 and chunk.bits_per_voxel() == bits + 1
+  expect_same(chunk, model)
+}
+
+test "mining and placing one block repacks once, when the chunk was about to narrow" {
+  bits = each(2..=12)
+  quarter = (1 << bits) / 4
+  var (chunk, model) = with_materials(1 << bits)
+  for n in quarter + 1..1 << bits { set_both(edit chunk, edit model, scattered(n), 0) }
+  before = chunk.repack_count
+  for _ in 0..50 {
+    set_both(edit chunk, edit model, scattered(quarter), 0)
+    set_both(edit chunk, edit model, scattered(quarter), 999_999)
+  }
+
+  expect chunk.repack_count == before + 1 and chunk.bits_per_voxel() == bits - 1
+  expect_same(chunk, model)
+}
+
+test "compacting gives up the slack" {
+  var (chunk, model) = with_materials(5)
+  set_both(edit chunk, edit model, scattered(1), 0)
+  expect chunk.bits_per_voxel() == 3
+  chunk.compact()
+  expect chunk.bits_per_voxel() == 2
+  expect_same(chunk, model)
+}
