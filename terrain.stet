@@ -40,6 +40,18 @@ pub fn Chunk.new(material: Material) -> Chunk {
   Chunk { indices: Packed.zeros(1), palette }
 }
 
+// Builds a chunk from the material at each position, at the fewest bits that they need. This packs
+// once, so it's faster than setting each voxel. It asks in the order that `each` visits.
+pub fn Chunk.generate<E>(material_at: fn(X, Y, Z) -> Material fails E) -> Chunk fails E {
+  var palette = Palette.new()
+  slots = List.filled_by(volume, at => {
+    (x, y, z) = position(at)
+    palette.acquire(material_at(x, y, z), 1)
+  })
+
+  Chunk { indices: Packed.filled_by(widths.needed(palette.live_count), at => slots[at]), palette }
+}
+
 pub inline fn Chunk.get(self, x: X, y: Y, z: Z) -> Material {
   @palette.material(@indices.get(offset(x, y, z)))
 }
@@ -55,6 +67,28 @@ pub fn Chunk.set(edit self, x: X, y: Y, z: Z, material: Material) -> ignorable M
   slot = @admit(material, 1)
   _ = @indices.swap(at, slot)
   previous
+}
+
+// Puts a material in every voxel of the box between two opposite corners, which are included. It
+// repacks once at most, however many materials it buries.
+pub fn Chunk.fill_box(edit self, corner: (X, Y, Z), opposite: (X, Y, Z), material: Material) {
+  var voxels: u32 = 0
+  each_in_box(corner, opposite, at => {
+    @palette.release(@indices.get(at))
+    voxels += 1
+  })
+
+  slot = @admit(material, voxels)
+  each_in_box(corner, opposite, at => { _ = @indices.swap(at, slot) })
+}
+
+// Visits every voxel, a layer at a time from the bottom, with x changing fastest. It stops at the
+// first call that fails.
+pub fn Chunk.each<E>(self, visit: fn(X, Y, Z, Material) fails E) fails E {
+  for at in 0..volume {
+    (x, y, z) = position(at)
+    visit(x, y, z, @palette.material(@indices.get(at)))
+  }
 }
 
 // Returns how many voxels have a material, in constant time.
@@ -95,10 +129,22 @@ fn Chunk.repack(edit self, width: Width) {
   @repack_count += 1
 }
 
+inline fn each_in_box(corner: (X, Y, Z), opposite: (X, Y, Z), visit: fn(Offset)) {
+  for y in min(corner.1, opposite.1)..=max(corner.1, opposite.1) {
+    for z in min(corner.2, opposite.2)..=max(corner.2, opposite.2) {
+      for x in min(corner.0, opposite.0)..=max(corner.0, opposite.0) { visit(offset(x, y, z)) }
+    }
+  }
+}
+
 // Voxels are stored a layer at a time, with x changing fastest.
 inline fn offset(x: X, y: Y, z: Z) -> Offset {
   // No two positions share an entry, since each can be worked out from its offset.
-  claim result % size_x == x and result / size_x % size_z == z and result / (size_x * size_z) == y
+  claim position(result) == (x, y, z)
 
   (y * size_z + z) * size_x + x
+}
+
+inline fn position(at: Offset) -> (X, Y, Z) {
+  (at % size_x, at / (size_x * size_z), at / size_x % size_z)
 }

@@ -13,6 +13,19 @@ pub fn Model.set(edit self, x: Int, y: Int, z: Int, material: Material) -> Mater
   replace(edit @voxels[(x * size_y + y) * size_z + z], material)
 }
 
+pub fn Model.fill_box(edit self, a: (Int, Int, Int), b: (Int, Int, Int), material: Material) {
+  for x in 0..size_x {
+    for y in 0..size_y {
+      if not (is_between(x, a.0, b.0) and is_between(y, a.1, b.1)) { continue }
+      for z in 0..size_z {
+        if is_between(z, a.2, b.2) { _ = @set(x, y, z, material) }
+      }
+    }
+  }
+}
+
+fn is_between(n: Int, a: Int, b: Int) -> Bool { a <= n <= b or b <= n <= a }
+
 pub fn Model.tally(self) -> Map<Material, Size> {
   var tally = Map<Material, Size>()
   for run in @voxels.chunks_by(material => material) { tally.get_or_insert(run[0], 0) += run.size }
