@@ -105,6 +105,10 @@ pub fn Chunk.material_count(self) -> Size { @palette.live_count }
 
 pub fn Chunk.bits_per_voxel(self) -> Int { @indices.width }
 
+// Returns the bytes in use by the indices and the palette. It leaves out the allocator's overhead,
+// and any room that the palette has reserved to grow into.
+pub fn Chunk.byte_size(self) -> Size { @indices.byte_size() + @palette.byte_size() }
+
 // Narrows the chunk to the fewest bits that its materials need, and drops dead palette entries.
 // That leaves no slack, so it's for a chunk that won't be edited for a while.
 pub fn Chunk.compact(edit self) { @repack(widths.needed(@palette.live_count)) }

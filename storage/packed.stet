@@ -63,6 +63,8 @@ pub inline fn Packed.swap(edit self, at: Offset, value: u16) -> u16 {
   previous
 }
 
+pub fn Packed.byte_size(self) -> Size { 8 * @words.size }
+
 // Returns the word in which an entry starts, and its first bit there.
 inline fn locate(at: Offset, width: Width) -> (Int, Int) {
   bit = at * width

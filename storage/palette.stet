@@ -73,6 +73,8 @@ pub fn Palette.counts(self) -> Map<Material, Size> {
   counts
 }
 
+pub fn Palette.byte_size(self) -> Size { 12 * @entries.size + 4 * @buckets.size }
+
 // Drops the dead slots, and returns the new number of each old slot. A dead one's is 0.
 pub fn Palette.compact(edit self) -> List<Slot> {
   previous = replace(edit self, Palette.new())

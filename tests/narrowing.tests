@@ -62,3 +62,15 @@ test "compacting gives up the slack" {
   expect chunk.bits_per_voxel() == 2
   expect_same(chunk, model)
 }
+
+test "a chunk's memory goes back to what it was when new" {
+  var (chunk, _) = with_materials(1000)
+  expect chunk.byte_size() > volume * 10 / 8
+  for n in 1..1000 {
+    (x, y, z) = scattered(n)
+    chunk.set(x, y, z, 0)
+  }
+
+  expect chunk.byte_size() == Chunk.new(0).byte_size()
+  expect volume / 8 <= chunk.byte_size() < volume / 8 + 256
+}
