@@ -7,6 +7,7 @@
 pub module
 
 import hint
+import ./storage/pacing { Pacer }
 import ./storage/packed { Offset, Packed, Width }
 import ./storage/palette { Palette, Slot }
 import ./storage/widths
@@ -28,6 +29,7 @@ pub type Material = u32
 pub type Chunk {
   indices: Packed,
   palette: Palette,
+  pacer: Pacer = Pacer.new(),
 
   // How many times the indices have been rewritten.
   pub readonly repack_count: Int = 0,
@@ -114,10 +116,11 @@ pub fn Chunk.byte_size(self) -> Size { @indices.byte_size() + @palette.byte_size
 pub fn Chunk.compact(edit self) { @repack(widths.needed(@palette.live_count)) }
 
 // Counts voxels that are about to be given a material, and returns the index to store in them.
-// Their old materials have to be released first. The width then suits the finished edit.
+// Their old materials have to be released first. Any repacking is done here, before they're stored.
 inline fn Chunk.admit(edit self, material: Material, voxels: u32) -> Slot {
   slot = @palette.acquire(material, voxels)
-  if widths.suits(@indices.width, @palette.live_count) { slot } else { @refit(material) }
+  if @pacer.should_repack(@indices.width, @palette.live_count, voxels) { return @refit(material) }
+  slot
 }
 
 // Widens or narrows the chunk, and returns the slot that a material has afterward.

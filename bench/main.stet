@@ -28,7 +28,7 @@ fn main() {
   audit(world)
 
   time_placing_and_mining("Place and mine 1 block", 1, 10_000_000)
-  time_placing_and_mining("Place and mine 2 blocks", 2, 20_000)
+  time_placing_and_mining("Place and mine 2 blocks", 2, 5_000_000)
   time_widest_chunks()
   time_fills(edit world.chunks)
 }

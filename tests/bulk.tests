@@ -95,6 +95,7 @@ test "any series of edits agrees with the plain model" (start: Few, steps: Steps
       :compact => chunk.compact()
     }
 
+    // These few steps can't use up a chunk's allowance of narrowings.
     expect (1 << chunk.bits_per_voxel()) / 4 < chunk.material_count() <= 1 << chunk.bits_per_voxel()
   }
 

@@ -74,3 +74,38 @@ test "a chunk's memory goes back to what it was when new" {
   expect chunk.byte_size() == Chunk.new(0).byte_size()
   expect volume / 8 <= chunk.byte_size() < volume / 8 + 256
 }
+
+fn place_and_mine(edit chunk: Chunk, blocks: Int) {
+  for x in 0..blocks { chunk.set(x, 0, 0, u32(x + 1)) }
+  for x in 0..blocks { expect chunk.set(x, 0, 0, 0) == x + 1 }
+}
+
+test "placing and mining several blocks can't make repacking common" {
+  blocks = each(2, 4, 30)
+  var chunk = Chunk.new(0), writes = 0
+  while writes < 40_000 {
+    place_and_mine(edit chunk, blocks)
+    writes += 2 * blocks
+  }
+
+  // Each narrowing here takes off a bit or more, and at most five widenings follow it.
+  narrowings = 15 + writes / 4096
+  expect chunk.repack_count <= if blocks == 2 { 2 * narrowings + 1 } else { 6 * narrowings + 5 }
+  expect_same(chunk, Model.new(0))
+}
+
+test "a chunk that has to wait narrows within 4,096 writes, or when it's compacted" {
+  var chunk = Chunk.new(0)
+  for _ in 0..15 { place_and_mine(edit chunk, 2) }
+  expect chunk.bits_per_voxel() == 1
+  place_and_mine(edit chunk, 2)
+  expect chunk.bits_per_voxel() == 2
+
+  match each("set", "fill", "compact") {
+    "set" => for _ in 0..4096 { chunk.set(0, 0, 0, 0) }
+    "fill" => chunk.fill_box((0, 0, 0), (31, 3, 31), 0)
+    else => chunk.compact()
+  }
+
+  expect chunk.bits_per_voxel() == 1
+}
