@@ -59,15 +59,14 @@ pub inline fn Chunk.get(self, x: X, y: Y, z: Z) -> Material {
 }
 
 // Puts a material in a voxel, and returns the one that was there.
-pub fn Chunk.set(edit self, x: X, y: Y, z: Z, material: Material) -> ignorable Material {
+pub inline fn Chunk.set(edit self, x: X, y: Y, z: Z, material: Material) -> ignorable Material {
   at = offset(x, y, z)
-  old_slot = @indices.get(at)
+  slot = @palette.find(material) else return @set_new_material(at, material)
+  old_slot = @indices.swap(at, slot)
   previous = @palette.material(old_slot)
-
-  // Releasing comes first, so that the last voxel of a material can hand its slot to the new one.
+  @palette.retain(slot, 1)
   @palette.release(old_slot)
-  slot = @admit(material, 1)
-  _ = @indices.swap(at, slot)
+  if @pacer.should_repack(@indices.width, @palette.live_count, 1) { _ = @refit(material) }
   previous
 }
 
@@ -114,6 +113,19 @@ pub fn Chunk.byte_size(self) -> Size { @indices.byte_size() + @palette.byte_size
 // Narrows the chunk to the fewest bits that its materials need, and drops dead palette entries.
 // That leaves no slack, so it's for a chunk that won't be edited for a while.
 pub fn Chunk.compact(edit self) { @repack(widths.needed(@palette.live_count)) }
+
+// The slower path of `set`, for a material that has no slot yet.
+fn Chunk.set_new_material(edit self, at: Offset, material: Material) -> Material {
+  hint.no_inline()
+  old_slot = @indices.get(at)
+  previous = @palette.material(old_slot)
+
+  // Releasing comes first, so that the last voxel of a material can hand its slot to the new one.
+  @palette.release(old_slot)
+  slot = @admit(material, 1)
+  _ = @indices.swap(at, slot)
+  previous
+}
 
 // Counts voxels that are about to be given a material, and returns the index to store in them.
 // Their old materials have to be released first. Any repacking is done here, before they're stored.

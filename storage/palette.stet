@@ -53,9 +53,12 @@ pub inline fn Palette.acquire(edit self, material: Material, voxels: u32) -> Slo
   require voxels > 0
 
   slot = @find(material) else return @insert(material, voxels)
-  @entries[slot].count += voxels
+  @retain(slot, voxels)
   slot
 }
+
+// Counts more voxels in a live slot.
+pub inline fn Palette.retain(edit self, slot: Slot, voxels: u32) { @entries[slot].count += voxels }
 
 // Counts one voxel fewer in a slot.
 pub inline fn Palette.release(edit self, slot: Slot) {
@@ -105,18 +108,9 @@ fn Palette.insert(edit self, material: Material, count: u32) -> Slot {
 
 // Moves a slot from its bucket's chain to the chain of dead slots.
 fn Palette.retire(edit self, slot: Slot) {
-  bucket = @bucket_of(@entries[slot].material)
-  after = replace(edit @entries[slot].next, @first_dead)
-  @first_dead = slot
+  @redirect(@bucket_of(@entries[slot].material), slot, @entries[slot].next)
+  @entries[slot].next = replace(edit @first_dead, slot)
   @live_count -= 1
-
-  var link = @buckets[bucket]
-  if link == slot {
-    @buckets[bucket] = after
-  } else {
-    while @entries[link].next != slot { link = @entries[link].next }
-    @entries[link].next = after
-  }
 }
 
 fn Palette.double_buckets(edit self) {
@@ -127,9 +121,21 @@ fn Palette.double_buckets(edit self) {
   for slot in 0..@entries.size { @link(u16(slot)) }
 }
 
+// A slot goes at the end of its chain, so that a chunk's long-lived materials are found first.
 fn Palette.link(edit self, slot: Slot) {
-  bucket = @bucket_of(@entries[slot].material)
-  @entries[slot].next = replace(edit @buckets[bucket], slot)
+  @entries[slot].next = end
+  @redirect(@bucket_of(@entries[slot].material), end, slot)
+}
+
+// Changes the link in a bucket's chain that leads to `from`.
+fn Palette.redirect(edit self, bucket: Int, from: u32, to: u32) {
+  var link = @buckets[bucket]
+  if link == from {
+    @buckets[bucket] = to
+  } else {
+    while @entries[link].next != from { link = @entries[link].next }
+    @entries[link].next = to
+  }
 }
 
 // Fibonacci hashing, which spreads consecutive identifiers evenly. Without the fold, those that
