@@ -64,7 +64,7 @@ pub inline fn Chunk.set(edit self, x: X, y: Y, z: Z, material: Material) -> igno
   slot = @palette.find(material) else return @set_new_material(at, material)
   old_slot = @indices.swap(at, slot)
   previous = @palette.material(old_slot)
-  @palette.retain(slot, 1)
+  @palette.retain(slot)
   @palette.release(old_slot)
   if @pacer.should_repack(@indices.width, @palette.live_count, 1) { _ = @refit(material) }
   previous
@@ -74,13 +74,13 @@ pub inline fn Chunk.set(edit self, x: X, y: Y, z: Z, material: Material) -> igno
 // repacks once at most, however many materials it buries.
 pub fn Chunk.fill_box(edit self, corner: (X, Y, Z), opposite: (X, Y, Z), material: Material) {
   var voxels: u32 = 0
-  each_in_box(corner, opposite, at => {
-    @palette.release(@indices.get(at))
-    voxels += 1
+  each_row(corner, opposite, (start, end) => {
+    @indices.each_run(start, end, (old_slot, length) => @palette.release(old_slot, length))
+    voxels += u32(end - start)
   })
 
   slot = @admit(material, voxels)
-  each_in_box(corner, opposite, at => { _ = @indices.swap(at, slot) })
+  each_row(corner, opposite, (start, end) => @indices.fill(start, end, slot))
 }
 
 // Visits every voxel, a layer at a time from the bottom, with x changing fastest. It stops at the
@@ -148,10 +148,12 @@ fn Chunk.repack(edit self, width: Width) {
   @repack_count += 1
 }
 
-inline fn each_in_box(corner: (X, Y, Z), opposite: (X, Y, Z), visit: fn(Offset)) {
+// Calls visit with the offsets at which each of a box's rows starts and ends.
+inline fn each_row(corner: (X, Y, Z), opposite: (X, Y, Z), visit: fn(Offset, Size)) {
+  (first_x, last_x) = (min(corner.0, opposite.0), max(corner.0, opposite.0))
   for y in min(corner.1, opposite.1)..=max(corner.1, opposite.1) {
     for z in min(corner.2, opposite.2)..=max(corner.2, opposite.2) {
-      for x in min(corner.0, opposite.0)..=max(corner.0, opposite.0) { visit(offset(x, y, z)) }
+      visit(offset(first_x, y, z), offset(last_x, y, z) + 1)
     }
   }
 }

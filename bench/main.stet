@@ -17,6 +17,7 @@ Disagreement is Shown {
 fn main() {
   var world = generate_world()
   report_memory(world)
+  time_fills("Filling, a fresh voxel", world.chunks)
 
   time_reads(world, "Reads, in order", 50_000_000, n => in_order(n))
   time_reads(world, "Reads, nearby", 50_000_000, n => nearby(n))
@@ -30,7 +31,10 @@ fn main() {
   time_placing_and_mining("Place and mine 1 block", 1, 10_000_000)
   time_placing_and_mining("Place and mine 2 blocks", 2, 5_000_000)
   time_widest_chunks()
-  time_fills(edit world.chunks)
+  time_fills("Filling, a noisy voxel", world.chunks)
+  time("Compacting, a voxel", chunk_count * volume, () => {
+    for edit chunk in world.chunks { chunk.compact() }
+  })
 }
 
 fn generate_world() -> World {
@@ -144,18 +148,14 @@ fn time_widest_chunks() {
   Console.print("  {chunk.repack_count.with_commas()} repacks")
 }
 
-fn time_fills(edit chunks: [Chunk]) {
-  time(
-    "Filling, a voxel",
-    chunk_count * 30 * 62 * 30,
-    () => for edit chunk in chunks { chunk.fill_box((1, 1, 1), (30, 62, 30), 0) },
-  )
+// Hollows out a copy of each chunk.
+fn time_fills(title: Str, originals: [Chunk]) {
+  var chunks = copy originals
+  time(title, chunk_count * 30 * 62 * 30, () => {
+    for edit chunk in chunks { chunk.fill_box((1, 1, 1), (30, 62, 30), 0) }
+  })
 
-  time(
-    "Compacting, a voxel",
-    chunk_count * volume,
-    () => for edit chunk in chunks { chunk.compact() },
-  )
+  if chunks.any(chunk => chunk.count(0) < 30 * 62 * 30) { fail Disagreement { during: title } }
 }
 
 inline fn time<E>(title: Str, count: Int, work: fn() fails E) fails E {

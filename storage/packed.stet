@@ -8,6 +8,14 @@ pub const entry_count = 1 << 16
 pub type Width = Int where 1 <= it <= 16
 pub type Offset = Int where 0 <= it < entry_count
 
+// For each width from 1 up, how many whole entries fit in a word, and a word with a 1 in each of
+// those.
+const per_word: List<Int> = List.filled_by(16, i => 64 / (i + 1))
+
+const ones: List<u64> = List.filled_by(16, i => {
+  List.filled_by(per_word[i], k => u64(1) << (k * (i + 1))).sum()
+})
+
 pub type Packed { pub readonly width: Width, words: List<u64> }
   where words.size == width * (entry_count / 64)
 
@@ -23,7 +31,7 @@ pub fn Packed.filled_by(width: Width, value_at: fn(Offset) -> u16) -> Packed {
 pub fn Packed.repacked(self, width: Width, convert: fn(u16) -> u16) -> Packed {
   mask = low_bits(@width)
   Packed.from_quads(width, at => {
-    quad = @bits_from(at, 4)
+    quad = @bits_from(at, 4 * @width)
     quad_of(width, k => convert(u16((quad >> (k * @width)) & mask)))
   })
 }
@@ -53,7 +61,7 @@ inline fn Packed.from_quads(width: Width, quad_at: fn(Offset) -> u64) -> Packed 
   Packed { width, words }
 }
 
-pub inline fn Packed.get(self, at: Offset) -> u16 { u16(@bits_from(at, 1) & low_bits(@width)) }
+pub inline fn Packed.get(self, at: Offset) -> u16 { u16(@bits_from(at, @width) & low_bits(@width)) }
 
 // Stores a value, and returns the one that was there.
 pub inline fn Packed.swap(edit self, at: Offset, value: u16) -> u16 {
@@ -63,24 +71,65 @@ pub inline fn Packed.swap(edit self, at: Offset, value: u16) -> u16 {
     other == at or @get(other) == (old self).get(other)
   }
 
-  (word, shift) = locate(at, @width)
   previous = @get(at)
-  flips = u64(previous ^ value)
-  @words[word] ^= flips <<% shift
-  if shift + @width > 64 { @words[word + 1] ^= flips >> (64 - shift) }
+  @flip(at, @width, previous ^ value)
   previous
+}
+
+// Stores a value in the entries from start up to end, a word at a time.
+pub inline fn Packed.fill(edit self, start: Offset, end: Size, value: u16) {
+  require start < end <= entry_count, u64(value) <= low_bits(@width)
+
+  for at in start..end by per_word[@width - 1] {
+    bit_count = min(end - at, per_word[@width - 1]) * @width
+    current = @bits_from(at, bit_count)
+    @flip(at, bit_count, (current ^ @repeated(value)) & (u64.max_value() >> (64 - bit_count)))
+  }
+}
+
+// Calls visit with the entries from start up to end, as runs of a value and a length. A word's
+// worth of equal entries is one run, and any others come singly, which is faster than finding where
+// each short run ends.
+pub inline fn Packed.each_run(self, start: Offset, end: Size, visit: fn(u16, u32)) {
+  require start < end <= entry_count
+
+  mask = low_bits(@width)
+  for at in start..end by per_word[@width - 1] {
+    length = min(end - at, per_word[@width - 1])
+    var bits = @bits_from(at, length * @width)
+    first = u16(bits & mask)
+    if (bits ^ @repeated(first)).trailing_zeros() >= length * @width {
+      visit(first, u32(length))
+      continue
+    }
+
+    for _ in 0..length {
+      visit(u16(bits & mask), 1)
+      bits >>= @width
+    }
+  }
 }
 
 pub fn Packed.byte_size(self) -> Size { 8 * @words.size }
 
-// Returns a word whose low bits are `count` entries. The bits above those may be anything.
-inline fn Packed.bits_from(self, at: Offset, count: Int) -> u64 {
+// Returns a word that has `bit_count` bits from an entry on. Any bits above those are junk.
+inline fn Packed.bits_from(self, at: Offset, bit_count: Int) -> u64 {
   (word, shift) = locate(at, @width)
   bits = @words[word] >> shift
 
   // Few single entries straddle, so this branch is faster than always reading two words.
-  if shift + count * @width > 64 { bits | (@words[word + 1] <<% (64 - shift)) } else { bits }
+  if shift + bit_count > 64 { bits | (@words[word + 1] <<% (64 - shift)) } else { bits }
 }
+
+// Inverts the bits that are set in `flips`, among the `bit_count` from an entry on.
+inline fn Packed.flip(edit self, at: Offset, bit_count: Int, flips: u64) {
+  (word, shift) = locate(at, @width)
+  @words[word] ^= flips <<% shift
+  if shift + bit_count > 64 { @words[word + 1] ^= flips >> (64 - shift) }
+}
+
+// Returns a word with a value in each of its whole entries.
+inline fn Packed.repeated(self, value: u16) -> u64 { u64(value) * ones[@width - 1] }
 
 // Returns the word in which an entry starts, and its first bit there.
 inline fn locate(at: Offset, width: Width) -> (Int, Int) {

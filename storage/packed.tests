@@ -49,3 +49,34 @@ test "repacking to a wider or narrower array converts every entry" {
     expect repacked.get(at) == (Int(sample(at, from)) + 1) % (1 << to)
   }
 }
+
+test "a fill changes its own entries and no others, at every alignment" {
+  width = each(1..=16)
+  length = each(1, 64 / width, 64 / width + 1, 70)
+  noisy = Packed.filled_by(width, at => sample(at, width))
+  for skip in 0..64 {
+    for start in [skip, entry_count - length - skip] {
+      value = sample(skip + 1, width)
+      var packed = copy noisy
+      packed.fill(start, start + length, value)
+      for at in max(start - 65, 0)..min(start + length + 65, entry_count) {
+        expect packed.get(at)
+          == if start <= at < start + length { value } else { sample(at, width) }
+      }
+    }
+  }
+}
+
+// Neighboring runs differ in one bit, which may be any of them.
+test "runs add up to the entries that they cover" {
+  width = each(1..=16)
+  run_size = each(1, 3, 100)
+  packed = Packed.filled_by(width, at => u16((at / run_size % 2) << (at / run_size / 2 % width)))
+  for skip in 0..64 {
+    for start in [skip, entry_count - 150 - skip] {
+      var values = List<u16>()
+      packed.each_run(start, start + 150, (value, length) => values.grow_by(length, value))
+      expect values == List.filled_by(150, k => packed.get(start + k))
+    }
+  }
+}

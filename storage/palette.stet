@@ -58,11 +58,15 @@ pub inline fn Palette.acquire(edit self, material: Material, voxels: u32) -> Slo
 }
 
 // Counts more voxels in a live slot.
-pub inline fn Palette.retain(edit self, slot: Slot, voxels: u32) { @entries[slot].count += voxels }
+pub inline fn Palette.retain(edit self, slot: Slot, voxels: u32 = 1) {
+  @entries[slot].count += voxels
+}
 
-// Counts one voxel fewer in a slot.
-pub inline fn Palette.release(edit self, slot: Slot) {
-  @entries[slot].count -= 1
+// Counts fewer voxels in a slot.
+pub inline fn Palette.release(edit self, slot: Slot, voxels: u32 = 1) {
+  require voxels > 0
+
+  @entries[slot].count -= voxels
   if @entries[slot].count == 0 { @retire(slot) }
 }
 
