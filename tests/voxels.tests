@@ -1,3 +1,5 @@
+import sim
+import tasks
 import terrain { Chunk, Material, volume }
 import ./model { Model, expect_same, scattered, set_both }
 
@@ -42,4 +44,15 @@ test "a chunk widens a bit at a time, all the way to sixteen" {
   // Even a full palette takes new materials.
   for n in 0..100 { set_both(edit chunk, edit model, scattered(n), u32(n + 1)) }
   expect_same(chunk, model)
+}
+
+// Most of these would land on some other voxel if they weren't checked.
+test "a position outside the chunk is refused" {
+  sim.allow_panics(2)
+  (x, y, z) = each((32, 0, 0), (-1, 1, 1), (0, 64, 0), (0, -1, 0), (0, 0, 32), (0, 1, -1))
+  expect tasks.isolated(() => Chunk.new(0).get(x, y, z)) fails tasks.StopReport { .. }
+  expect tasks.isolated(() => {
+    var chunk = Chunk.new(0)
+    chunk.set(x, y, z, 1)
+  }) fails tasks.StopReport { .. }
 }
