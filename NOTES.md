@@ -10,3 +10,8 @@
 4. Any material can be put anywhere: a chunk never runs out of palette, and never needs more than sixteen bits a voxel.
 5. Placing and mining one block, over and over, doesn't keep repacking the chunk.
 6. A chunk gives its memory back as materials vanish.
+
+## Other rules
+- A write that puts back the same material still counts toward the next narrowing.
+- `compact()` always repacks, and doesn't use up a narrowing.
+- If the closure given to `generate` or `each` fails, the call stops there and passes the failure on.
