@@ -6,7 +6,6 @@
 
 pub module
 
-import hint
 import ./storage/pacing { Pacer }
 import ./storage/packed { Offset, Packed, Width }
 import ./storage/palette { Palette, Slot }
@@ -116,7 +115,6 @@ pub fn Chunk.compact(edit self) { @repack(widths.needed(@palette.live_count)) }
 
 // The slower path of `set`, for a material that has no slot yet.
 fn Chunk.set_new_material(edit self, at: Offset, material: Material) -> Material {
-  hint.no_inline()
   old_slot = @indices.get(at)
   previous = @palette.material(old_slot)
 
@@ -137,7 +135,6 @@ inline fn Chunk.admit(edit self, material: Material, voxels: u32) -> Slot {
 
 // Widens or narrows the chunk, and returns the slot that a material has afterward.
 fn Chunk.refit(edit self, material: Material) -> Slot {
-  hint.no_inline()
   @repack(widths.after_edit(@indices.width, @palette.live_count))
   @palette.find(material) else panic("repacking keeps every live material")
 }
