@@ -1,0 +1,7 @@
+#!/bin/sh
+# Plays the same long game on packed chunks and on plain arrays, and compares the checksums.
+set -e
+stet build bench/play/main.stet -o tmp/play
+tmp/play audit > tmp/packed.txt
+tmp/play audit plain > tmp/plain.txt
+diff tmp/packed.txt tmp/plain.txt
