@@ -6,6 +6,7 @@
 
 pub module
 
+import ./storage/blocks { Block, block_size }
 import ./storage/pacing { Pacer }
 import ./storage/packed { Offset, Packed, Width }
 import ./storage/palette { Palette, Slot }
@@ -16,6 +17,9 @@ pub const size_x = 32
 pub const size_y = 64
 pub const size_z = 32
 pub const volume = size_x * size_y * size_z
+
+// The layers in each block of indices.
+const block_height = block_size / (size_x * size_z)
 
 // A position inside a chunk. Y is the height.
 pub type X = Int where 0 <= it < size_x
@@ -85,9 +89,19 @@ pub fn Chunk.fill_box(edit self, corner: (X, Y, Z), opposite: (X, Y, Z), materia
 // Visits every voxel, a layer at a time from the bottom, with x changing fastest. It stops at the
 // first call that fails.
 pub fn Chunk.each<E>(self, visit: fn(X, Y, Z, Material) fails E) fails E {
-  for at in 0..volume {
-    (x, y, z) = position(at)
-    visit(x, y, z, @palette.material(@indices.get(at)))
+  if @indices.width > 8 {
+    each_position(size_y, (x, y, z) => visit(x, y, z, @get(x, y, z)))
+    return
+  }
+
+  materials = @palette.first_materials()
+  var block: Block = [0; block_size]
+  for bottom in 0..size_y by block_height {
+    @indices.unpack(offset(0, bottom, 0), edit block)
+    each_position(
+      block_height,
+      (x, y, z) => visit(x, bottom + y, z, materials[block[offset(x, y, z)]]),
+    )
   }
 }
 
@@ -141,8 +155,17 @@ fn Chunk.refit(edit self, material: Material) -> Slot {
 
 fn Chunk.repack(edit self, width: Width) {
   renumbered = @palette.compact()
-  @indices = @indices.repacked(width, slot => renumbered[slot])
+  @indices = @indices.repacked(width, renumbered)
   @repack_count += 1
+}
+
+// Visits the lowest layers' positions, in the order that `each` promises.
+inline fn each_position<E>(height: Int, visit: fn(X, Y, Z) fails E) fails E {
+  for y in 0..height {
+    for z in 0..size_z {
+      for x in 0..size_x { visit(x, y, z) }
+    }
+  }
 }
 
 // Calls visit with the offsets at which each of a box's rows starts and ends.

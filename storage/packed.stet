@@ -1,6 +1,9 @@
-// An array of small numbers, packed into 64-bit words with no bits wasted.
+// An array of small numbers, packed with no bits wasted.
 //
-// Entry i takes `width` bits from bit i * width on, lowest bit first, so it may straddle two words.
+// Entry i takes `width` bits from bit i * width on, lowest bit first. A word can be loaded from any
+// byte, so an entry is always inside one, and reading or writing it takes no branch.
+
+import ./blocks { Block, NarrowWidth, block_size, low_bits }
 
 // Every array has as many entries as sixteen bits can tell apart.
 pub const entry_count = 1 << 16
@@ -8,31 +11,65 @@ pub const entry_count = 1 << 16
 pub type Width = Int where 1 <= it <= 16
 pub type Offset = Int where 0 <= it < entry_count
 
-// For each width from 1 up, how many whole entries fit in a word, and a word with a 1 in each of
-// those.
-const per_word: List<Int> = List.filled_by(16, i => 64 / (i + 1))
+// These bytes follow the last entry, so that a whole word can be loaded there too.
+const padding = 8
+
+// For each width from 1 up, how many entries fit in a word wherever they start in its first byte,
+// and a word with a 1 in each of those.
+const per_word: List<Int> = List.filled_by(16, i => 57 / (i + 1))
 
 const ones: List<u64> = List.filled_by(16, i => {
   List.filled_by(per_word[i], k => u64(1) << (k * (i + 1))).sum()
 })
 
-pub type Packed { pub readonly width: Width, words: List<u64> }
-  where words.size == width * (entry_count / 64)
+pub type Packed { pub readonly width: Width, bytes: List<u8> }
+  where bytes.size == width * (entry_count / 8) + padding
 
 pub fn Packed.zeros(width: Width) -> Packed {
-  Packed { width, words: List.filled(width * (entry_count / 64), u64(0)) }
+  Packed { width, bytes: List.filled(width * (entry_count / 8) + padding, u8(0)) }
 }
 
 pub fn Packed.filled_by(width: Width, value_at: fn(Offset) -> u16) -> Packed {
   Packed.from_quads(width, at => quad_of(width, k => value_at(at + k)))
 }
 
-// Returns an array of another width, whose entries are this one's after `convert`.
-pub fn Packed.repacked(self, width: Width, convert: fn(u16) -> u16) -> Packed {
-  mask = low_bits(@width)
-  Packed.from_quads(width, at => {
-    quad = @bits_from(at, 4 * @width)
-    quad_of(width, k => convert(u16((quad >> (k * @width)) & mask)))
+// Builds an array of up to eight bits from its blocks, which `fill` is asked for in order.
+pub fn Packed.from_blocks(width: NarrowWidth, fill: fn(Offset, edit Block)) -> Packed {
+  var packed = Packed.zeros(width), block: Block = [0; block_size]
+  for start in 0..entry_count by block_size {
+    fill(start, edit block)
+    blocks.pack(edit block, width, edit packed.bytes[start / 8 * width..])
+  }
+
+  packed
+}
+
+// Unpacks a block of entries, from an array of up to eight bits.
+pub fn Packed.unpack(self, start: Offset, edit block: Block) {
+  require start % block_size == 0
+
+  blocks.unpack(@bytes[start / 8 * @width..], @width, edit block)
+}
+
+// Returns an array of another width, in which each entry is replaced with its item in a table.
+pub fn Packed.repacked(self, width: Width, table: [u16]) -> Packed {
+  if max(width, @width) > 8 {
+    mask = low_bits(@width)
+    return Packed.from_quads(width, at => {
+      quad = @bits_from(at)
+      quad_of(width, k => table[Int((quad >> (k * @width)) & mask)])
+    })
+  }
+
+  var narrow_table = [u8(0); 256], changes_entries = false
+  for entry, value in table.first_items(1 << @width) {
+    narrow_table[entry] = u8(value)
+    if value != entry { changes_entries = true }
+  }
+
+  Packed.from_blocks(width, (start, edit block) => {
+    @unpack(start, edit block)
+    if changes_entries { blocks.convert(edit block, @width, narrow_table) }
   })
 }
 
@@ -45,23 +82,23 @@ inline fn quad_of(width: Width, value: fn(Int) -> u16) -> u64 {
 }
 
 inline fn Packed.from_quads(width: Width, quad_at: fn(Offset) -> u64) -> Packed {
-  var words = List<u64>(), pending = u64(0), pending_bits = 0
-  words.reserve_exact(width * (entry_count / 64))
-  for at in 0..entry_count by 4 {
-    quad = quad_at(at)
-    pending |= quad <<% pending_bits
-    pending_bits += 4 * width
-    if pending_bits >= 64 {
-      words.push(pending)
-      pending_bits -= 64
-      pending = if pending_bits == 0 { 0 } else { quad >> (4 * width - pending_bits) }
-    }
+  var packed = Packed.zeros(width)
+  for group in 0..entry_count / 8 {
+    (low, high) = (quad_at(8 * group), quad_at(8 * group + 4))
+    packed.bytes.store_le64(group * width, low)
+
+    // With an odd width, the two quads share a byte.
+    rest = if width % 2 == 0 { high } else { (low >> (4 * width - 4)) | (high << 4) }
+    packed.bytes.store_le64(group * width + width / 2, rest)
   }
 
-  Packed { width, words }
+  packed
 }
 
-pub inline fn Packed.get(self, at: Offset) -> u16 { u16(@bits_from(at, @width) & low_bits(@width)) }
+pub inline fn Packed.get(self, at: Offset) -> u16 {
+  (byte, shift) = locate(at, @width)
+  u16(u64(@bytes.load_le32(byte) >> shift) & low_bits(@width))
+}
 
 // Stores a value, and returns the one that was there.
 pub inline fn Packed.swap(edit self, at: Offset, value: u16) -> u16 {
@@ -71,8 +108,10 @@ pub inline fn Packed.swap(edit self, at: Offset, value: u16) -> u16 {
     other == at or @get(other) == (old self).get(other)
   }
 
-  previous = @get(at)
-  @flip(at, @width, previous ^ value)
+  (byte, shift) = locate(at, @width)
+  word = @bytes.load_le32(byte)
+  previous = u16(u64(word >> shift) & low_bits(@width))
+  @bytes.store_le32(byte, word ^ (u32(previous ^ value) << shift))
   previous
 }
 
@@ -82,8 +121,8 @@ pub inline fn Packed.fill(edit self, start: Offset, end: Size, value: u16) {
 
   for at in start..end by per_word[@width - 1] {
     bit_count = min(end - at, per_word[@width - 1]) * @width
-    current = @bits_from(at, bit_count)
-    @flip(at, bit_count, (current ^ @repeated(value)) & (u64.max_value() >> (64 - bit_count)))
+    current = @bits_from(at)
+    @flip(at, (current ^ @repeated(value)) & (u64.max_value() >> (64 - bit_count)))
   }
 }
 
@@ -96,7 +135,7 @@ pub inline fn Packed.each_run(self, start: Offset, end: Size, visit: fn(u16, u32
   mask = low_bits(@width)
   for at in start..end by per_word[@width - 1] {
     length = min(end - at, per_word[@width - 1])
-    var bits = @bits_from(at, length * @width)
+    var bits = @bits_from(at)
     first = u16(bits & mask)
     if (bits ^ @repeated(first)).trailing_zeros() >= length * @width {
       visit(first, u32(length))
@@ -110,31 +149,25 @@ pub inline fn Packed.each_run(self, start: Offset, end: Size, visit: fn(u16, u32
   }
 }
 
-pub fn Packed.byte_size(self) -> Size { 8 * @words.size }
+pub fn Packed.byte_size(self) -> Size { @bytes.size }
 
-// Returns a word that has `bit_count` bits from an entry on. Any bits above those are junk.
-inline fn Packed.bits_from(self, at: Offset, bit_count: Int) -> u64 {
-  (word, shift) = locate(at, @width)
-  bits = @words[word] >> shift
-
-  // Few single entries straddle, so this branch is faster than always reading two words.
-  if shift + bit_count > 64 { bits | (@words[word + 1] <<% (64 - shift)) } else { bits }
+// Returns a word that has at least 57 bits from an entry on.
+inline fn Packed.bits_from(self, at: Offset) -> u64 {
+  (byte, shift) = locate(at, @width)
+  @bytes.load_le64(byte) >> shift
 }
 
-// Inverts the bits that are set in `flips`, among the `bit_count` from an entry on.
-inline fn Packed.flip(edit self, at: Offset, bit_count: Int, flips: u64) {
-  (word, shift) = locate(at, @width)
-  @words[word] ^= flips <<% shift
-  if shift + bit_count > 64 { @words[word + 1] ^= flips >> (64 - shift) }
+// Inverts the bits that are set in `flips`, among the 57 from an entry on.
+inline fn Packed.flip(edit self, at: Offset, flips: u64) {
+  (byte, shift) = locate(at, @width)
+  @bytes.store_le64(byte, @bytes.load_le64(byte) ^ (flips << shift))
 }
 
 // Returns a word with a value in each of its whole entries.
 inline fn Packed.repeated(self, value: u16) -> u64 { u64(value) * ones[@width - 1] }
 
-// Returns the word in which an entry starts, and its first bit there.
+// Returns the byte in which an entry starts, and its first bit there.
 inline fn locate(at: Offset, width: Width) -> (Int, Int) {
   bit = at * width
-  (bit >> 6, bit & 63)
+  (bit >> 3, bit & 7)
 }
-
-inline fn low_bits(width: Width) -> u64 { (u64(1) << width) - 1 }

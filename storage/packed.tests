@@ -3,24 +3,24 @@ test "an entry straddles two words, worked by hand" {
 
   // Entry 12 has bits 60 to 64.
   expect packed.swap(12, 0b1_0110) == 0
-  expect packed.words[..3] == [0x6000_0000_0000_0000, 1, 0]
+  expect packed.bytes[..24].load_le64s(word => word) == [0x6000_0000_0000_0000, 1, 0]
   expect packed.swap(12, 0b0_1001) == 0b1_0110
-  expect packed.words[..3] == [0x9000_0000_0000_0000, 0, 0]
+  expect packed.bytes[..24].load_le64s(word => word) == [0x9000_0000_0000_0000, 0, 0]
 }
 
 // The layout repeats every 64 entries, so this tries every alignment at each end of the array.
 test "a write changes its own bits and no others" {
   width = each(1..=16)
   ones = u16((1 << width) - 1)
-  (background, value) = each((u64(0), ones), (u64.max_value(), u16(0)))
-  blank = List.filled(width * 1024, background)
+  (background, value) = each((u8(0), ones), (u8.max_value(), u16(0)))
+  blank = List.filled(width * 8192 + padding, background)
   for start in [0, entry_count - 64] {
     for at in start..start + 64 {
-      var packed = Packed { width, words: blank }, expected = copy blank
-      for bit in at * width..(at + 1) * width { expected[bit / 64] ^= u64(1) << (bit % 64) }
+      var packed = Packed { width, bytes: blank }, expected = copy blank
+      for bit in at * width..(at + 1) * width { expected[bit / 8] ^= u8(1) << (bit % 8) }
       expect packed.swap(at, value) == ones - value
       expect packed.get(at) == value
-      expect packed.words == expected
+      expect packed.bytes == expected
     }
   }
 }
@@ -43,11 +43,18 @@ test "repacking to a wider or narrower array converts every entry" {
   from = each(1..=16)
   to = each(from % 16 + 1, 17 - from)
   packed = Packed.filled_by(from, at => sample(at, from))
-  repacked = packed.repacked(to, value => u16((Int(value) + 1) % (1 << to)))
+  repacked = packed.repacked(to, List.filled_by(1 << from, value => u16((value + 1) % (1 << to))))
   for at in 0..entry_count {
     expect packed.get(at) == sample(at, from)
     expect repacked.get(at) == (Int(sample(at, from)) + 1) % (1 << to)
   }
+}
+
+test "widening with a table that changes nothing keeps every entry" {
+  from = each(1..=8)
+  packed = Packed.filled_by(from, at => sample(at, from))
+  widened = packed.repacked(from + 1, List.filled_by(1 << from, value => u16(value)))
+  expect widened == Packed.filled_by(from + 1, at => sample(at, from))
 }
 
 test "a fill changes its own entries and no others, at every alignment" {

@@ -35,6 +35,13 @@ pub fn Palette.new() -> Palette {
 
 pub inline fn Palette.material(self, slot: Slot) -> Material { @entries[slot].material }
 
+// Returns the material of each slot whose number fits in a byte.
+pub fn Palette.first_materials(self) -> [Material; 256] {
+  var materials = [Material(0); 256]
+  for slot, entry in @entries.first_items(256) { materials[slot] = entry.material }
+  materials
+}
+
 pub fn Palette.count(self, slot: Slot) -> Size { @entries[slot].count }
 
 // Returns the slot of a material that's in use.
