@@ -7,24 +7,21 @@
 pub module
 
 import ./storage/blocks { Block, block_size }
+import ./storage/layout { each_position, offset, tile_y }
 import ./storage/pacing { Pacer }
 import ./storage/packed { Offset, Packed, Width }
 import ./storage/palette { Palette, Slot }
 import ./storage/widths
 
-// A chunk has 2^16 voxels, so sixteen bits are enough even if each has a material of its own.
-pub const size_x = 32
-pub const size_y = 64
-pub const size_z = 32
+pub const size_x = layout.size_x  // 32
+pub const size_y = layout.size_y  // 64
+pub const size_z = layout.size_z  // 32
 pub const volume = size_x * size_y * size_z
 
-// The layers in each block of indices.
-const block_height = block_size / (size_x * size_z)
-
-// A position inside a chunk. Y is the height.
-pub type X = Int where 0 <= it < size_x
-pub type Y = Int where 0 <= it < size_y
-pub type Z = Int where 0 <= it < size_z
+// A position inside a chunk, from 0 up to but not including its size. Y is the height.
+pub type X = layout.X
+pub type Y = layout.Y
+pub type Z = layout.Z
 
 // The game's identifier for a material. No value is special.
 pub type Material = u32
@@ -49,11 +46,8 @@ pub fn Chunk.new(material: Material) -> Chunk {
 // once, so it's faster than setting each voxel. It asks in the order that `each` visits.
 pub fn Chunk.generate<E>(material_at: fn(X, Y, Z) -> Material fails E) -> Chunk fails E {
   var palette = Palette.new()
-  slots = List.filled_by(volume, at => {
-    (x, y, z) = position(at)
-    palette.acquire(material_at(x, y, z), 1)
-  })
-
+  var slots = List.filled(volume, Slot(0))
+  each_position(size_y, (x, y, z, at) => slots[at] = palette.acquire(material_at(x, y, z), 1))
   Chunk { indices: Packed.filled_by(widths.needed(palette.live_count), at => slots[at]), palette }
 }
 
@@ -76,32 +70,25 @@ pub inline fn Chunk.set(edit self, x: X, y: Y, z: Z, material: Material) -> igno
 // Puts a material in every voxel of the box between two opposite corners, which are included. It
 // repacks once at most, however many materials it buries.
 pub fn Chunk.fill_box(edit self, corner: (X, Y, Z), opposite: (X, Y, Z), material: Material) {
-  var voxels: u32 = 0
-  each_row(corner, opposite, (start, end) => {
-    @indices.each_run(start, end, (old_slot, length) => @palette.release(old_slot, length))
-    voxels += u32(end - start)
-  })
-
-  slot = @admit(material, voxels)
-  each_row(corner, opposite, (start, end) => @indices.fill(start, end, slot))
+  strips = layout.strips(corner, opposite)
+  @indices.tally(strips, (old_slot, voxels) => @palette.release(old_slot, voxels))
+  slot = @admit(material, u32(strips.sum(strip => strip.entry_count())))
+  @indices.fill(strips, slot)
 }
 
 // Visits every voxel, a layer at a time from the bottom, with x changing fastest. It stops at the
 // first call that fails.
 pub fn Chunk.each<E>(self, visit: fn(X, Y, Z, Material) fails E) fails E {
   if @indices.width > 8 {
-    each_position(size_y, (x, y, z) => visit(x, y, z, @get(x, y, z)))
+    each_position(size_y, (x, y, z, at) => visit(x, y, z, @palette.material(@indices.get(at))))
     return
   }
 
   materials = @palette.first_materials()
   var block: Block = [0; block_size]
-  for bottom in 0..size_y by block_height {
+  for bottom in 0..size_y by tile_y {
     @indices.unpack(offset(0, bottom, 0), edit block)
-    each_position(
-      block_height,
-      (x, y, z) => visit(x, bottom + y, z, materials[block[offset(x, y, z)]]),
-    )
+    each_position(tile_y, (x, y, z, at) => visit(x, bottom + y, z, materials[block[at]]))
   }
 }
 
@@ -157,35 +144,4 @@ fn Chunk.repack(edit self, width: Width) {
   renumbered = @palette.compact()
   @indices = @indices.repacked(width, renumbered)
   @repack_count += 1
-}
-
-// Visits the lowest layers' positions, in the order that `each` promises.
-inline fn each_position<E>(height: Int, visit: fn(X, Y, Z) fails E) fails E {
-  for y in 0..height {
-    for z in 0..size_z {
-      for x in 0..size_x { visit(x, y, z) }
-    }
-  }
-}
-
-// Calls visit with the offsets at which each of a box's rows starts and ends.
-inline fn each_row(corner: (X, Y, Z), opposite: (X, Y, Z), visit: fn(Offset, Size)) {
-  (first_x, last_x) = (min(corner.0, opposite.0), max(corner.0, opposite.0))
-  for y in min(corner.1, opposite.1)..=max(corner.1, opposite.1) {
-    for z in min(corner.2, opposite.2)..=max(corner.2, opposite.2) {
-      visit(offset(first_x, y, z), offset(last_x, y, z) + 1)
-    }
-  }
-}
-
-// Voxels are stored a layer at a time, with x changing fastest.
-inline fn offset(x: X, y: Y, z: Z) -> Offset {
-  // No two positions share an entry, since each can be worked out from its offset.
-  claim position(result) == (x, y, z)
-
-  (y * size_z + z) * size_x + x
-}
-
-inline fn position(at: Offset) -> (X, Y, Z) {
-  (at % size_x, at / (size_x * size_z), at / size_x % size_z)
 }

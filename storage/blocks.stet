@@ -1,23 +1,30 @@
 // Vector code for entries of up to eight bits, which bulk work unpacks to a byte each.
 //
 // A group is eight entries side by side. It takes exactly `width` bytes, so it starts on a byte and
-// fits in a word.
+// fits in a word. A tile is four groups, which unpack to one vector.
 
+pub const tile_size = 32
 pub const block_size = 4096
 const group_count = block_size / 8
+
+// This many vector passes over a block cost about as much as a scalar one.
+const max_passes = 24
 
 pub type NarrowWidth = Int where 1 <= it <= 8
 pub type Block = [u8; block_size]
 
-// Unpacks the entries at the start of `packed`.
-pub simd fn unpack(packed: [u8], width: NarrowWidth, edit block: Block) {
-  require packed.size >= group_count * width + 8
+// Unpacks tiles from the start of `packed`, until `entries` is full. In each tile, the entries
+// whose bits aren't set in `lanes` come out as 0.
+pub simd fn unpack(packed: [u8], width: NarrowWidth, lanes: u32, edit entries: [u8]) {
+  require entries.size % tile_size == 0, packed.size >= entries.size / 8 * width + 8
 
-  for at in 0..group_count by 4 {
+  var wanted = [u64(0); 4]
+  for k in 0..4 { wanted[k] = spread(u64(lanes) >> (8 * k), 1) * 0xff }
+  for tile in 0..entries.size / tile_size {
     var row = [u64(0); 4]
-    for k in 0..4 { row[k] = packed.load_le64((at + k) * width) }
-    for k in 0..4 { row[k] = spread(row[k], width) }
-    for k in 0..4 { block.store_le64(8 * (at + k), row[k]) }
+    for k in 0..4 { row[k] = packed.load_le64((4 * tile + k) * width) }
+    for k in 0..4 { row[k] = spread(row[k], width) & wanted[k] }
+    for k in 0..4 { entries.store_le64(tile * tile_size + 8 * k, row[k]) }
   }
 }
 
@@ -57,6 +64,48 @@ inline fn convert_by_first<n>(edit block: Block, table: [u8; 256]) {
   for at in 0..block_size { block[at] = short[block[at] & u8(n - 1)] }
 }
 
+// Calls visit with each value among the entries, and how many have it.
+pub inline fn tally(entries: [u8], visit: fn(u8, u32)) {
+  require entries.size <= block_size, entries.size % tile_size == 0
+
+  // There are usually few values, and a vector pass for each is faster than one scalar pass.
+  var value: u8 = 0, uncounted = entries.size
+  for _ in 0..max_passes {
+    (count, gap) = count_and_gap(entries, value)
+    if count > 0 { visit(value, count) }
+    uncounted -= count
+    if uncounted == 0 { return }
+    value += gap + 1
+  }
+
+  var counts = [u16(0); 256]
+  for entry in entries { counts[entry] += 1 }
+  for rest in Int(value)..256 {
+    if counts[rest] > 0 { visit(u8(rest), counts[rest]) }
+  }
+}
+
+// Returns how many entries have a value, and how many values are skipped before the next one up.
+simd fn count_and_gap(entries: [u8], value: u8) -> (u32, u8) {
+  require entries.size <= block_size
+
+  // A lane counts to 128 at most. Subtracting wraps the values that are done around to the top.
+  var counts = [u8(0); tile_size], gaps = [u8(255); tile_size]
+  next = value +% 1
+  for tile in 0..entries.size / tile_size {
+    for k in 0..tile_size {
+      entry = entries[tile * tile_size + k]
+      counts[k] = counts[k] +% u8(entry == value)
+      gaps[k] = min(gaps[k], entry -% next)
+    }
+  }
+
+  var count: u32 = 0, gap: u8 = 255
+  for k in 0..tile_size { count += counts[k] }
+  for k in 0..tile_size { gap = min(gap, gaps[k]) }
+  (count, gap)
+}
+
 // Gives each entry of a group a byte of its own, by halving the group three times.
 inline fn spread(group: u64, width: NarrowWidth) -> u64 {
   fours = split(group, 4 * width, 32, 1)
@@ -82,3 +131,8 @@ inline fn join(word: u64, size: Int, gap: Int, starts: u64) -> u64 {
 }
 
 pub inline fn low_bits(count: Int) -> u64 { (u64(1) << count) - 1 }
+
+// Returns the bits from start up to end, leaving out any that aren't among the lowest 32.
+pub inline fn bits_between(start: Int, end: Int) -> u32 {
+  u32(low_bits(end.clamp(0, 32)) & ~low_bits(start.clamp(0, 32)))
+}

@@ -3,7 +3,7 @@
 // Entry i takes `width` bits from bit i * width on, lowest bit first. A word can be loaded from any
 // byte, so an entry is always inside one, and reading or writing it takes no branch.
 
-import ./blocks { Block, NarrowWidth, block_size, low_bits }
+import ./blocks { Block, NarrowWidth, bits_between, block_size, low_bits, tile_size }
 
 // Every array has as many entries as sixteen bits can tell apart.
 pub const entry_count = 1 << 16
@@ -14,13 +14,10 @@ pub type Offset = Int where 0 <= it < entry_count
 // These bytes follow the last entry, so that a whole word can be loaded there too.
 const padding = 8
 
-// For each width from 1 up, how many entries fit in a word wherever they start in its first byte,
-// and a word with a 1 in each of those.
-const per_word: List<Int> = List.filled_by(16, i => 57 / (i + 1))
+// Some tiles in a row, and a bit for each entry that's meant in every one of them.
+pub data Strip { first: Offset, tiles: Int where 1 <= it <= block_size / tile_size, lanes: u32 }
 
-const ones: List<u64> = List.filled_by(16, i => {
-  List.filled_by(per_word[i], k => u64(1) << (k * (i + 1))).sum()
-})
+pub fn Strip.entry_count(self) -> Int { @tiles * @lanes.count_ones() }
 
 pub type Packed { pub readonly width: Width, bytes: List<u8> }
   where bytes.size == width * (entry_count / 8) + padding
@@ -48,7 +45,7 @@ pub fn Packed.from_blocks(width: NarrowWidth, fill: fn(Offset, edit Block)) -> P
 pub fn Packed.unpack(self, start: Offset, edit block: Block) {
   require start % block_size == 0
 
-  blocks.unpack(@bytes[start / 8 * @width..], @width, edit block)
+  blocks.unpack(@bytes[start / 8 * @width..], @width, u32.max_value(), edit block)
 }
 
 // Returns an array of another width, in which each entry is replaced with its item in a table.
@@ -56,7 +53,7 @@ pub fn Packed.repacked(self, width: Width, table: [u16]) -> Packed {
   if max(width, @width) > 8 {
     mask = low_bits(@width)
     return Packed.from_quads(width, at => {
-      quad = @bits_from(at)
+      quad = @quad_at(at)
       quad_of(width, k => table[Int((quad >> (k * @width)) & mask)])
     })
   }
@@ -115,56 +112,108 @@ pub inline fn Packed.swap(edit self, at: Offset, value: u16) -> u16 {
   previous
 }
 
-// Stores a value in the entries from start up to end, a word at a time.
-pub inline fn Packed.fill(edit self, start: Offset, end: Size, value: u16) {
-  require start < end <= entry_count, u64(value) <= low_bits(@width)
+// Stores a value in the strips' entries. A tile is `width` words of 32 bits, and each of those
+// takes the same change all along a strip.
+pub fn Packed.fill(edit self, strips: [Strip], value: u16) {
+  require u64(value) <= low_bits(@width)
 
-  for at in start..end by per_word[@width - 1] {
-    bit_count = min(end - at, per_word[@width - 1]) * @width
-    current = @bits_from(at)
-    @flip(at, (current ^ @repeated(value)) & (u64.max_value() >> (64 - bit_count)))
+  filled = tile_of(value, @width)
+  for strip in strips {
+    masks = tile_mask(strip.lanes, @width)
+    for word in 0..@width {
+      if masks[word] == 0 { continue }
+      (kept, added) = (~masks[word], masks[word] & filled[word])
+      for tile in strip.first..strip.first + strip.tiles {
+        byte = 4 * (tile * @width + word)
+        @bytes.store_le32(byte, (@bytes.load_le32(byte) & kept) | added)
+      }
+    }
   }
 }
 
-// Calls visit with the entries from start up to end, as runs of a value and a length. A word's
-// worth of equal entries is one run, and any others come singly, which is faster than finding where
-// each short run ends.
-pub inline fn Packed.each_run(self, start: Offset, end: Size, visit: fn(u16, u32)) {
-  require start < end <= entry_count
-
-  mask = low_bits(@width)
-  for at in start..end by per_word[@width - 1] {
-    length = min(end - at, per_word[@width - 1])
-    var bits = @bits_from(at)
-    first = u16(bits & mask)
-    if (bits ^ @repeated(first)).trailing_zeros() >= length * @width {
-      visit(first, u32(length))
-      continue
+// Returns the words of a tile whose entries all have one value.
+fn tile_of(value: u16, width: Width) -> [u32; 16] {
+  var words = [u32(0); 16], pending: u64 = 0, pending_bits = 0
+  for word in 0..width {
+    while pending_bits < 32 {
+      pending |= u64(value) << pending_bits
+      pending_bits += width
     }
 
-    for _ in 0..length {
-      visit(u16(bits & mask), 1)
-      bits >>= @width
+    words[word] = u32.wrap(pending)
+    pending >>= 32
+    pending_bits -= 32
+  }
+
+  words
+}
+
+// Returns the words of a tile in which some entries have all their bits set.
+inline fn tile_mask(lanes: u32, width: Width) -> [u32; 16] {
+  var words = [u32(0); 16], rest = u64(lanes)
+  while rest != 0 {
+    // Adding its lowest bit to a run of set bits carries to the end of that run.
+    carried = rest + (u64(1) << rest.trailing_zeros())
+    (start, end) = (rest.trailing_zeros() * width, carried.trailing_zeros() * width)
+    for word in start / 32..(end + 31) / 32 {
+      words[word] |= bits_between(start - 32 * word, end - 32 * word)
+    }
+
+    rest &= carried
+  }
+
+  words
+}
+
+// Calls visit with values and counts that add up to the strips' entries. A value may come again.
+pub inline fn Packed.tally(self, strips: [Strip], visit: fn(u16, u32)) {
+  if @width > 8 { return @tally_runs(strips, visit) }
+
+  var block: Block = [0; block_size], done = 0
+  while done < strips.size {
+    // Unpack as many strips as fit. The entries outside their lanes make extra zeros.
+    var size = 0, wanted = 0
+    while done < strips.size and size + strips[done].tiles * tile_size <= block_size {
+      strip = strips[done]
+      end = size + strip.tiles * tile_size
+      blocks.unpack(@bytes[4 * strip.first * @width..], @width, strip.lanes, edit block[size..end])
+      size = end
+      wanted += strip.entry_count()
+      done += 1
+    }
+
+    blocks.tally(block[..size], (value, count) => {
+      extra = if value == 0 { u32(size - wanted) } else { 0 }
+      if count > extra { visit(value, count - extra) }
+    })
+  }
+}
+
+inline fn Packed.tally_runs(self, strips: [Strip], visit: fn(u16, u32)) {
+  var value: u16 = 0, count: u32 = 0
+  for strip in strips {
+    for tile in strip.first..strip.first + strip.tiles {
+      var rest = strip.lanes
+      while rest != 0 {
+        entry = @get(tile * tile_size + rest.trailing_zeros())
+        if entry != value and count > 0 { visit(value, replace(edit count, 0)) }
+        value = entry
+        count += 1
+        rest &= rest - 1
+      }
     }
   }
+
+  if count > 0 { visit(value, count) }
 }
 
 pub fn Packed.byte_size(self) -> Size { @bytes.size }
 
-// Returns a word that has at least 57 bits from an entry on.
-inline fn Packed.bits_from(self, at: Offset) -> u64 {
+// Returns a word that starts with a quad. Any bits above that are junk.
+inline fn Packed.quad_at(self, at: Offset) -> u64 {
   (byte, shift) = locate(at, @width)
   @bytes.load_le64(byte) >> shift
 }
-
-// Inverts the bits that are set in `flips`, among the 57 from an entry on.
-inline fn Packed.flip(edit self, at: Offset, flips: u64) {
-  (byte, shift) = locate(at, @width)
-  @bytes.store_le64(byte, @bytes.load_le64(byte) ^ (flips << shift))
-}
-
-// Returns a word with a value in each of its whole entries.
-inline fn Packed.repeated(self, value: u16) -> u64 { u64(value) * ones[@width - 1] }
 
 // Returns the byte in which an entry starts, and its first bit there.
 inline fn locate(at: Offset, width: Width) -> (Int, Int) {

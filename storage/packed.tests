@@ -57,33 +57,47 @@ test "widening with a table that changes nothing keeps every entry" {
   expect widened == Packed.filled_by(from + 1, at => sample(at, from))
 }
 
+// Every single lane, and then runs of lanes that meet each end of a tile or cross its middle.
+const sample_lanes: List<u32> = List.filled_by(32, lane => u32(1) << lane)
+  + [0xffff_ffff, 0x0000_ff00, 0x3c3c_3c00, 0xe0e0_e0e0, 0x0007_0707, 0x00ff_ff00, 0x5555_5555]
+
+fn Strip.has(self, at: Int) -> Bool {
+  @first <= at / 32 < @first + @tiles and (@lanes >> (at % 32)) & 1 == 1
+}
+
 test "a fill changes its own entries and no others, at every alignment" {
   width = each(1..=16)
-  length = each(1, 64 / width, 64 / width + 1, 70)
+  (first, tiles) = each((0, 1), (1, 3), (2045, 3), (2047, 1))
   noisy = Packed.filled_by(width, at => sample(at, width))
-  for skip in 0..64 {
-    for start in [skip, entry_count - length - skip] {
-      value = sample(skip + 1, width)
-      var packed = copy noisy
-      packed.fill(start, start + length, value)
-      for at in max(start - 65, 0)..min(start + length + 65, entry_count) {
-        expect packed.get(at)
-          == if start <= at < start + length { value } else { sample(at, width) }
-      }
+  for number, lanes in sample_lanes {
+    strip = Strip { first, tiles, lanes }
+    value = sample(number + 1, width)
+    var packed = copy noisy
+    packed.fill([strip], value)
+    for at in max(32 * first - 65, 0)..min(32 * (first + tiles) + 65, entry_count) {
+      expect packed.get(at) == if strip.has(at) { value } else { sample(at, width) }
     }
   }
 }
 
-// Neighboring runs differ in one bit, which may be any of them.
-test "runs add up to the entries that they cover" {
+// The strips don't fit in one block. Short runs make more values than the vector passes count.
+test "a tally adds up to the entries that it covers" {
   width = each(1..=16)
   run_size = each(1, 3, 100)
-  packed = Packed.filled_by(width, at => u16((at / run_size % 2) << (at / run_size / 2 % width)))
-  for skip in 0..64 {
-    for start in [skip, entry_count - 150 - skip] {
-      var values = List<u16>()
-      packed.each_run(start, start + 150, (value, length) => values.grow_by(length, value))
-      expect values == List.filled_by(150, k => packed.get(start + k))
+  packed = Packed.filled_by(width, at => sample(at / run_size, width))
+  for skip in 0..3 {
+    strips = List.filled_by(13, n => {
+      Strip { first: n * 2023 / 12, tiles: 2 * n + 1, lanes: sample_lanes[3 * n + skip] }
+    })
+
+    var found = Map<u16, Int>(), expected = Map<u16, Int>()
+    packed.tally(strips, (value, count) => found.get_or_insert(value, 0) += count)
+    for strip in strips {
+      for at in 32 * strip.first..32 * (strip.first + strip.tiles) {
+        if strip.has(at) { expected.increment(packed.get(at)) }
+      }
     }
+
+    expect found == expected
   }
 }

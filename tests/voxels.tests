@@ -1,6 +1,6 @@
 import sim
 import tasks
-import terrain { Chunk, Material, volume }
+import terrain { Chunk, Material, X, Y, Z, volume }
 import ./model { Model, expect_same, scattered, set_both }
 
 test "a new chunk is all one material, at one bit a voxel" {
@@ -44,6 +44,11 @@ test "a chunk widens a bit at a time, all the way to sixteen" {
   // Even a full palette takes new materials.
   for n in 0..100 { set_both(edit chunk, edit model, scattered(n), u32(n + 1)) }
   expect_same(chunk, model)
+}
+
+test "a position can be checked first" {
+  expect X.of(31) == 31 and Y.of(63) == 63 and Z.of(0) == 0
+  expect X.of(32) is none and Y.of(64) is none and Z.of(-1) is none
 }
 
 // Most of these would land on some other voxel if they weren't checked.
