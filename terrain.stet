@@ -52,17 +52,21 @@ pub fn Chunk.generate<E>(material_at: fn(X, Y, Z) -> Material fails E) -> Chunk 
 }
 
 pub inline fn Chunk.get(self, x: X, y: Y, z: Z) -> Material {
+  @palette.prefetch_materials()
   @palette.material(@indices.get(offset(x, y, z)))
 }
 
 // Puts a material in a voxel, and returns the one that was there.
 pub inline fn Chunk.set(edit self, x: X, y: Y, z: Z, material: Material) -> ignorable Material {
   at = offset(x, y, z)
+  @palette.prefetch_materials()
+  @palette.prefetch_counts()
   slot = @palette.find(material) else return @set_new_material(at, material)
   old_slot = @indices.swap(at, slot)
   previous = @palette.material(old_slot)
   @palette.retain(slot)
-  @palette.release(old_slot)
+  has_vanished = @palette.release(old_slot)
+  if not has_vanished and @pacer.is_idle() { return previous }
   if @pacer.should_repack(@indices.width, @palette.live_count, 1) { _ = @refit(material) }
   previous
 }

@@ -17,6 +17,10 @@ pub type Pacer { credit: Int where 0 <= it <= max_credit }
 
 pub fn Pacer.new() -> Pacer { Pacer { credit: max_credit } }
 
+// Whether a write can only matter by changing the number of materials. It couldn't earn any credit,
+// and no narrowing is waiting to be paid for.
+pub inline fn Pacer.is_idle(self) -> Bool { @credit == max_credit }
+
 // Records an edit that wrote some voxels, and returns whether the chunk is to repack now.
 pub inline fn Pacer.should_repack(
   edit self,
@@ -34,6 +38,9 @@ pub inline fn Pacer.should_repack(
   // Narrowing happens exactly when it's due and can be paid for.
   claim if not is_overfull { result == (is_sparse and earned >= narrowing_cost) }
   claim @credit == if result and is_sparse { earned - narrowing_cost } else { earned }
+
+  // A chunk that still has to repack is never idle, so its next write asks again.
+  claim if @is_idle() and not result { not is_overfull and not is_sparse }
 
   @credit = min(@credit + voxels, max_credit)
   if widths.suits(width, materials) { return false }

@@ -13,18 +13,21 @@ const end: u32 = 0xffff_ffff
 const min_bucket_bits = 5
 
 // A live entry's `next` leads along its bucket's chain, and a dead one's to another dead entry.
-type Entry { material: Material, count: u32, next: u32 }
+type Entry { count: u32, next: u32 }
 
 pub type Palette {
+  // Reads need only these, so they share as few cache lines as they can.
+  materials: List<Material>,
   entries: List<Entry>,
   buckets: List<u32>,  // A hash table of the live entries, with a bucket or more for each entry.
   bucket_bits: Int where min_bucket_bits <= it <= 16,
   first_dead: u32,
   pub readonly live_count: Size,
-}
+} where materials.size == entries.size
 
 pub fn Palette.new() -> Palette {
   Palette {
+    materials: [],
     entries: [],
     buckets: List.filled(1 << min_bucket_bits, end),
     bucket_bits: min_bucket_bits,
@@ -33,12 +36,16 @@ pub fn Palette.new() -> Palette {
   }
 }
 
-pub inline fn Palette.material(self, slot: Slot) -> Material { @entries[slot].material }
+pub inline fn Palette.material(self, slot: Slot) -> Material { @materials[slot] }
+
+// These start to fetch the first slots, so that their cache misses overlap with the index's.
+pub inline fn Palette.prefetch_materials(self) { @materials.prefetch(0) }
+pub inline fn Palette.prefetch_counts(self) { @entries.prefetch(0) }
 
 // Returns the material of each slot whose number fits in a byte.
 pub fn Palette.first_materials(self) -> [Material; 256] {
   var materials = [Material(0); 256]
-  for slot, entry in @entries.first_items(256) { materials[slot] = entry.material }
+  for slot, material in @materials.first_items(256) { materials[slot] = material }
   materials
 }
 
@@ -48,7 +55,7 @@ pub fn Palette.count(self, slot: Slot) -> Size { @entries[slot].count }
 pub inline fn Palette.find(self, material: Material) -> Slot? {
   var link = @buckets[@bucket_of(material)]
   while link != end {
-    if @entries[link].material == material { return u16(link) }
+    if @materials[link] == material { return u16(link) }
     link = @entries[link].next
   }
 
@@ -69,19 +76,22 @@ pub inline fn Palette.retain(edit self, slot: Slot, voxels: u32 = 1) {
   @entries[slot].count += voxels
 }
 
-// Counts fewer voxels in a slot.
-pub inline fn Palette.release(edit self, slot: Slot, voxels: u32 = 1) {
+// Counts fewer voxels in a slot, and returns whether it died.
+pub inline fn Palette.release(edit self, slot: Slot, voxels: u32 = 1) -> ignorable Bool {
   require voxels > 0
 
   @entries[slot].count -= voxels
-  if @entries[slot].count == 0 { @retire(slot) }
+  if @entries[slot].count > 0 { return false }
+  @retire(slot)
+  true
 }
 
 // Returns the count of each material that's in use.
 pub fn Palette.counts(self) -> Map<Material, Size> {
   var counts = Map<Material, Size>()
-  for entry in @entries {
-    if entry.count > 0 { counts[entry.material] = entry.count }
+  counts.reserve(@live_count)
+  for slot, entry in @entries {
+    if entry.count > 0 { counts[@materials[slot]] = entry.count }
   }
 
   counts
@@ -93,23 +103,25 @@ pub fn Palette.byte_size(self) -> Size { 12 * @entries.size + 4 * @buckets.size 
 pub fn Palette.compact(edit self) -> List<Slot> {
   previous = replace(edit self, Palette.new())
   @entries.reserve_exact(previous.live_count)
-  previous.entries.map(entry => if entry.count > 0 {
-    @insert(entry.material, entry.count)
-  } else {
-    0
+  @materials.reserve_exact(previous.live_count)
+  List.filled_by(previous.entries.size, slot => {
+    count = previous.entries[slot].count
+    if count > 0 { @insert(previous.materials[slot], count) } else { 0 }
   })
 }
 
 fn Palette.insert(edit self, material: Material, count: u32) -> Slot {
-  entry = Entry { material, count, next: end }
+  entry = Entry { count, next: end }
   var slot = @first_dead
   if slot == end {
     if @entries.size == @buckets.size { @double_buckets() }
     slot = u32(@entries.size)
     @entries.push(entry)
+    @materials.push(material)
   } else {
     @first_dead = @entries[slot].next
     @entries[slot] = entry
+    @materials[slot] = material
   }
 
   @link(u16(slot))
@@ -119,7 +131,7 @@ fn Palette.insert(edit self, material: Material, count: u32) -> Slot {
 
 // Moves a slot from its bucket's chain to the chain of dead slots.
 fn Palette.retire(edit self, slot: Slot) {
-  @redirect(@bucket_of(@entries[slot].material), slot, @entries[slot].next)
+  @redirect(@bucket_of(@materials[slot]), slot, @entries[slot].next)
   @entries[slot].next = replace(edit @first_dead, slot)
   @live_count -= 1
 }
@@ -135,7 +147,7 @@ fn Palette.double_buckets(edit self) {
 // A slot goes at the end of its chain, so that a chunk's long-lived materials are found first.
 fn Palette.link(edit self, slot: Slot) {
   @entries[slot].next = end
-  @redirect(@bucket_of(@entries[slot].material), end, slot)
+  @redirect(@bucket_of(@materials[slot]), end, slot)
 }
 
 // Changes the link in a bucket's chain that leads to `from`.
