@@ -13,5 +13,5 @@
 
 ## Other rules
 - A write that puts back the same material still counts toward the next narrowing.
-- `compact()` always repacks, and doesn't use up a narrowing.
+- `compact()` always counts as a repack, even if it finds nothing to rewrite, and doesn't use up a narrowing.
 - If the closure given to `generate` or `each` fails, the call stops there and passes the failure on.

@@ -26,12 +26,15 @@ pub type Z = layout.Z
 // The game's identifier for a material. No value is special.
 pub type Material = u32
 
+// It isn't worth rewriting every index to free this many palette entries, of 12 bytes each.
+const max_dead_after_compact = 32
+
 pub type Chunk {
   indices: Packed,
   palette: Palette,
   pacer: Pacer = Pacer.new(),
 
-  // How many times the indices have been rewritten.
+  // How many times the chunk has widened, narrowed or been compacted.
   pub readonly repack_count: Int = 0,
 }
 
@@ -114,9 +117,17 @@ pub fn Chunk.bits_per_voxel(self) -> Int { @indices.width }
 // and any room that the palette has reserved to grow into.
 pub fn Chunk.byte_size(self) -> Size { @indices.byte_size() + @palette.byte_size() }
 
-// Narrows the chunk to the fewest bits that its materials need, and drops dead palette entries.
-// That leaves no slack, so it's for a chunk that won't be edited for a while.
-pub fn Chunk.compact(edit self) { @repack(widths.needed(@palette.live_count)) }
+// Narrows the chunk to the fewest bits that its materials need, and drops its dead palette entries,
+// unless they're few and its width is right already. That leaves no slack, so it's for a chunk that
+// won't be edited for a while.
+pub fn Chunk.compact(edit self) {
+  width = widths.needed(@palette.live_count)
+  if width < @indices.width or @palette.dead_count() > max_dead_after_compact {
+    @repack(width)
+  } else {
+    @repack_count += 1
+  }
+}
 
 // The slower path of `set`, for a material that has no slot yet.
 fn Chunk.set_new_material(edit self, at: Offset, material: Material) -> Material {

@@ -18,9 +18,12 @@ pub type Block = [u8; block_size]
 pub simd fn unpack(packed: [u8], width: NarrowWidth, lanes: u32, edit entries: [u8]) {
   require entries.size % tile_size == 0, packed.size >= entries.size / 8 * width + 8
 
+  // A whole block is part of a pass over the array, so the bytes after it are wanted next.
+  prefetch_distance = if entries.size == block_size { 2048 } else { 0 }
   var wanted = [u64(0); 4]
   for k in 0..4 { wanted[k] = spread(u64(lanes) >> (8 * k), 1) * 0xff }
   for tile in 0..entries.size / tile_size {
+    packed.prefetch(4 * tile * width + prefetch_distance)
     var row = [u64(0); 4]
     for k in 0..4 { row[k] = packed.load_le64((4 * tile + k) * width) }
     for k in 0..4 { row[k] = spread(row[k], width) & wanted[k] }
@@ -28,11 +31,8 @@ pub simd fn unpack(packed: [u8], width: NarrowWidth, lanes: u32, edit entries: [
   }
 }
 
-// Packs entries into the start of `packed`, and zeroes up to seven bytes after them. It uses the
-// block as scratch space.
-pub simd fn pack(edit block: Block, width: NarrowWidth, edit packed: [u8]) {
-  require packed.size >= group_count * width + 8
-
+// Packs a block's entries into its first bytes.
+pub simd fn pack(edit block: Block, width: NarrowWidth) {
   var seen: u64 = 0
   for group in 0..group_count {
     bytes = block.load_le64(8 * group)
@@ -44,7 +44,7 @@ pub simd fn pack(edit block: Block, width: NarrowWidth, edit packed: [u8]) {
     panic("a value is too wide for its array")
   }
 
-  for group in 0..group_count { packed.store_le64(group * width, block.load_le64(8 * group)) }
+  for group in 0..group_count { block.store_le64(group * width, block.load_le64(8 * group)) }
 }
 
 // Replaces each entry with its item in a table. A short table is read by shuffles, 32 at a time.

@@ -32,13 +32,16 @@ pub fn Packed.filled_by(width: Width, value_at: fn(Offset) -> u16) -> Packed {
 
 // Builds an array of up to eight bits from its blocks, which `fill` is asked for in order.
 pub fn Packed.from_blocks(width: NarrowWidth, fill: fn(Offset, edit Block)) -> Packed {
-  var packed = Packed.zeros(width), block: Block = [0; block_size]
+  var bytes = List<u8>(), block: Block = [0; block_size]
+  bytes.reserve_exact(width * (entry_count / 8) + padding)
   for start in 0..entry_count by block_size {
     fill(start, edit block)
-    blocks.pack(edit block, width, edit packed.bytes[start / 8 * width..])
+    blocks.pack(edit block, width)
+    bytes.extend(block[..block_size / 8 * width])
   }
 
-  packed
+  bytes.grow_by(padding, 0)
+  Packed { width, bytes }
 }
 
 // Unpacks a block of entries, from an array of up to eight bits.

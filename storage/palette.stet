@@ -51,6 +51,8 @@ pub fn Palette.first_materials(self) -> [Material; 256] {
 
 pub fn Palette.count(self, slot: Slot) -> Size { @entries[slot].count }
 
+pub fn Palette.dead_count(self) -> Size { @entries.size - @live_count }
+
 // Returns the slot of a material that's in use.
 pub inline fn Palette.find(self, material: Material) -> Slot? {
   var link = @buckets[@bucket_of(material)]

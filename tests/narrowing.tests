@@ -63,6 +63,21 @@ test "compacting gives up the slack" {
   expect_same(chunk, model)
 }
 
+test "compacting at the same width drops dead entries, unless they're few" {
+  dead = each(0, 32, 33)
+  var (chunk, model) = with_materials(200)
+  for n in 1..=dead { set_both(edit chunk, edit model, scattered(n), 0) }
+  (bytes, repacks) = (chunk.byte_size(), chunk.repack_count)
+  chunk.compact()
+  expect chunk.bits_per_voxel() == 8 and chunk.repack_count == repacks + 1
+  expect (chunk.byte_size() < bytes) == (dead > 32)
+
+  // Those that are kept don't make it widen any sooner.
+  for n in 200..256 + dead { set_both(edit chunk, edit model, scattered(n), u32(n)) }
+  expect chunk.material_count() == 256 and chunk.bits_per_voxel() == 8
+  expect_same(chunk, model)
+}
+
 test "a chunk's memory goes back to what it was when new" {
   var (chunk, _) = with_materials(1000)
   expect chunk.byte_size() > volume * 10 / 8
