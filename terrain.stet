@@ -7,6 +7,7 @@
 pub module
 
 import ./storage/blocks { Block, block_size }
+import ./storage/builder { Builder }
 import ./storage/layout { each_position, offset, tile_y }
 import ./storage/pacing { Pacer }
 import ./storage/packed { Offset, Packed, Width }
@@ -48,10 +49,14 @@ pub fn Chunk.new(material: Material) -> Chunk {
 // Builds a chunk from the material at each position, at the fewest bits that they need. This packs
 // once, so it's faster than setting each voxel. It asks in the order that `each` visits.
 pub fn Chunk.generate<E>(material_at: fn(X, Y, Z) -> Material fails E) -> Chunk fails E {
-  var palette = Palette.new()
-  var slots = List.filled(volume, Slot(0))
-  each_position(size_y, (x, y, z, at) => slots[at] = palette.acquire(material_at(x, y, z), 1))
-  Chunk { indices: Packed.filled_by(widths.needed(palette.live_count), at => slots[at]), palette }
+  var builder = Builder.new(), materials = [Material(0); block_size]
+  for bottom in 0..size_y by tile_y {
+    each_position(tile_y, (x, y, z, at) => materials[at] = material_at(x, bottom + y, z))
+    builder.add(materials)
+  }
+
+  (indices, palette) = builder.finish()
+  Chunk { indices, palette }
 }
 
 pub inline fn Chunk.get(self, x: X, y: Y, z: Z) -> Material {

@@ -17,7 +17,7 @@ type Entry { count: u32, next: u32 }
 
 pub type Palette {
   // Reads need only these, so they share as few cache lines as they can.
-  materials: List<Material>,
+  pub readonly materials: List<Material>,
   entries: List<Entry>,
   buckets: List<u32>,  // A hash table of the live entries, with a bucket or more for each entry.
   bucket_bits: Int where min_bucket_bits <= it <= 16,
@@ -112,7 +112,8 @@ pub fn Palette.compact(edit self) -> List<Slot> {
   })
 }
 
-fn Palette.insert(edit self, material: Material, count: u32) -> Slot {
+// Gives a slot to a material that has none. If its count starts at 0, the caller has to add to it.
+pub fn Palette.insert(edit self, material: Material, count: u32) -> Slot {
   entry = Entry { count, next: end }
   var slot = @first_dead
   if slot == end {

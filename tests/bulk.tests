@@ -1,3 +1,4 @@
+import random
 import terrain { Chunk, Material, X, Y, Z, volume }
 import ./model { Model, expect_same, set_both }
 
@@ -15,10 +16,43 @@ fn striped(materials: Int) -> (Chunk, Model) {
 }
 
 test "a generated chunk has the fewest bits, and hasn't been repacked" {
-  (materials, bits) = each((1, 1), (2, 1), (3, 2), (8, 3), (9, 4), (32_768, 15), (volume, 16))
+  (materials, bits) = each(
+    (1, 1),
+    (2, 1),
+    (3, 2),
+    (8, 3),
+    (9, 4),
+    (32, 5),
+    (33, 6),
+    (256, 8),
+    (257, 9),
+    (32_768, 15),
+    (volume, 16),
+  )
   (chunk, model) = striped(materials)
   expect_same(chunk, model)
   expect chunk.bits_per_voxel() == bits and chunk.repack_count == 0
+}
+
+// Each four layers are uniform, or have a few materials or many, which may or may not be new.
+test "generating and visiting agree with the plain model" (seed: u16) {
+  set_time_limit(120s)
+  var rng = random.new(seed), model = Model.new(0)
+  most = [3, 12, 17, 40, 400][rng.below(5)]
+  ranges = List.filled_by(
+    16,
+    _ => (rng.below(most), if rng.chance(0.3) { 1 } else { 1 + rng.below(most) }),
+  )
+  spacing = u32([1, 256, 1 << 22, 0xffff_ffff][rng.below(4)])
+  chunk = Chunk.generate((x, y, z) => {
+    (first, count) = ranges[y / 4]
+    material = u32(first + rng.below(count)) *% spacing
+    _ = model.set(x, y, z, material)
+    material
+  })
+
+  expect_same(chunk, model)
+  chunk.each((x, y, z, material) => { expect material == model.get(x, y, z) })
 }
 
 test "each visits every voxel once, in the order that generate asks for them" {
