@@ -8,7 +8,7 @@ pub module
 
 import ./storage/blocks { Block, block_size }
 import ./storage/builder { Builder }
-import ./storage/layout { each_position, offset, tile_y }
+import ./storage/layout { each_in_block, offset, tile_y }
 import ./storage/pacing { Pacer }
 import ./storage/packed { Offset, Packed, Width }
 import ./storage/palette { Palette, Slot }
@@ -51,7 +51,7 @@ pub fn Chunk.new(material: Material) -> Chunk {
 pub fn Chunk.generate<E>(material_at: fn(X, Y, Z) -> Material fails E) -> Chunk fails E {
   var builder = Builder.new(), materials = [Material(0); block_size]
   for bottom in 0..size_y by tile_y {
-    each_position(tile_y, (x, y, z, at) => materials[at] = material_at(x, bottom + y, z))
+    each_in_block(bottom, (x, y, z, at) => materials[at] = material_at(x, y, z))
     builder.add(materials)
   }
 
@@ -91,16 +91,10 @@ pub fn Chunk.fill_box(edit self, corner: (X, Y, Z), opposite: (X, Y, Z), materia
 // Visits every voxel, a layer at a time from the bottom, with x changing fastest. It stops at the
 // first call that fails.
 pub fn Chunk.each<E>(self, visit: fn(X, Y, Z, Material) fails E) fails E {
-  if @indices.width > 8 {
-    each_position(size_y, (x, y, z, at) => visit(x, y, z, @palette.material(@indices.get(at))))
-    return
-  }
-
-  materials = @palette.first_materials()
-  var block: Block = [0; block_size]
+  var materials = [Material(0); block_size]
   for bottom in 0..size_y by tile_y {
-    @indices.unpack(offset(0, bottom, 0), edit block)
-    each_position(tile_y, (x, y, z, at) => visit(x, bottom + y, z, materials[block[at]]))
+    @indices.look_up(offset(0, bottom, 0), @palette.materials, edit materials)
+    each_in_block(bottom, (x, y, z, at) => visit(x, y, z, materials[at]))
   }
 }
 

@@ -64,6 +64,28 @@ inline fn convert_by_first<n>(edit block: Block, table: [u8; 256]) {
   for at in 0..block_size { block[at] = short[block[at] & u8(n - 1)] }
 }
 
+// Stores each entry's item in a table. A stretch that needs only the first 32 reads them by
+// shuffles.
+pub simd fn look_up(block: Block, table: [u32; 256], edit items: [u32; block_size]) {
+  var short = [u32(0); 32]
+  for k in 0..32 { short[k] = table[k] }
+  for start in 0..block_size by 256 {
+    var seen: u8 = 0
+    for k in 0..256 { seen |= block[start + k] }
+    if seen >= 32 {
+      for at in start..start + 256 { items[at] = table[block[at]] }
+      continue
+    }
+
+    for at in start..start + 256 by 16 {
+      var row = [u32(0); 16]
+      for k in 0..16 { row[k] = block[at + k] }
+      for k in 0..16 { row[k] = short[row[k] & 31] }
+      for k in 0..16 { items[at + k] = row[k] }
+    }
+  }
+}
+
 // Calls visit with each value among the entries, and how many have it.
 pub inline fn tally(entries: [u8], visit: fn(u8, u32)) {
   require entries.size <= block_size, entries.size % tile_size == 0

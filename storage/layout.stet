@@ -36,13 +36,16 @@ spec fn position(at: Offset) -> (Int, Int, Int) {
   )
 }
 
-// Visits the positions in the lowest layers, from the bottom, with x changing fastest.
-pub inline fn each_position<E>(layers: Int, visit: fn(X, Y, Z, Offset) fails E) fails E {
-  for y in 0..layers {
+// Visits the positions in the block that starts at a height, from the bottom and with x changing
+// fastest. Each comes with its offset in that block.
+pub inline fn each_in_block<E>(bottom: Y, visit: fn(X, Y, Z, Offset) fails E) fails E {
+  require bottom % tile_y == 0
+
+  for y in 0..tile_y {
     for z in 0..size_z {
       for left in 0..size_x by tile_x {
         at = offset(left, y, z)
-        for k in 0..tile_x { visit(left + k, y, z, at + k) }
+        for k in 0..tile_x { visit(left + k, bottom + y, z, at + k) }
       }
     }
   }

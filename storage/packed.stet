@@ -45,10 +45,25 @@ pub fn Packed.from_blocks(width: NarrowWidth, fill: fn(Offset, edit Block)) -> P
 }
 
 // Unpacks a block of entries, from an array of up to eight bits.
-pub fn Packed.unpack(self, start: Offset, edit block: Block) {
+fn Packed.unpack(self, start: Offset, edit block: Block) {
   require start % block_size == 0
 
   blocks.unpack(@bytes[start / 8 * @width..], @width, u32.max_value(), edit block)
+}
+
+// For each entry in a block, stores its item in a table.
+pub fn Packed.look_up(self, start: Offset, table: [u32], edit items: [u32; block_size]) {
+  require start % block_size == 0, table.size <= 1 << @width
+
+  if @width > 8 {
+    for at in 0..block_size { items[at] = table[@get(start + at)] }
+    return
+  }
+
+  var block: Block = [0; block_size], full_table = [u32(0); 256]
+  full_table[..table.size].copy_from(table)
+  @unpack(start, edit block)
+  blocks.look_up(block, full_table, edit items)
 }
 
 // Returns an array of another width, in which each entry is replaced with its item in a table.

@@ -42,13 +42,6 @@ pub inline fn Palette.material(self, slot: Slot) -> Material { @materials[slot] 
 pub inline fn Palette.prefetch_materials(self) { @materials.prefetch(0) }
 pub inline fn Palette.prefetch_counts(self) { @entries.prefetch(0) }
 
-// Returns the material of each slot whose number fits in a byte.
-pub fn Palette.first_materials(self) -> [Material; 256] {
-  var materials = [Material(0); 256]
-  for slot, material in @materials.first_items(256) { materials[slot] = material }
-  materials
-}
-
 pub fn Palette.count(self, slot: Slot) -> Size { @entries[slot].count }
 
 pub fn Palette.dead_count(self) -> Size { @entries.size - @live_count }
