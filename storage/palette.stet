@@ -10,7 +10,7 @@ pub type Slot = u16
 const end: u32 = 0xffff_ffff
 
 // With this many buckets, the few materials of a typical chunk seldom share one.
-const min_bucket_bits = 5
+const min_buckets = 32
 
 // A live entry's `next` leads along its bucket's chain, and a dead one's to another dead entry.
 type Entry { count: u32, next: u32 }
@@ -20,17 +20,15 @@ pub type Palette {
   pub readonly materials: List<Material>,
   entries: List<Entry>,
   buckets: List<u32>,  // A hash table of the live entries, with a bucket or more for each entry.
-  bucket_bits: Int where min_bucket_bits <= it <= 16,
   first_dead: u32,
-  pub readonly live_count: Size,
+  pub readonly live_count: u32,
 } where materials.size == entries.size
 
 pub fn Palette.new() -> Palette {
   Palette {
     materials: [],
     entries: [],
-    buckets: List.filled(1 << min_bucket_bits, end),
-    bucket_bits: min_bucket_bits,
+    buckets: List.filled(min_buckets, end),
     first_dead: end,
     live_count: 0,
   }
@@ -38,9 +36,17 @@ pub fn Palette.new() -> Palette {
 
 pub inline fn Palette.material(self, slot: Slot) -> Material { @materials[slot] }
 
-// These start to fetch the first slots, so that their cache misses overlap with the index's.
-pub inline fn Palette.prefetch_materials(self) { @materials.prefetch(0) }
-pub inline fn Palette.prefetch_counts(self) { @entries.prefetch(0) }
+// These start to fetch the first slots, so that their cache misses overlap with the index's. A list
+// may start anywhere in a cache line, so each asks for two places.
+pub inline fn Palette.prefetch_materials(self) {
+  @materials.prefetch(0)
+  @materials.prefetch(10)
+}
+
+pub inline fn Palette.prefetch_counts(self) {
+  @entries.prefetch(0)
+  @entries.prefetch(7)
+}
 
 pub fn Palette.count(self, slot: Slot) -> Size { @entries[slot].count }
 
@@ -135,8 +141,7 @@ fn Palette.retire(edit self, slot: Slot) {
 fn Palette.double_buckets(edit self) {
   require @first_dead == end
 
-  @bucket_bits += 1
-  @buckets = List.filled(1 << @bucket_bits, end)
+  @buckets = List.filled(2 * @buckets.size, end)
   for slot in 0..@entries.size { @link(u16(slot)) }
 }
 
@@ -161,5 +166,5 @@ fn Palette.redirect(edit self, bucket: Int, from: u32, to: u32) {
 // differ only in their high half would cluster.
 inline fn Palette.bucket_of(self, material: Material) -> Int {
   folded = material ^ (material >> 16)
-  Int((u64(folded) *% 0x9e37_79b9_7f4a_7c15) >> (64 - @bucket_bits))
+  Int((u64(folded) *% 0x9e37_79b9_7f4a_7c15).mul_high(u64(@buckets.size)))
 }
