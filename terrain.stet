@@ -6,7 +6,7 @@
 
 pub module
 
-import ./storage/blocks { Block, block_size }
+import ./storage/blocks { block_size }
 import ./storage/builder { Builder }
 import ./storage/layout { each_in_block, offset, tile_y }
 import ./storage/pacing { Pacer }

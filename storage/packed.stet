@@ -14,8 +14,12 @@ pub type Offset = Int where 0 <= it < entry_count
 // These bytes follow the last entry, so that a whole word can be loaded there too.
 const padding = 8
 
-// Some tiles in a row, and a bit for each entry that's meant in every one of them.
-pub data Strip { first: Offset, tiles: Int where 1 <= it <= block_size / tile_size, lanes: u32 }
+// Some tiles in a row, from tile number `first`, and a bit for each entry that's meant in them all.
+pub data Strip {
+  first: Int where 0 <= it < entry_count / tile_size,
+  tiles: Int where 1 <= it <= block_size / tile_size,
+  lanes: u32,
+}
 
 pub fn Strip.entry_count(self) -> Int { @tiles * @lanes.count_ones() }
 
@@ -56,7 +60,11 @@ pub fn Packed.look_up(self, start: Offset, table: [u32], edit items: [u32; block
   require start % block_size == 0, table.size <= 1 << @width
 
   if @width > 8 {
-    for at in 0..block_size { items[at] = table[@get(start + at)] }
+    for at in 0..block_size by 4 {
+      quad = @quad_at(start + at)
+      for k in 0..4 { items[at + k] = table[entry_of(quad, k, @width)] }
+    }
+
     return
   }
 
@@ -69,10 +77,9 @@ pub fn Packed.look_up(self, start: Offset, table: [u32], edit items: [u32; block
 // Returns an array of another width, in which each entry is replaced with its item in a table.
 pub fn Packed.repacked(self, width: Width, table: [u16]) -> Packed {
   if max(width, @width) > 8 {
-    mask = low_bits(@width)
     return Packed.from_quads(width, at => {
       quad = @quad_at(at)
-      quad_of(width, k => table[Int((quad >> (k * @width)) & mask)])
+      quad_of(width, k => table[entry_of(quad, k, @width)])
     })
   }
 
@@ -89,11 +96,15 @@ pub fn Packed.repacked(self, width: Width, table: [u16]) -> Packed {
 }
 
 // A quad is four entries side by side. One always fits in a word, so bulk work moves entries a quad
-// at a time.
+// at a time if they're too wide for the vector code.
 inline fn quad_of(width: Width, value: fn(Int) -> u16) -> u64 {
   (a, b, c, d) = (u64(value(0)), u64(value(1)), u64(value(2)), u64(value(3)))
   if (a | b | c | d) > low_bits(width) { panic("a value is too wide for its array") }
   a | (b <<% width) | ((c | (d <<% width)) <<% (2 * width))
+}
+
+inline fn entry_of(quad: u64, k: Int, width: Width) -> u16 {
+  u16((quad >> (k * width)) & low_bits(width))
 }
 
 inline fn Packed.from_quads(width: Width, quad_at: fn(Offset) -> u64) -> Packed {
@@ -185,7 +196,8 @@ inline fn tile_mask(lanes: u32, width: Width) -> [u32; 16] {
 
 // Calls visit with values and counts that add up to the strips' entries. A value may come again.
 pub inline fn Packed.tally(self, strips: [Strip], visit: fn(u16, u32)) {
-  if @width > 8 { return @tally_runs(strips, visit) }
+  is_tiny = strips.sum(strip => strip.entry_count()) <= 16
+  if @width > 8 or is_tiny { return @tally_runs(strips, visit) }
 
   var block: Block = [0; block_size], done = 0
   while done < strips.size {
@@ -210,20 +222,31 @@ pub inline fn Packed.tally(self, strips: [Strip], visit: fn(u16, u32)) {
 inline fn Packed.tally_runs(self, strips: [Strip], visit: fn(u16, u32)) {
   var value: u16 = 0, count: u32 = 0
   for strip in strips {
+    var copies: u32 = 0
     for tile in strip.first..strip.first + strip.tiles {
+      // Of several equal tiles in a row, only the last is read.
+      copies += 1
+      if tile + 1 < strip.first + strip.tiles and @tile_bytes(tile) == @tile_bytes(tile + 1) {
+        continue
+      }
+
       var rest = strip.lanes
       while rest != 0 {
         entry = @get(tile * tile_size + rest.trailing_zeros())
         if entry != value and count > 0 { visit(value, replace(edit count, 0)) }
         value = entry
-        count += 1
+        count += copies
         rest &= rest - 1
       }
+
+      copies = 0
     }
   }
 
   if count > 0 { visit(value, count) }
 }
+
+inline fn Packed.tile_bytes(self, tile: Int) -> [u8] { @bytes.chunk(tile, 4 * @width) }
 
 pub fn Packed.byte_size(self) -> Size { @bytes.size }
 

@@ -80,13 +80,14 @@ test "a fill changes its own entries and no others, at every alignment" {
   }
 }
 
-// The strips don't fit in one block. Short runs make more values than the vector passes count.
+// Thirteen strips don't fit in one block, and four are few enough to read singly. Short runs make
+// more values than the vector passes count.
 test "a tally adds up to the entries that it covers" {
   width = each(1..=16)
   run_size = each(1, 3, 100)
   packed = Packed.filled_by(width, at => sample(at / run_size, width))
-  for skip in 0..3 {
-    strips = List.filled_by(13, n => {
+  for (skip, strip_count) in [(0, 13), (1, 13), (2, 13), (1, 4)] {
+    strips = List.filled_by(strip_count, n => {
       Strip { first: n * 2023 / 12, tiles: 2 * n + 1, lanes: sample_lanes[3 * n + skip] }
     })
 
