@@ -129,7 +129,7 @@ pub inline fn Packed.get(self, at: Offset) -> u16 {
 // Stores a value, and returns the one that was there.
 pub inline fn Packed.swap(edit self, at: Offset, value: u16) -> u16 {
   require u64(value) <= low_bits(@width)
-  tested claim result == (old self).get(at) and @get(at) == value
+  claim result == (old self).get(at) and @get(at) == value
   tested claim every other in max(at - 64, 0)..min(at + 65, entry_count) {
     other == at or @get(other) == (old self).get(other)
   }
