@@ -1,5 +1,5 @@
 # terrain
-Voxel chunks for a mining game, as a Stet package. A chunk is 32 × 64 × 32 voxels, where y is the height, and a material is any `u32`. Each chunk keeps a palette of its materials and packs an index for each voxel into 64-bit words, at one to sixteen bits. So it takes 8 KiB with two materials and 24 KiB with eight, where whole identifiers would take 256 KiB.
+Voxel chunks for a mining game, as a Stet package. A chunk is 32 × 64 × 32 voxels, where y is the height, and a material is any `u32`. Each chunk keeps a palette of its materials and packs an index for each voxel at one to sixteen bits, with none wasted between them. So it takes 8 KiB with two materials and 24 KiB with eight, where whole identifiers would take 256 KiB.
 
 Add it to your program with `stet add PATH/TO/THIS/FOLDER game/terrain`.
 
@@ -40,25 +40,34 @@ For a longer example, which digs a mine and draws it, run `stet build demo/main.
 - **It narrows** when its palette is down to a quarter full, to a width at which it's at most half full.
 - **Narrowing is rationed,** so that no pattern of edits can make repacking common. A chunk earns a narrowing for each 4,096 voxels written. It starts with fifteen, and can save no more. One that has run out stays wide until later writes pay for it, or you call `compact()`.
 
+`compact()` only rewrites the indices if that narrows the chunk, or frees over 32 dead palette entries. So it's cheap to call on a chunk that has hardly changed.
+
 A palette costs about 16 bytes a material, so a chunk with over 8,000 or so is larger than a plain array.
 
 ## Speed
-`stet build bench/main.stet -o tmp/bench && tmp/bench` generates 4,096 chunks, in 64 MiB, and makes 150 million reads and 90 million edits. Those took about 6.5 s in all, on one core of an AMD EPYC.
+`stet build bench/play/main.stet -o tmp/play && tmp/play` generates 4,096 chunks, and has 64 players make 200 million reads, 50 million edits, 100,000 box fills and 10,000 visits to a whole chunk. These times are from one core of a shared Intel Xeon with AVX-512, whose speed varies by 2x. They include the caller's own work.
 
-| | In order | Nearby, in one chunk after another | Anywhere in the world |
-|-|-:|-:|-:|
-| Read | 2 ns | 13 ns | 34 ns |
-| Edit, with its share of repacking | 12 ns | 47 ns | 74 ns |
+| | Time |
+|-|-:|
+| Generating the world | 0.6 s |
+| All of the play | 6 s |
+| A read beside the last one, along a ray, or anywhere in the world | 9, 15 or 60 ns |
+| An edit near a player, or anywhere, with its share of repacking | 30 or 160 ns |
+| A fill of 3 to 16 voxels a side | 3 µs |
+| Copying out a chunk with `each` | 35 µs |
 
-A repack takes about 50 µs, and a fill under 2 ns a voxel. Materials are looked up by a hash with no secret key, so identifiers that an attacker chose could slow writes, though not reads.
+The chunks take 101 MiB at first and 172 MiB after the play, against 1 GiB unpacked. The program peaks at about 190 MiB. bench/main.stet times each kind of call by itself.
+
+Reads and edits mostly wait for memory, so voxels are stored in small tiles that keep neighbours in one cache line. Bulk work uses vector code in chunks of up to 256 materials, and is slower in wider ones. A fill takes 70 ns or more however small it is, so use `set` for a voxel or two. Materials are looked up by a hash with no secret key, so identifiers that an attacker chose could slow writes, though not reads.
 
 ## What's proved, and what's tested
-These are proved, of the functions that decide where voxels go and when to repack:
+These are proved, of the functions that decide where voxels go, store their indices and decide when to repack:
 - No two positions share an entry.
+- When a single index is written, it reads back at once, and the write returns the index that was there.
 - The width that's chosen after an edit fits every material, with at most one bit to spare.
 - Once a block has been placed and mined, and the width chosen after each, doing it again doesn't change that choice.
 - Widening is never put off, and narrowing is allowed exactly when it's due and the chunk can pay for it.
 
-The packing, the palette and the chunk that joins them up are **only tested**. That includes the three main rules: that each voxel reads back as it was written, that a write disturbs no other, and that the counts match a fresh tally. The tests compare with a plain array at every width and alignment, from one material to 65,536 and back, over generated series of edits, and across the benchmark's whole world.
+The rest of the packing, the vector code, the palette and the chunk that joins them up are **only tested**. That includes when a write skips asking whether to repack, and the three main rules: that each voxel reads back as it was written, that a write disturbs no other, and that the counts match a fresh tally. The tests compare with a plain array at every width and alignment, from one material to 65,536 and back, over generated series of edits, and across both benchmarks' whole worlds.
 
 At run time, every position is in range or is refused, and each write checks that its index fits the width and that no count goes below zero.
