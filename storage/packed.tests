@@ -102,3 +102,22 @@ test "a tally adds up to the entries that it covers" {
     expect found == expected
   }
 }
+
+// Equal tiles are counted without being read, so the comparison has to see each bit of them.
+test "a tally notices one odd bit among equal tiles" {
+  width = each(1..=16)
+  var packed = Packed.zeros(width)
+  for lane in 0..32 {
+    for value in [u16(1), u16(1) << (width - 1)] {
+      _ = packed.swap(32 + lane, value)
+      for lanes in [u32(1) << lane, u32.max_value()] {
+        var found = Map<u16, Int>()
+        strip = Strip { first: 0, tiles: 3, lanes }
+        packed.tally([strip], (entry, count) => found.get_or_insert(entry, 0) += count)
+        expect found == Map.of_pairs([(u16(0), strip.entry_count() - 1), (value, 1)])
+      }
+
+      _ = packed.swap(32 + lane, 0)
+    }
+  }
+}
