@@ -124,3 +124,38 @@ test "a chunk that has to wait narrows within 4,096 writes, or when it's compact
 
   expect chunk.bits_per_voxel() == 1
 }
+
+// Counts a chunk's saved narrowings by spending them. These few writes can't earn another.
+fn saved_narrowings(take chunk: Chunk) -> Int {
+  for spent in 0..100 {
+    place_and_mine(edit chunk, 2)
+    if chunk.bits_per_voxel() > 1 { return spent }
+  }
+
+  panic("narrowing isn't rationed")
+}
+
+test "compacting neither uses up a saved narrowing nor gives one back" {
+  spent = each(0, 1, 14, 15)
+  has_slack = each(false, true)
+  var chunk = Chunk.new(0)
+  for _ in 0..spent { place_and_mine(edit chunk, 2) }
+  if has_slack {
+    chunk.set(0, 0, 0, 1)
+    chunk.set(1, 0, 0, 2)
+    chunk.set(1, 0, 0, 0)
+    expect chunk.bits_per_voxel() == 2
+  }
+
+  chunk.compact()
+  chunk.set(0, 0, 0, 0)
+  expect chunk.bits_per_voxel() == 1 and saved_narrowings(chunk) == 15 - spent
+}
+
+test "each 4,096 voxels written earn a narrowing, and no more than fifteen are saved" {
+  (layers, earned) = each((2, 0), (4, 1), (8, 2), (56, 14), (64, 15))
+  var chunk = Chunk.new(0)
+  for _ in 0..15 { place_and_mine(edit chunk, 2) }
+  chunk.fill_box((0, 0, 0), (31, layers - 1, 31), 0)
+  expect saved_narrowings(chunk) == earned
+}

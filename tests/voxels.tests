@@ -61,3 +61,13 @@ test "a position outside the chunk is refused" {
     chunk.set(x, y, z, 1)
   }) fails tasks.StopReport { .. }
 }
+
+test "a box with either corner outside the chunk is refused" {
+  sim.allow_panics(1)
+  outside = each((32, 0, 0), (-1, 1, 1), (0, 64, 0), (0, -1, 0), (0, 0, 32), (0, 1, -1))
+  (corner, opposite) = each((outside, (3, 3, 3)), ((3, 3, 3), outside))
+  expect tasks.isolated(() => {
+    var chunk = Chunk.new(0)
+    chunk.fill_box(corner, opposite, 1)
+  }) fails tasks.StopReport { .. }
+}
