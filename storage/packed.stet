@@ -3,6 +3,9 @@
 // Entry i takes `width` bits from bit i * width on, lowest bit first. A word can be loaded from any
 // byte, so an entry is always inside one, and reading or writing it takes no branch.
 
+part proofs/packed
+
+import ./bits { bit, field, holds }
 import ./blocks { Block, NarrowWidth, bits_between, block_size, low_bits, tile_size }
 
 // Every array has as many entries as sixteen bits can tell apart.
@@ -26,7 +29,24 @@ pub fn Strip.entry_count(self) -> Int { @tiles * @lanes.count_ones() }
 pub type Packed { pub readonly width: Width, bytes: List<u8> }
   where bytes.size == width * (entry_count / 8) + padding
 
+// The entries as a plain list, which the claims are about.
+pub spec fn Packed.entries(self) -> List<u16> { entries_of(@bytes, @width) }
+
+spec fn entries_of(bytes: [u8], width: Width) -> List<u16> {
+  opaque
+
+  claim result.size == entry_count
+  claim every at in 0..entry_count { result[at] == field(bytes, at * width, width) }
+
+  range_list(0, entry_count).map(at => field(bytes, at * width, width))
+}
+
 pub fn Packed.zeros(width: Width) -> Packed {
+  claim result.width == width
+  claim every entry in result.entries() { entry == 0 } by {
+    zeros_have_no_bits(result.bytes, width)
+  }
+
   Packed { width, bytes: List.filled(width * (entry_count / 8) + padding, u8(0)) }
 }
 
@@ -122,22 +142,33 @@ inline fn Packed.from_quads(width: Width, quad_at: fn(Offset) -> u64) -> Packed 
 }
 
 pub inline fn Packed.get(self, at: Offset) -> u16 {
+  claim result == @entries()[at]
+
   (byte, shift) = locate(at, @width)
+  proof entry_is_in_word(@bytes, @width, at)
   u16(u64(@bytes.load_le32(byte) >> shift) & low_bits(@width))
 }
 
 // Stores a value, and returns the one that was there.
 pub inline fn Packed.swap(edit self, at: Offset, value: u16) -> u16 {
   require u64(value) <= low_bits(@width)
-  claim result == (old self).get(at) and @get(at) == value
-  tested claim every other in max(at - 64, 0)..min(at + 65, entry_count) {
-    other == at or @get(other) == (old self).get(other)
-  }
+  claim result == (old self).entries()[at] and @width == old @width
+
+  // No other entry changes, whichever bytes it shares with this one.
+  claim @entries() == (old self).entries().with_item_at(at, value)
 
   (byte, shift) = locate(at, @width)
   word = @bytes.load_le32(byte)
   previous = u16(u64(word >> shift) & low_bits(@width))
+  proof entry_is_in_word(@bytes, @width, at)
   @bytes.store_le32(byte, word ^ (u32(previous ^ value) << shift))
+  proof {
+    flip_sets_bits(word, shift, @width, value)
+    bits.store32_holds(old @bytes, @bytes, byte, word ^ (u32(previous ^ value) <<% shift))
+    bits.load32_holds(old @bytes, byte)
+    one_entry_changes(old @bytes, @bytes, @width, at, value)
+  }
+
   previous
 }
 

@@ -1,0 +1,128 @@
+// What the proofs of packing know about bits. None of this is compiled.
+//
+// Bytes are read as one row of bits, lowest first. A field is the number in a few of those bits.
+
+spec fn byte_at(bytes: [u8], at: Int) -> u8 {
+  if 0 <= at < bytes.size { bytes[at] } else { 0 }
+}
+
+pub spec fn bit(bytes: [u8], position: Int) -> Bool {
+  has_bit(byte_at(bytes, position / 8), position % 8)
+}
+
+pub spec fn mask(size: Int) -> u64 {
+  require 0 <= size <= 32
+
+  (u64(1) <<% size) -% 1
+}
+
+// The number in some of a word's bits.
+pub spec fn part(word: u64, start: Int, size: Int) -> u16 {
+  require 0 <= start < 64, 0 <= size <= 16
+
+  u16.wrap((word >> start) & mask(size))
+}
+
+pub spec fn field(bytes: [u8], position: Int, size: Int) -> u16 {
+  opaque
+
+  require 0 <= position, 0 <= size <= 16
+
+  at = position / 8
+  word = u64(byte_at(bytes, at))
+    | (u64(byte_at(bytes, at + 1)) <<% 8)
+    | (u64(byte_at(bytes, at + 2)) <<% 16)
+  part(word, position % 8, size)
+}
+
+// Whether some bits of a row, from a position on, are the lowest of a word.
+pub spec fn holds(bytes: [u8], position: Int, word: u64, size: Int) -> Bool {
+  every at in position..position + size { bit(bytes, at) == has_bit(word, at - position) }
+}
+
+pub proof fn part_has_bits(word: u64, start: Int, size: Int) {
+  require 0 <= start < 64, 0 <= size <= 16
+  claim every k in 0..64 {
+    has_bit(part(word, start, size), k) == (k < size and has_bit(word, start + k))
+  } by bits
+}
+
+pub proof fn same_bits(a: u16, b: u16) {
+  require every k in 0..16 { has_bit(a, k) == has_bit(b, k) }
+  claim a == b by bits
+}
+
+proof fn joined_bytes(a: u8, b: u8, c: u8) {
+  claim every k in 0..24 {
+    has_bit(u64(a) | (u64(b) <<% 8) | (u64(c) <<% 16), k)
+      == has_bit(if k < 8 { a } else if k < 16 { b } else { c }, k % 8)
+  } by bits
+}
+
+pub proof fn field_has_bits(bytes: [u8], position: Int, size: Int) {
+  require 0 <= position, 0 <= size <= 16
+  claim every k in 0..16 {
+    has_bit(field(bytes, position, size), k) == (k < size and bit(bytes, position + k))
+  }
+
+  at = position / 8
+  (a, b, c) = (byte_at(bytes, at), byte_at(bytes, at + 1), byte_at(bytes, at + 2))
+  word = u64(a) | (u64(b) <<% 8) | (u64(c) <<% 16)
+  joined_bytes(a, b, c)
+  prove every k in 0..24 { has_bit(word, k) == bit(bytes, 8 * at + k) }
+  part_has_bits(word, position % 8, size)
+  unfold field(bytes, position, size)
+}
+
+pub proof fn field_is_part(bytes: [u8], position: Int, word: u64, start: Int, size: Int) {
+  require 0 <= position, 0 <= start < 64, 0 <= size <= 16
+  require every k in 0..size { bit(bytes, position + k) == has_bit(word, start + k) }
+  claim field(bytes, position, size) == part(word, start, size)
+
+  field_has_bits(bytes, position, size)
+  part_has_bits(word, start, size)
+  same_bits(field(bytes, position, size), part(word, start, size))
+}
+
+pub proof fn same_field(a: [u8], a_position: Int, b: [u8], b_position: Int, size: Int) {
+  require 0 <= a_position, 0 <= b_position, 0 <= size <= 16
+  require every k in 0..size { bit(a, a_position + k) == bit(b, b_position + k) }
+  claim field(a, a_position, size) == field(b, b_position, size)
+
+  field_has_bits(a, a_position, size)
+  field_has_bits(b, b_position, size)
+  same_bits(field(a, a_position, size), field(b, b_position, size))
+}
+
+proof fn byte_has_bits(word: u64) {
+  claim every k in 0..64 { has_bit(word, k) == has_bit(byte_of(word, k / 8), k % 8) } by bits
+}
+
+pub proof fn load64_holds(bytes: [u8], at: Int) {
+  require 0 <= at, at + 8 <= bytes.size
+  claim holds(bytes, 8 * at, bytes.load_le64(at), 64)
+
+  loaded_word_has_bytes(bytes, at)
+  byte_has_bits(bytes.load_le64(at))
+}
+
+pub proof fn load32_holds(bytes: [u8], at: Int) {
+  require 0 <= at, at + 4 <= bytes.size
+  claim holds(bytes, 8 * at, bytes.load_le32(at), 32)
+  prove every k in 0..4 { byte_of(bytes.load_le32(at), k) == bytes[at + k] }
+
+  byte_has_bits(bytes.load_le32(at))
+}
+
+// Whether two rows have the same bits, apart from those in a range.
+pub spec fn same_outside(a: [u8], b: [u8], from: Int, to: Int) -> Bool {
+  a.size == b.size and every at in 0..8 * a.size { from <= at < to or bit(a, at) == bit(b, at) }
+}
+
+pub proof fn store32_holds(before: [u8], after: [u8], at: Int, word: u32) {
+  require 0 <= at, at + 4 <= after.size, before.size == after.size, after.load_le32(at) == word
+  require every k in 0..after.size { at <= k < at + 4 or after[k] == before[k] }
+  claim holds(after, 8 * at, word, 32) and same_outside(before, after, 8 * at, 8 * at + 32)
+
+  load32_holds(after, at)
+}
