@@ -126,3 +126,32 @@ pub proof fn store32_holds(before: [u8], after: [u8], at: Int, word: u32) {
 
   load32_holds(after, at)
 }
+
+pub proof fn store64_holds(before: [u8], after: [u8], at: Int, word: u64) {
+  require 0 <= at, at + 8 <= after.size, before.size == after.size, after.load_le64(at) == word
+  require every k in 0..after.size { at <= k < at + 8 or after[k] == before[k] }
+  claim holds(after, 8 * at, word, 64) and same_outside(before, after, 8 * at, 8 * at + 64)
+
+  load64_holds(after, at)
+}
+
+// Bytes that are the same have the same fields.
+pub proof fn same_fields(a: [u8], a_start: Int, b: [u8], b_start: Int, width: Int, count: Int) {
+  require 0 <= a_start, 0 <= b_start, 1 <= width <= 16, 0 <= count
+  require every at in 0..(count * width + 7) / 8 {
+    byte_at(a, a_start + at) == byte_at(b, b_start + at)
+  }
+
+  claim every n in 0..count {
+    field(a, 8 * a_start + n * width, width) == field(b, 8 * b_start + n * width, width)
+  } by {
+    prove n * width + width <= count * width
+    prove every k in 0..width {
+      bit(a, 8 * a_start + n * width + k) == bit(b, 8 * b_start + n * width + k)
+    } by {
+      prove byte_at(a, a_start + (n * width + k) / 8) == byte_at(b, b_start + (n * width + k) / 8)
+    }
+
+    same_field(a, 8 * a_start + n * width, b, 8 * b_start + n * width, width)
+  }
+}

@@ -3,6 +3,10 @@
 // A group is eight entries side by side. It takes exactly `width` bytes, so it starts on a byte and
 // fits in a word. A tile is four groups, which unpack to one vector.
 
+part proofs/blocks
+
+import ./bits { field }
+
 pub const tile_size = 32
 pub const block_size = 4096
 const group_count = block_size / 8
@@ -17,25 +21,57 @@ pub type Block = [u8; block_size]
 // whose bits aren't set in `lanes` come out as 0.
 pub simd fn unpack(packed: [u8], width: NarrowWidth, lanes: u32, edit entries: [u8]) {
   require entries.size % tile_size == 0, packed.size >= entries.size / 8 * width + 8
+  claim every at in 0..entries.size { entries[at] == unpacked(packed, width, lanes, at) }
 
   // A whole block is part of a pass over the array, so the bytes after it are wanted next.
   prefetch_distance = if entries.size == block_size { 2048 } else { 0 }
   var wanted = [u64(0); 4]
   for k in 0..4 { wanted[k] = spread(u64(lanes) >> (8 * k), 1) * 0xff }
   for tile in 0..entries.size / tile_size {
+    invariant every at in 0..tile * tile_size { entries[at] == unpacked(packed, width, lanes, at) }
+
     packed.prefetch(4 * tile * width + prefetch_distance)
     var row = [u64(0); 4]
     for k in 0..4 { row[k] = packed.load_le64((4 * tile + k) * width) }
     for k in 0..4 { row[k] = spread(row[k], width) & wanted[k] }
-    for k in 0..4 { entries.store_le64(tile * tile_size + 8 * k, row[k]) }
+    prove every k in 0..4 { is_unpacked(row[k], packed, width, lanes, 4 * tile + k) } by {
+      group_unpacks(packed, width, lanes, 4 * tile + k)
+    }
+
+    for k in 0..4 {
+      invariant every at in 0..tile * tile_size + 8 * k {
+        entries[at] == unpacked(packed, width, lanes, at)
+      }
+
+      entries.store_le64(tile * tile_size + 8 * k, row[k])
+      proof loaded_word_has_bytes(entries, tile * tile_size + 8 * k)
+    }
   }
+}
+
+pub spec fn unpacked(packed: [u8], width: NarrowWidth, lanes: u32, at: Int) -> u16 {
+  require 0 <= at
+
+  if has_bit(lanes, at % tile_size) { field(packed, at * width, width) } else { 0 }
 }
 
 // Packs a block's entries into its first bytes.
 pub simd fn pack(edit block: Block, width: NarrowWidth) {
+  claim every at in 0..block_size { field(block, at * width, width) == (old block)[at] }
+
   var seen: u64 = 0
   for group in 0..group_count {
+    invariant every at in 8 * group..block_size { block[at] == (old block)[at] }
+    invariant every done in 0..group {
+      block.load_le64(8 * done) == squeeze((old block).load_le64(8 * done), width)
+    }
+
+    invariant if fits(seen, width) {
+      every done in 0..group { fits((old block).load_le64(8 * done), width) }
+    }
+
     bytes = block.load_le64(8 * group)
+    proof both_fit(seen, bytes, width)
     seen |= bytes
     block.store_le64(8 * group, squeeze(bytes, width))
   }
@@ -44,11 +80,23 @@ pub simd fn pack(edit block: Block, width: NarrowWidth) {
     panic("a value is too wide for its array")
   }
 
-  for group in 0..group_count { block.store_le64(group * width, block.load_le64(8 * group)) }
+  spec squeezed = block
+  for group in 0..group_count {
+    invariant every at in 8 * group..block_size { block[at] == squeezed[at] }
+    invariant every at in 0..8 * group { field(block, at * width, width) == (old block)[at] }
+
+    spec before = block
+    prove block.load_le64(8 * group) == squeezed.load_le64(8 * group)
+    block.store_le64(group * width, block.load_le64(8 * group))
+    proof group_packs(old block, before, block, width, group)
+  }
 }
 
 // Replaces each entry with its item in a table. A short table is read by shuffles, 32 at a time.
 pub simd fn convert(edit block: Block, width: NarrowWidth, table: [u8; 256]) {
+  proved require every entry in block { entry <= bits.mask(width) }
+  claim every at in 0..block_size { block[at] == table[(old block)[at]] }
+
   match width {
     1..=4 => convert_by_first<16>(edit block, table)
     5 => convert_by_first<32>(edit block, table)
@@ -59,6 +107,9 @@ pub simd fn convert(edit block: Block, width: NarrowWidth, table: [u8; 256]) {
 
 // Unpacked entries are below `n` already. The mask only lets the compiler see that.
 inline fn convert_by_first<n>(edit block: Block, table: [u8; 256]) {
+  proved require n is 16 | 32 | 64, every entry in block { entry < n }
+  claim every at in 0..block_size { block[at] == table[(old block)[at]] }
+
   var short = [u8(0); n]
   for k in 0..n { short[k] = table[k] }
   for at in 0..block_size { block[at] = short[block[at] & u8(n - 1)] }
@@ -67,17 +118,28 @@ inline fn convert_by_first<n>(edit block: Block, table: [u8; 256]) {
 // Stores each entry's item in a table. A stretch that needs only the first 32 reads them by
 // shuffles.
 pub simd fn look_up(block: Block, table: [u32; 256], edit items: [u32; block_size]) {
+  claim every at in 0..block_size { items[at] == table[block[at]] }
+
   var short = [u32(0); 32]
   for k in 0..32 { short[k] = table[k] }
   for start in 0..block_size by 256 {
+    invariant every at in 0..start { items[at] == table[block[at]] }
+
     var seen: u8 = 0
-    for k in 0..256 { seen |= block[start + k] }
+    for k in 0..256 {
+      invariant every at in start..start + k { block[at] <= seen }
+
+      seen |= block[start + k]
+    }
+
     if seen >= 32 {
       for at in start..start + 256 { items[at] = table[block[at]] }
       continue
     }
 
     for at in start..start + 256 by 16 {
+      invariant every done in 0..at { items[done] == table[block[done]] }
+
       var row = [u32(0); 16]
       for k in 0..16 { row[k] = block[at + k] }
       for k in 0..16 { row[k] = short[row[k] & 31] }
