@@ -35,6 +35,17 @@ pub spec fn field(bytes: [u8], position: Int, size: Int) -> u16 {
   part(word, position % 8, size)
 }
 
+// The first few fields, when they all have one width.
+pub spec fn fields(bytes: [u8], width: Int, count: Int) -> List<u16> {
+  opaque
+
+  require 1 <= width <= 16, count >= 0
+  claim result.size == count
+  claim every at in 0..count { result[at] == field(bytes, at * width, width) }
+
+  range_list(0, count).map(at => field(bytes, at * width, width))
+}
+
 // Whether some bits of a row, from a position on, are the lowest of a word.
 pub spec fn holds(bytes: [u8], position: Int, word: u64, size: Int) -> Bool {
   every at in position..position + size { bit(bytes, at) == has_bit(word, at - position) }
@@ -153,5 +164,22 @@ pub proof fn same_fields(a: [u8], a_start: Int, b: [u8], b_start: Int, width: In
     }
 
     same_field(a, 8 * a_start + n * width, b, 8 * b_start + n * width, width)
+  }
+}
+
+pub proof fn part_of_shifted(word: u64, shift: Int, start: Int, size: Int) {
+  require 0 <= shift, 0 <= start, shift + start < 64, 0 <= size <= 16
+  claim part(word >> shift, start, size) == part(word, shift + start, size) by bits
+}
+
+// A word that's held from the start of a field on has the next few fields.
+pub proof fn held_fields(bytes: [u8], first: Int, word: u64, width: Int, count: Int) {
+  require 0 <= first, 1 <= width <= 16, count * width <= 64
+  require holds(bytes, first * width, word, count * width)
+  claim every n in first..first + count {
+    field(bytes, n * width, width) == part(word, (n - first) * width, width)
+  } by {
+    prove 0 <= (n - first) * width <= count * width - width
+    field_is_part(bytes, n * width, word, (n - first) * width, width)
   }
 }

@@ -1,7 +1,7 @@
 // Builds a chunk's palette and indices from its materials, which it's given a block at a time.
 import masks
-import ./blocks { block_size, tile_size }
-import ./packed { Packed, entry_count }
+import ./blocks { Block, block_size, tile_size }
+import ./packed { Packed, Packer, entry_count }
 import ./palette { Material, Palette }
 import ./widths
 
@@ -54,16 +54,18 @@ pub fn Builder.finish(take self) -> (Packed, Palette) {
   require @low_bytes.size == entry_count
 
   width = widths.needed(@palette.live_count)
-  indices = if width > 8 {
-    Packed.filled_by(width, at => (u16(@high_bytes[at]) << 8) | @low_bytes[at])
-  } else {
-    Packed.from_blocks(
-      width,
-      (start, edit block) => block.copy_from(@low_bytes[start..start + block_size]),
-    )
+  if width > 8 {
+    wide = Packed.filled_by(width, at => (u16(@high_bytes[at]) << 8) | @low_bytes[at])
+    return (wide, take @palette)
   }
 
-  (indices, take @palette)
+  var packer = Packer.new(width), block: Block = [0; block_size]
+  for start in 0..entry_count by block_size {
+    block.copy_from(@low_bytes[start..start + block_size])
+    packer.add(edit block)
+  }
+
+  (packer.finish(), take @palette)
 }
 
 simd fn is_uniform(materials: [Material; block_size]) -> Bool {

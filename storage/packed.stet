@@ -33,12 +33,7 @@ pub type Packed { pub readonly width: Width, bytes: List<u8> }
 pub spec fn Packed.entries(self) -> List<u16> { entries_of(@bytes, @width) }
 
 spec fn entries_of(bytes: [u8], width: Width) -> List<u16> {
-  opaque
-
-  claim result.size == entry_count
-  claim every at in 0..entry_count { result[at] == field(bytes, at * width, width) }
-
-  range_list(0, entry_count).map(at => field(bytes, at * width, width))
+  bits.fields(bytes, width, entry_count)
 }
 
 pub fn Packed.zeros(width: Width) -> Packed {
@@ -51,36 +46,71 @@ pub fn Packed.zeros(width: Width) -> Packed {
 }
 
 pub fn Packed.filled_by(width: Width, value_at: fn(Offset) -> u16) -> Packed {
+  claim result.width == width
+  claim every at in 0..entry_count { result.entries()[at] == value_at(at) }
+
   Packed.from_quads(width, at => quad_of(width, k => value_at(at + k)))
 }
 
-// Builds an array of up to eight bits from its blocks, which `fill` is asked for in order.
-pub fn Packed.from_blocks(width: NarrowWidth, fill: fn(Offset, edit Block)) -> Packed {
-  var bytes = List<u8>(), block: Block = [0; block_size]
-  bytes.reserve_exact(width * (entry_count / 8) + padding)
-  for start in 0..entry_count by block_size {
-    fill(start, edit block)
-    blocks.pack(edit block, width)
-    bytes.extend(block[..block_size / 8 * width])
-  }
+// Builds an array of up to eight bits from its blocks, which it's given in order.
+pub type Packer { pub readonly width: NarrowWidth, bytes: List<u8>, count: Size }
+  claim @count % 8 == 0 and @bytes.size == @count / 8 * @width
 
-  bytes.grow_by(padding, 0)
-  Packed { width, bytes }
+pub spec fn Packer.entries(self) -> List<u16> { bits.fields(@bytes, @width, @count) }
+
+pub fn Packer.new(width: NarrowWidth) -> Packer {
+  claim result.width == width and result.entries() == []
+
+  var bytes = List<u8>()
+  bytes.reserve_exact(width * (entry_count / 8) + padding)
+  Packer { width, bytes, count: 0 }
+}
+
+// This uses the block as scratch space.
+pub fn Packer.add(edit self, edit block: Block) {
+  claim @width == old @width
+  claim @entries() == (old self).entries() + (old block).map(entry => u16(entry))
+
+  blocks.pack(edit block, @width)
+  @bytes.extend(block[..block_size / 8 * @width])
+  @count += block_size
+  proof packed_blocks_join(old @bytes, block, @width, old @count)
+}
+
+pub fn Packer.finish(take self) -> Packed {
+  require @count == entry_count
+  claim result.width == old @width and result.entries() == (old self).entries()
+
+  @bytes.grow_by(padding, 0)
+  proof bits.same_fields(old @bytes, 0, @bytes, 0, @width, entry_count)
+  Packed { width: @width, bytes: take @bytes }
 }
 
 // Unpacks a block of entries, from an array of up to eight bits.
 fn Packed.unpack(self, start: Offset, edit block: Block) {
   require start % block_size == 0
+  claim every at in 0..block_size { block[at] == @entries()[start + at] }
 
   blocks.unpack(@bytes[start / 8 * @width..], @width, u32.max_value(), edit block)
+  proof tiles_start_on_a_byte(@bytes, @width, start / tile_size, block_size)
+  prove every lane in 0..32 { has_bit(u32.max_value(), lane) }
+}
+
+// Whether this is an entry's item in a table. Nothing is promised for an entry past the table's
+// end.
+pub spec fn is_item<T: Exact>(item: T, table: [T], entry: u16) -> Bool {
+  entry >= table.size or identical(item, table[entry])
 }
 
 // For each entry in a block, stores its item in a table.
 pub fn Packed.look_up(self, start: Offset, table: [u32], edit items: [u32; block_size]) {
   require start % block_size == 0, table.size <= 1 << @width
+  claim every at in 0..block_size { is_item(items[at], table, @entries()[start + at]) }
 
   if @width > 8 {
     for at in 0..block_size by 4 {
+      invariant every done in 0..at { is_item(items[done], table, @entries()[start + done]) }
+
       quad = @quad_at(start + at)
       for k in 0..4 { items[at + k] = table[entry_of(quad, k, @width)] }
     }
@@ -96,6 +126,9 @@ pub fn Packed.look_up(self, start: Offset, table: [u32], edit items: [u32; block
 
 // Returns an array of another width, in which each entry is replaced with its item in a table.
 pub fn Packed.repacked(self, width: Width, table: [u16]) -> Packed {
+  claim result.width == width
+  claim every at in 0..entry_count { is_item(result.entries()[at], table, @entries()[at]) }
+
   if max(width, @width) > 8 {
     return Packed.from_quads(width, at => {
       quad = @quad_at(at)
@@ -105,37 +138,70 @@ pub fn Packed.repacked(self, width: Width, table: [u16]) -> Packed {
 
   var narrow_table = [u8(0); 256], changes_entries = false
   for entry, value in table.first_items(1 << @width) {
+    invariant every done in 0..entry {
+      narrow_table[done] == table[done] and (changes_entries or table[done] == done)
+    }
+
     narrow_table[entry] = u8(value)
     if value != entry { changes_entries = true }
   }
 
-  Packed.from_blocks(width, (start, edit block) => {
+  var packer = Packer.new(width), block: Block = [0; block_size]
+  proof entries_fit(@bytes, @width)
+  for start in 0..entry_count by block_size {
+    invariant packer.width == width and packer.entries().size == start
+    invariant every at in 0..start { is_item(packer.entries()[at], table, @entries()[at]) }
+
     @unpack(start, edit block)
     if changes_entries { blocks.convert(edit block, @width, narrow_table) }
-  })
+    prove every at in 0..block_size { is_item(u16(block[at]), table, @entries()[start + at]) }
+    packer.add(edit block)
+  }
+
+  packer.finish()
 }
 
 // A quad is four entries side by side. One always fits in a word, so bulk work moves entries a quad
 // at a time if they're too wide for the vector code.
 inline fn quad_of(width: Width, value: fn(Int) -> u16) -> u64 {
+  claim is_quad(result, width)
+  claim every k in 0..4 { bits.part(result, k * width, width) == value(k) }
+
   (a, b, c, d) = (u64(value(0)), u64(value(1)), u64(value(2)), u64(value(3)))
   if (a | b | c | d) > low_bits(width) { panic("a value is too wide for its array") }
+  proof quad_has_parts(a, b, c, d, width)
   a | (b <<% width) | ((c | (d <<% width)) <<% (2 * width))
 }
 
 inline fn entry_of(quad: u64, k: Int, width: Width) -> u16 {
+  claim result == bits.part(quad, k * width, width)
+
   u16((quad >> (k * width)) & low_bits(width))
 }
 
 inline fn Packed.from_quads(width: Width, quad_at: fn(Offset) -> u64) -> Packed {
+  proved require every n in 0..entry_count / 4 { is_quad(quad_at(4 * n), width) }
+  claim result.width == width
+  claim every at in 0..entry_count {
+    result.entries()[at] == bits.part(quad_at(at / 4 * 4), at % 4 * width, width)
+  }
+
   var packed = Packed.zeros(width)
   for group in 0..entry_count / 8 {
+    invariant packed.width == width
+    invariant every at in 0..8 * group {
+      packed.entries()[at] == bits.part(quad_at(at / 4 * 4), at % 4 * width, width)
+    }
+
+    spec before = packed.bytes
     (low, high) = (quad_at(8 * group), quad_at(8 * group + 4))
     packed.bytes.store_le64(group * width, low)
+    spec halfway = packed.bytes
 
     // With an odd width, the two quads share a byte.
     rest = if width % 2 == 0 { high } else { (low >> (4 * width - 4)) | (high << 4) }
     packed.bytes.store_le64(group * width + width / 2, rest)
+    proof quads_pack(before, halfway, packed.bytes, width, group, low, high)
   }
 
   packed
@@ -283,7 +349,11 @@ pub fn Packed.byte_size(self) -> Size { @bytes.size }
 
 // Returns a word that starts with a quad. Any bits above that are junk.
 inline fn Packed.quad_at(self, at: Offset) -> u64 {
+  proved require at % 4 == 0
+  claim every k in 0..4 { bits.part(result, k * @width, @width) == @entries()[at + k] }
+
   (byte, shift) = locate(at, @width)
+  proof quad_is_in_word(@bytes, @width, at)
   @bytes.load_le64(byte) >> shift
 }
 

@@ -48,3 +48,112 @@ proof fn one_entry_changes(before: [u8], after: [u8], width: Width, at: Offset, 
     bits.same_field(after, other * width, before, other * width, width)
   }
 }
+
+proof fn entries_fit(bytes: [u8], width: Width) {
+  claim every at in 0..entry_count { entries_of(bytes, width)[at] <= bits.mask(width) } by {
+    unfold field(bytes, at * width, width)
+  }
+}
+
+proof fn tiles_start_on_a_byte(bytes: [u8], width: Width, tile: Size, count: Size) {
+  require bytes.size == width * (entry_count / 8) + padding, tile * tile_size + count <= entry_count
+  claim every at in 0..count {
+    field(bytes[4 * tile * width..], at * width, width)
+      == entries_of(bytes, width)[tile * tile_size + at]
+  }
+
+  bits.same_fields(bytes[4 * tile * width..], 0, bytes, 4 * tile * width, width, count)
+}
+
+proof fn packed_blocks_join(bytes: [u8], block: Block, width: NarrowWidth, count: Size) {
+  require count % 8 == 0, bytes.size == count / 8 * width
+
+  spec joined = bytes + block[..block_size / 8 * width]
+  claim bits.fields(joined, width, count + block_size)
+    == bits.fields(bytes, width, count) + bits.fields(block, width, block_size)
+
+  bits.same_fields(bytes, 0, joined, 0, width, count)
+  bits.same_fields(block, 0, joined, bytes.size, width, block_size)
+  prove every at in count..count + block_size {
+    field(joined, at * width, width) == field(block, (at - count) * width, width)
+  } by {
+    prove at * width == 8 * bytes.size + (at - count) * width
+  }
+}
+
+// Whether a word has nothing above its four entries.
+spec fn is_quad(word: u64, width: Width) -> Bool { (word >> (2 * width)) >> (2 * width) == 0 }
+
+proof fn quad_has_parts(a: u64, b: u64, c: u64, d: u64, width: Width) {
+  require (a | b | c | d) <= bits.mask(width)
+
+  spec quad = a | (b <<% width) | ((c | (d <<% width)) <<% (2 * width))
+  claim is_quad(quad, width) by { cases width }
+  claim bits.part(quad, 0, width) == a and bits.part(quad, width, width) == b by { cases width }
+  claim bits.part(quad, 2 * width, width) == c and bits.part(quad, 3 * width, width) == d by {
+    cases width
+  }
+}
+
+proof fn quad_is_in_word(bytes: [u8], width: Width, at: Offset) {
+  require bytes.size == width * (entry_count / 8) + padding, at % 4 == 0
+
+  spec word = bytes.load_le64(at * width / 8)
+  spec shift = at * width % 8
+  claim every k in 0..4 {
+    bits.part(word >> shift, k * width, width) == entries_of(bytes, width)[at + k]
+  } by {
+    prove shift + 4 * width <= 64 by { cases width }
+    prove 0 <= k * width <= 3 * width
+    bits.load64_holds(bytes, at * width / 8)
+    bits.field_is_part(bytes, (at + k) * width, word, shift + k * width, width)
+    bits.part_of_shifted(word, shift, k * width, width)
+  }
+}
+
+proof fn quads_pack(
+  before: [u8],
+  halfway: [u8],
+  after: [u8],
+  width: Width,
+  group: Size,
+  low: u64,
+  high: u64,
+) {
+  spec start = group * width
+  spec rest = if width % 2 == 0 { high } else { (low >> (4 * width - 4)) | (high <<% 4) }
+
+  require group < entry_count / 8,
+    is_quad(low, width),
+    before.size == width * (entry_count / 8) + padding
+  require halfway.size == before.size, after.size == before.size
+  require halfway.load_le64(start) == low, every at in 0..start { halfway[at] == before[at] }
+  require after.load_le64(start + width / 2) == rest,
+    every at in 0..start + width / 2 { after[at] == halfway[at] }
+
+  claim every at in 0..8 * group {
+    entries_of(after, width)[at] == entries_of(before, width)[at]
+  }
+
+  claim every at in 8 * group..8 * group + 8 {
+    entries_of(after, width)[at]
+      == bits.part(if at % 8 < 4 { low } else { high }, at % 4 * width, width)
+  }
+
+  bits.same_fields(before, 0, after, 0, width, 8 * group)
+  bits.load64_holds(halfway, start)
+  bits.load64_holds(after, start + width / 2)
+  quads_share_a_byte(low, high, width)
+  prove holds(after, 8 * start, low, 4 * width)
+  prove holds(after, 8 * start + 4 * width, high, 4 * width)
+  bits.held_fields(after, 8 * group, low, width, 4)
+  bits.held_fields(after, 8 * group + 4, high, width, 4)
+}
+
+proof fn quads_share_a_byte(low: u64, high: u64, width: Width) {
+  require is_quad(low, width)
+  claim every k in 0..64 {
+    has_bit((low >> (4 * width - 4)) | (high <<% 4), k)
+      == if k < 4 { has_bit(low, 4 * width - 4 + k) } else { has_bit(high, k - 4) }
+  } by bits
+}
