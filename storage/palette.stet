@@ -3,6 +3,8 @@
 // A slot dies when its count reaches 0, and dead slots are reused before any new one is made. So
 // every slot's number is below the most materials that there have been since it was compacted.
 
+part proofs/chains
+
 pub type Material = u32
 pub type Slot = u16
 
@@ -20,17 +22,83 @@ pub type Palette {
   pub readonly materials: List<Material>,
   entries: List<Entry>,
   buckets: List<u32>,  // A hash table of the live entries, with a bucket or more for each entry.
-  first_dead: u32,
+  first_dead: Slot,    // This means nothing while every slot is live.
   pub readonly live_count: u32,
+  chains: ProofOnly<Chains>,
 } where materials.size == entries.size
 
+// Returns the live slot that has a material.
+pub spec fn Palette.slot_of(self, material: Material) -> Slot? { @chains.slots.get(material) }
+
+pub spec fn Palette.is_live(self, slot: Slot) -> Bool {
+  slot < @materials.size and @slot_of(@materials[slot]) == slot
+}
+
+pub spec fn Palette.count_at(self, slot: Slot) -> Int {
+  if slot < @entries.size { @entries[slot].count } else { 0 }
+}
+
+// Returns how many voxels are counted for a material.
+pub spec fn Palette.tally(self, material: Material) -> Int {
+  if @slot_of(material) is some(slot) { @count_at(slot) } else { 0 }
+}
+
+// Every method keeps this, but it can't be a claim on the type, as the helpers see half-made edits.
+pub spec fn Palette.is_valid(self) -> Bool {
+  @live_count <= @materials.size <= 1 << 16
+    and @buckets.size <= max(min_buckets, 2 * @entries.size)
+    and every material: Material {
+      if @slot_of(material) is some(slot) {
+        slot < @materials.size and @materials[slot] == material
+      }
+    }
+    and every slot: Slot { @is_live(slot) or @count_at(slot) == 0 }
+    and @is_linked()
+}
+
+// Whether no slot is live with a count of 0, as one may be just after `insert`.
+pub spec fn Palette.is_settled(self) -> Bool {
+  every slot: Slot { @is_live(slot) == (@count_at(slot) > 0) }
+}
+
+// Whether this is an earlier palette, with a slot given to a material that had none.
+pub spec fn Palette.is_extension(self, earlier: Palette, material: Material, slot: Slot) -> Bool {
+  not earlier.is_live(slot)
+    and @live_count == earlier.live_count + 1
+    and @materials.size == max(earlier.materials.size, @live_count)
+    and every other in 0..earlier.materials.size {
+      other == slot or @materials[other] == earlier.materials[other]
+    }
+    and every other: Material {
+      @slot_of(other) == if other == material { some(slot) } else { earlier.slot_of(other) }
+    }
+}
+
+// Whether this has an earlier palette's counts, apart from one slot's.
+pub spec fn Palette.has_added(self, earlier: Palette, slot: Slot, voxels: Int) -> Bool {
+  every other: Slot {
+    @count_at(other) == earlier.count_at(other) + if other == slot { voxels } else { 0 }
+  }
+}
+
+pub spec fn Palette.has_same_slots(self, earlier: Palette) -> Bool {
+  @materials == earlier.materials
+    and @live_count == earlier.live_count
+    and every material: Material { @slot_of(material) == earlier.slot_of(material) }
+}
+
 pub fn Palette.new() -> Palette {
+  claim result.is_valid() and result.materials == []
+
   Palette {
     materials: [],
     entries: [],
     buckets: List.filled(min_buckets, end),
-    first_dead: end,
+    first_dead: 0,
     live_count: 0,
+    chains: proof_only(
+      Chains { slots: SpecMap<Material, Slot>(), homes: [], ranks: [], clock: 0, dead: [] }
+    ),
   }
 }
 
@@ -54,8 +122,15 @@ pub fn Palette.dead_count(self) -> Size { @entries.size - @live_count }
 
 // Returns the slot of a material that's in use.
 pub inline fn Palette.find(self, material: Material) -> Slot? {
+  proved require @is_valid()
+  claim result == @slot_of(material)
+
   var link = @buckets[@bucket_of(material)]
+  spec home = home_of(material, @buckets.size)
   while link != end {
+    invariant link == end or @chains.is_in(link, home)
+    invariant if @slot_of(material) is some(slot) { @chains.leads_to(link, slot) }
+
     if @materials[link] == material { return u16(link) }
     link = @entries[link].next
   }
@@ -66,6 +141,13 @@ pub inline fn Palette.find(self, material: Material) -> Slot? {
 // Counts more voxels of a material, and returns its slot, which it's given if it had none.
 pub inline fn Palette.acquire(edit self, material: Material, voxels: u32) -> Slot {
   require voxels > 0
+  proved require @is_valid()
+  claim @is_valid() and @slot_of(material) == result and @has_added(old self, result, voxels)
+  claim if (old self).slot_of(material) is none {
+    @is_extension(old self, material, result)
+  } else {
+    @has_same_slots(old self)
+  }
 
   slot = @find(material) else return @insert(material, voxels)
   @retain(slot, voxels)
@@ -74,12 +156,23 @@ pub inline fn Palette.acquire(edit self, material: Material, voxels: u32) -> Slo
 
 // Counts more voxels in a live slot.
 pub inline fn Palette.retain(edit self, slot: Slot, voxels: u32 = 1) {
+  proved require @is_valid() and @is_live(slot)
+  claim @is_valid() and @has_same_slots(old self) and @has_added(old self, slot, voxels)
+
   @entries[slot].count += voxels
 }
 
 // Counts fewer voxels in a slot, and returns whether it died.
 pub inline fn Palette.release(edit self, slot: Slot, voxels: u32 = 1) -> ignorable Bool {
   require voxels > 0
+  proved require @is_valid()
+  claim @is_valid() and (old self).is_live(slot) and @has_added(old self, slot, -Int(voxels))
+  claim result == (@count_at(slot) == 0) and @live_count == old @live_count - Int(result)
+  claim @materials == old @materials
+  claim every material: Material {
+    @slot_of(material)
+      == if result and material == @materials[slot] { none } else { (old self).slot_of(material) }
+  }
 
   @entries[slot].count -= voxels
   if @entries[slot].count > 0 { return false }
@@ -89,75 +182,197 @@ pub inline fn Palette.release(edit self, slot: Slot, voxels: u32 = 1) -> ignorab
 
 // Returns the count of each material that's in use.
 pub fn Palette.counts(self) -> Map<Material, Size> {
+  proved require @is_valid() and @is_settled()
+  claim every material: Material {
+    (result.get(material) else 0) == @tally(material)
+      and result.has(material) == (@tally(material) > 0)
+  }
+
+  claim result.size == @live_count
+
   var counts = Map<Material, Size>()
   counts.reserve(@live_count)
   for slot, entry in @entries {
+    invariant counts.size == @chains.homes[..slot].count(home => home >= 0)
+    invariant every material: Material {
+      if @slot_of(material) is some(found) and found < slot {
+        counts.has(material) and counts[material] == @count_at(found)
+      } else {
+        not counts.has(material)
+      }
+    }
+
+    prove (entry.count > 0) == @is_live(u16(slot))
     if entry.count > 0 { counts[@materials[slot]] = entry.count }
   }
 
   counts
 }
 
-pub fn Palette.byte_size(self) -> Size { 12 * @entries.size + 4 * @buckets.size }
+pub fn Palette.byte_size(self) -> Size {
+  claim if @is_valid() { result <= 128 + 20 * @materials.size }
+
+  12 * @entries.size + 4 * @buckets.size
+}
 
 // Drops the dead slots, and returns the new number of each old slot. A dead one's is 0.
 pub fn Palette.compact(edit self) -> List<Slot> {
+  proved require @is_valid() and @is_settled()
+  claim @is_valid() and @is_settled() and @materials.size == @live_count == old @live_count
+  claim every material: Material { @tally(material) == (old self).tally(material) }
+  claim result.size == old @materials.size
+  claim every material: Material {
+    if (old self).slot_of(material) is some(slot) { @slot_of(material) == result[slot] }
+  }
+
   previous = replace(edit self, Palette.new())
   @entries.reserve_exact(previous.live_count)
   @materials.reserve_exact(previous.live_count)
-  List.filled_by(previous.entries.size, slot => {
-    count = previous.entries[slot].count
-    if count > 0 { @insert(previous.materials[slot], count) } else { 0 }
-  })
+  var renumbered = List.filled(previous.entries.size, Slot(0))
+  for slot, entry in previous.entries {
+    invariant @is_valid() and renumbered.size == previous.entries.size
+    invariant @materials.size
+      == @live_count
+      == previous.chains.homes[..slot].count(home => home >= 0)
+    invariant every material: Material {
+      if previous.slot_of(material) is some(was) and was < slot {
+        @slot_of(material) == renumbered[was] and @tally(material) == previous.tally(material)
+      } else {
+        @slot_of(material) is none
+      }
+    }
+
+    prove (entry.count > 0) == previous.is_live(u16(slot))
+    if entry.count > 0 {
+      renumbered[slot] = @insert(previous.materials[slot], entry.count)
+    }
+  }
+
+  renumbered
 }
 
 // Gives a slot to a material that has none. If its count starts at 0, the caller has to add to it.
 pub fn Palette.insert(edit self, material: Material, count: u32) -> Slot {
+  proved require @is_valid() and @slot_of(material) is none
+  claim @is_valid()
+    and @is_extension(old self, material, result)
+    and @has_added(old self, result, count)
+
   entry = Entry { count, next: end }
   var slot = @first_dead
-  if slot == end {
+  if @live_count == @entries.size {
     if @entries.size == @buckets.size { @double_buckets() }
-    slot = u32(@entries.size)
+    slot = u16(@entries.size)
     @entries.push(entry)
     @materials.push(material)
+    @chains =
+      proof_only(Chains { ..@chains, homes: @chains.homes + [-1], ranks: @chains.ranks + [0] })
   } else {
-    @first_dead = @entries[slot].next
+    @first_dead = u16(@entries[slot].next)
     @entries[slot] = entry
     @materials[slot] = material
+    @chains = proof_only(Chains { ..@chains, dead: @chains.dead[..@chains.dead.size - 1] })
   }
 
-  @link(u16(slot))
+  @link(slot)
   @live_count += 1
-  u16(slot)
+  @chains = proof_only(Chains { ..@chains, slots: @chains.slots.with_entry(material, slot) })
+  slot
 }
 
 // Moves a slot from its bucket's chain to the chain of dead slots.
 fn Palette.retire(edit self, slot: Slot) {
+  proved require @is_valid() and @is_live(slot) and @count_at(slot) == 0
+  claim @is_valid() and @has_added(old self, slot, 0) and @live_count == old @live_count - 1
+  claim @materials == old @materials
+    and @chains.slots == (old @chains).slots.without(@materials[slot])
+
   @redirect(@bucket_of(@materials[slot]), slot, @entries[slot].next)
   @entries[slot].next = replace(edit @first_dead, slot)
   @live_count -= 1
+  @chains = proof_only(
+    Chains {
+      ..@chains,
+      slots: @chains.slots.without(@materials[slot]),
+      homes: @chains.homes.with_item_at(slot, -1),
+      dead: @chains.dead + [slot],
+    }
+  )
+  proof unlinking_keeps_order(
+    old @entries,
+    old @buckets,
+    old @chains,
+    @entries,
+    @buckets,
+    @chains,
+    slot,
+  )
 }
 
 fn Palette.double_buckets(edit self) {
-  require @first_dead == end
+  require @live_count == @entries.size, @entries.size == @buckets.size
+  proved require @is_valid()
+  claim @is_valid() and @has_same_slots(old self) and @has_added(old self, 0, 0)
+  claim @buckets.size == 2 * old @buckets.size
 
+  prove every home in @chains.homes { home >= 0 }
   @buckets = List.filled(2 * @buckets.size, end)
-  for slot in 0..@entries.size { @link(u16(slot)) }
+  @chains = proof_only(Chains { ..@chains, homes: @chains.homes.map(_ => -1) })
+  for slot in 0..@entries.size {
+    invariant is_chained(@entries, @buckets, @chains) and @buckets.size == 2 * old @buckets.size
+    invariant @has_same_slots(old self) and @has_added(old self, 0, 0) and @chains.dead == []
+    invariant every other, home in @chains.homes {
+      home == if other < slot { home_of(@materials[other], @buckets.size) } else { -1 }
+    }
+
+    @link(u16(slot))
+  }
+
+  prove every home in @chains.homes { home >= 0 }
 }
 
 // A slot goes at the end of its chain, so that a chunk's long-lived materials are found first.
 fn Palette.link(edit self, slot: Slot) {
+  proved require is_chained(@entries, @buckets, @chains)
+    and slot < @entries.size
+    and @chains.homes[slot] == -1
+  claim is_chained(@entries, @buckets, @chains) and @buckets.size == old @buckets.size
+  claim @materials == old @materials
+    and @live_count == old @live_count
+    and @first_dead == old @first_dead
+  claim @chains == (old @chains).with_last(slot, home_of(@materials[slot], @buckets.size))
+  claim every other, entry in @entries {
+    entry.count == (old @entries)[other].count
+      and (@chains.homes[other] >= 0 or entry.next == (old @entries)[other].next)
+  }
+
   @entries[slot].next = end
+  spec unlinked = @entries
   @redirect(@bucket_of(@materials[slot]), end, slot)
+  spec home = home_of(@materials[slot], @buckets.size)
+  proof linking_keeps_order(unlinked, old @buckets, @chains, @entries, @buckets, slot, home)
+  @chains = proof_only(@chains.with_last(slot, home))
 }
 
 // Changes the link in a bucket's chain that leads to `from`.
 fn Palette.redirect(edit self, bucket: Int, from: u32, to: u32) {
+  proved require is_chained(@entries, @buckets, @chains) and 0 <= bucket < @buckets.size
+  claim is_redirected(old @entries, old @buckets, @chains, @entries, @buckets, bucket, from, to)
+  claim @materials == old @materials
+    and @live_count == old @live_count
+    and @first_dead == old @first_dead
+    and @chains == old @chains
+
   var link = @buckets[bucket]
   if link == from {
     @buckets[bucket] = to
   } else {
-    while @entries[link].next != from { link = @entries[link].next }
+    while @entries[link].next != from {
+      invariant link == end or @chains.is_in(link, bucket)
+
+      link = @entries[link].next
+    }
+
     @entries[link].next = to
   }
 }
@@ -165,6 +380,9 @@ fn Palette.redirect(edit self, bucket: Int, from: u32, to: u32) {
 // Fibonacci hashing, which spreads consecutive identifiers evenly. Without the fold, those that
 // differ only in their high half would cluster.
 inline fn Palette.bucket_of(self, material: Material) -> Int {
+  proved require @buckets.size > 0
+  claim result == home_of(material, @buckets.size)
+
   folded = material ^ (material >> 16)
   Int((u64(folded) *% 0x9e37_79b9_7f4a_7c15).mul_high(u64(@buckets.size)))
 }
