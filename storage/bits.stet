@@ -183,3 +183,11 @@ pub proof fn held_fields(bytes: [u8], first: Int, word: u64, width: Int, count: 
     field_is_part(bytes, n * width, word, (n - first) * width, width)
   }
 }
+
+pub proof fn or_has_bits(a: u32, b: u32) {
+  claim every k in 0..32 { has_bit(a | b, k) == (has_bit(a, k) or has_bit(b, k)) } by bits
+}
+
+pub proof fn and_has_bits(a: u32, b: u32) {
+  claim every k in 0..32 { has_bit(a & b, k) == (has_bit(a, k) and has_bit(b, k)) } by bits
+}

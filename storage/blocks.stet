@@ -218,5 +218,7 @@ pub inline fn low_bits(count: Int) -> u64 { (u64(1) << count) - 1 }
 
 // Returns the bits from start up to end, leaving out any that aren't among the lowest 32.
 pub inline fn bits_between(start: Int, end: Int) -> u32 {
+  claim every k in 0..32 { has_bit(result, k) == (start <= k < end) } by bits
+
   u32(low_bits(end.clamp(0, 32)) & ~low_bits(start.clamp(0, 32)))
 }

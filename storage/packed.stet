@@ -3,7 +3,7 @@
 // Entry i takes `width` bits from bit i * width on, lowest bit first. A word can be loaded from any
 // byte, so an entry is always inside one, and reading or writing it takes no branch.
 
-part proofs/packed
+part proofs/filling, proofs/packed
 
 import ./bits { bit, field, holds }
 import ./blocks { Block, NarrowWidth, bits_between, block_size, low_bits, tile_size }
@@ -25,6 +25,25 @@ pub data Strip {
 }
 
 pub fn Strip.entry_count(self) -> Int { @tiles * @lanes.count_ones() }
+
+pub spec fn Strip.start(self) -> Int { @first * tile_size }
+
+pub spec fn Strip.end(self) -> Int { (@first + @tiles) * tile_size }
+
+pub spec fn Strip.covers(self, at: Int) -> Bool {
+  @start() <= at < @end() and has_bit(@lanes, at % tile_size)
+}
+
+pub spec fn is_covered(strips: [Strip], at: Int) -> Bool {
+  any strip in strips { strip.covers(at) }
+}
+
+// Whether no strip overlaps another, or goes past an offset.
+pub spec fn are_in_order(strips: [Strip], end: Int) -> Bool {
+  every j in 0..strips.size {
+    strips[j].end() <= end and every i in 0..j { strips[i].end() <= strips[j].start() }
+  }
+}
 
 pub type Packed { pub readonly width: Width, bytes: List<u8> }
   where bytes.size == width * (entry_count / 8) + padding
@@ -242,30 +261,66 @@ pub inline fn Packed.swap(edit self, at: Offset, value: u16) -> u16 {
 // takes the same change all along a strip.
 pub fn Packed.fill(edit self, strips: [Strip], value: u16) {
   require u64(value) <= low_bits(@width)
+  claim @width == old @width
+  claim every at in 0..entry_count {
+    @entries()[at] == if is_covered(strips, at) { value } else { (old self).entries()[at] }
+  }
 
   filled = tile_of(value, @width)
-  for strip in strips {
+  for done, strip in strips {
+    invariant @width == old @width
+    invariant every at in 0..entry_count {
+      @entries()[at]
+        == if is_covered(strips[..done], at) { value } else { (old self).entries()[at] }
+    }
+
     masks = tile_mask(strip.lanes, @width)
+    spec before = @bytes
     for word in 0..@width {
+      invariant @width == old @width
+        and is_filled_to(before, @bytes, @width, strip, masks, filled, word, strip.first)
+
       if masks[word] == 0 { continue }
       (kept, added) = (~masks[word], masks[word] & filled[word])
       for tile in strip.first..strip.first + strip.tiles {
+        invariant @width == old @width
+          and is_filled_to(before, @bytes, @width, strip, masks, filled, word, tile)
+
         byte = 4 * (tile * @width + word)
+        spec earlier = @bytes
         @bytes.store_le32(byte, (@bytes.load_le32(byte) & kept) | added)
+        proof one_word_changes(earlier, @bytes, @width, tile, word)
       }
     }
+
+    proof words_fill_strip(before, @bytes, @width, strip, masks, filled, value)
   }
 }
 
 // Returns the words of a tile whose entries all have one value.
 fn tile_of(value: u16, width: Width) -> [u32; 16] {
+  proved require value <= bits.mask(width)
+  claim every at in 0..32 * width { bit_in(result, at) == has_bit(value, at % width) }
+
   var words = [u32(0); 16], pending: u64 = 0, pending_bits = 0
+  spec var copies = 0
+  proof zero_has_no_bits()
   for word in 0..width {
+    invariant every at in 0..32 * word { bit_in(words, at) == has_bit(value, at % width) }
+    invariant 0 <= pending_bits < 32 and 32 * word + pending_bits == copies * width
+    invariant repeats(pending, pending_bits, value, width, 32 * word)
+
     while pending_bits < 32 {
+      invariant 0 <= pending_bits < 48 and 32 * word + pending_bits == copies * width
+      invariant repeats(pending, pending_bits, value, width, 32 * word)
+
+      proof one_more_copy(pending, pending_bits, value, width, 32 * word, copies)
       pending |= u64(value) << pending_bits
       pending_bits += width
+      spec copies += 1
     }
 
+    proof halves_have_bits(pending)
     words[word] = u32.wrap(pending)
     pending >>= 32
     pending_bits -= 32
@@ -276,15 +331,34 @@ fn tile_of(value: u16, width: Width) -> [u32; 16] {
 
 // Returns the words of a tile in which some entries have all their bits set.
 inline fn tile_mask(lanes: u32, width: Width) -> [u32; 16] {
+  claim every at in 0..32 * width { bit_in(result, at) == has_bit(lanes, at / width) }
+
   var words = [u32(0); 16], rest = u64(lanes)
+  proof zero_has_no_bits()
   while rest != 0 {
+    invariant rest < 1 << 32 and every lane in 0..32 {
+      if has_bit(rest, lane) { has_bit(lanes, lane) }
+    }
+
+    invariant every at in 0..32 * width {
+      bit_in(words, at) == (has_bit(lanes, at / width) and not has_bit(rest, at / width))
+    }
+
     // Adding its lowest bit to a run of set bits carries to the end of that run.
     carried = rest + (u64(1) << rest.trailing_zeros())
+    proof carry_clears_run(rest)
     (start, end) = (rest.trailing_zeros() * width, carried.trailing_zeros() * width)
+    spec before = words
     for word in start / 32..(end + 31) / 32 {
+      invariant every at in 0..512 {
+        bit_in(words, at) == (bit_in(before, at) or (start <= at < end and at < 32 * word))
+      }
+
+      proof bits.or_has_bits(words[word], bits_between(start - 32 * word, end - 32 * word))
       words[word] |= bits_between(start - 32 * word, end - 32 * word)
     }
 
+    proof lanes_of_range(rest.trailing_zeros(), carried.trailing_zeros(), width)
     rest &= carried
   }
 
