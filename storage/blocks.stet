@@ -148,36 +148,82 @@ pub simd fn look_up(block: Block, table: [u32; 256], edit items: [u32; block_siz
   }
 }
 
-// Calls visit with each value among the entries, and how many have it.
-pub inline fn tally(entries: [u8], visit: fn(u8, u32)) {
+// A value that some entries have, and how many of them do.
+pub data Share { value: u8, count: u16 }
+
+// Returns how many entries have a value, going by some shares.
+pub spec fn total(shares: [Share], value: Int) -> Int {
+  shares.sum(share => if share.value == value { Int(share.count) } else { 0 })
+}
+
+// Stores a share for each value among the entries, and returns how many it stored.
+pub inline fn tally(entries: [u8], edit shares: [Share; 256]) -> Size {
   require entries.size <= block_size, entries.size % tile_size == 0
+  claim result <= 256
+    and every share in shares[..result] { share.count > 0 and entries.has(share.value) }
+  claim every value: u8 { total(shares[..result], value) == entries.count_of(value) }
 
   // There are usually few values, and a vector pass for each is faster than one scalar pass.
-  var value: u8 = 0, uncounted = entries.size
+  var value: u8 = 0, uncounted = entries.size, found: Size = 0
   for _ in 0..max_passes {
+    invariant found <= value and has_shares_below(shares[..found], entries, value)
+    invariant uncounted == entries.count(entry => entry >= value)
+
     (count, gap) = count_and_gap(entries, value)
-    if count > 0 { visit(value, count) }
+    add_share(edit shares, edit found, value, u16(count))
     uncounted -= count
-    if uncounted == 0 { return }
+    proof skipping_loses_none(entries, value, gap)
+    if uncounted == 0 { return found }
     value += gap + 1
   }
 
   var counts = [u16(0); 256]
-  for entry in entries { counts[entry] += 1 }
-  for rest in Int(value)..256 {
-    if counts[rest] > 0 { visit(u8(rest), counts[rest]) }
+  for at, entry in entries {
+    invariant every other: u8 { counts[other] == entries[..at].count_of(other) }
+
+    counts[entry] += 1
   }
+
+  for rest in Int(value)..256 {
+    invariant found <= rest and has_shares_below(shares[..found], entries, rest)
+
+    add_share(edit shares, edit found, u8(rest), counts[rest])
+  }
+
+  found
+}
+
+inline fn add_share(edit shares: [Share; 256], edit found: Size, value: u8, count: u16) {
+  proved require found < 256
+  claim found == old found + Int(count > 0)
+  claim shares[..found]
+    == (old shares)[..old found] + if count > 0 { [Share { value, count }] } else { [] }
+
+  if count == 0 { return }
+  shares[found] = Share { value, count }
+  found += 1
 }
 
 // Returns how many entries have a value, and how many values are skipped before the next one up.
 simd fn count_and_gap(entries: [u8], value: u8) -> (u32, u8) {
   require entries.size <= block_size
+  proved require entries.size % tile_size == 0
+  claim result.0 == entries.count_of(value)
+  claim every entry in entries { entry <= value or entry > Int(value) + result.1 }
 
   // A lane counts to 128 at most. Subtracting wraps the values that are done around to the top.
   var counts = [u8(0); tile_size], gaps = [u8(255); tile_size]
   next = value +% 1
   for tile in 0..entries.size / tile_size {
+    invariant counts.sum() == entries[..tile * tile_size].count_of(value)
+    invariant every lane in 0..tile_size { counts[lane] <= tile }
+    invariant every at in 0..tile * tile_size { gaps[at % tile_size] <= entries[at] -% next }
+
     for k in 0..tile_size {
+      invariant counts.sum() == entries[..tile * tile_size + k].count_of(value)
+      invariant every lane in 0..tile_size { counts[lane] <= tile + Int(lane < k) }
+      invariant every at in 0..tile * tile_size + k { gaps[at % tile_size] <= entries[at] -% next }
+
       entry = entries[tile * tile_size + k]
       counts[k] = counts[k] +% u8(entry == value)
       gaps[k] = min(gaps[k], entry -% next)

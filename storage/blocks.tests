@@ -2,8 +2,9 @@
 test "a tally counts the highest values, however many there are" {
   values = each(1, 2, max_passes - 1, max_passes, max_passes + 1, 255, 256)
   entries = List.filled_by(block_size, at => u8(255 - at % values))
-  var found = List<u8>()
-  tally(entries, (value, count) => found.grow_by(count, value))
+  var found = List<u8>(), shares = [Share { value: 0, count: 0 }; 256]
+  size = tally(entries, edit shares)
+  for share in shares[..size] { found.grow_by(share.count, share.value) }
   expect found == entries.sorted()
 }
 

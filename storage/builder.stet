@@ -1,6 +1,6 @@
 // Builds a chunk's palette and indices from its materials, which it's given a block at a time.
 import masks
-import ./blocks { Block, block_size, tile_size }
+import ./blocks { Block, Share, block_size, tile_size }
 import ./packed { Packed, Packer, entry_count }
 import ./palette { Material, Palette }
 import ./widths
@@ -32,7 +32,7 @@ pub fn Builder.add(edit self, materials: [Material; block_size]) {
   var tile = 0
   while @palette.live_count <= max_compared {
     unknown = find_slots(materials, tile, @palette.materials, edit @low_bytes[start..]) else {
-      blocks.tally(@low_bytes[start..], (slot, voxels) => @palette.retain(slot, voxels))
+      count_slots(@low_bytes[start..], edit @palette)
       return
     }
 
@@ -66,6 +66,12 @@ pub fn Builder.finish(take self) -> (Packed, Palette) {
   }
 
   (packer.finish(), take @palette)
+}
+
+inline fn count_slots(slots: [u8], edit palette: Palette) {
+  var shares = [Share { value: 0, count: 0 }; 256]
+  size = blocks.tally(slots, edit shares)
+  for share in shares[..size] { palette.retain(share.value, share.count) }
 }
 
 simd fn is_uniform(materials: [Material; block_size]) -> Bool {

@@ -383,10 +383,12 @@ pub inline fn Packed.tally(self, strips: [Strip], visit: fn(u16, u32)) {
       done += 1
     }
 
-    blocks.tally(block[..size], (value, count) => {
-      extra = if value == 0 { u32(size - wanted) } else { 0 }
-      if count > extra { visit(value, count - extra) }
-    })
+    var shares = [blocks.Share { value: 0, count: 0 }; 256]
+    found = blocks.tally(block[..size], edit shares)
+    for share in shares[..found] {
+      extra = if share.value == 0 { u32(size - wanted) } else { 0 }
+      if share.count > extra { visit(share.value, share.count - extra) }
+    }
   }
 }
 

@@ -1,4 +1,4 @@
-// Lemmas about packing and unpacking one group of eight entries.
+// Lemmas about packing and unpacking one group of eight entries, and about tallies.
 part of blocks
 
 proof fn spread_has_parts(word: u64, width: NarrowWidth) {
@@ -76,5 +76,21 @@ proof fn group_packs(entries: Block, before: Block, after: Block, width: NarrowW
   prove every at in 8 * group..8 * group + 8 { field(after, at * width, width) == entries[at] } by {
     prove 0 <= (at - 8 * group) * width <= 64 - width
     bits.field_is_part(after, at * width, squeeze(word, width), (at - 8 * group) * width, width)
+  }
+}
+
+spec fn has_shares_below(shares: [Share], entries: [u8], end: Int) -> Bool {
+  every share in shares { share.count > 0 and entries.has(share.value) } and every value: u8 {
+    total(shares, value) == if value < end { entries.count_of(value) } else { 0 }
+  }
+}
+
+proof fn skipping_loses_none(entries: [u8], value: u8, gap: u8) {
+  require every entry in entries { entry <= value or entry > Int(value) + gap }
+
+  spec above = entries.count(entry => entry >= Int(value) + gap + 1)
+  claim entries.count(entry => entry >= value) == entries.count_of(value) + above
+  claim every other: u8 {
+    if other > value and (other <= Int(value) + gap or above == 0) { entries.count_of(other) == 0 }
   }
 }
