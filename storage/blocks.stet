@@ -161,7 +161,9 @@ pub inline fn tally(entries: [u8], edit shares: [Share; 256]) -> Size {
   require entries.size <= block_size, entries.size % tile_size == 0
   claim result <= 256
     and every share in shares[..result] { share.count > 0 and entries.has(share.value) }
-  claim every value: u8 { total(shares[..result], value) == entries.count_of(value) }
+  claim every value: u16 {
+    total(shares[..result], value) == if value < 256 { entries.count_of(u8(value)) } else { 0 }
+  }
 
   // There are usually few values, and a vector pass for each is faster than one scalar pass.
   var value: u8 = 0, uncounted = entries.size, found: Size = 0

@@ -61,6 +61,18 @@ pub spec fn Palette.is_settled(self) -> Bool {
   every slot: Slot { @is_live(slot) == (@count_at(slot) > 0) }
 }
 
+// Whether its counts are a fresh tally of some voxels.
+pub spec fn Palette.is_tally_of(self, voxels: [Material]) -> Bool {
+  @is_valid()
+    and @is_settled()
+    and every material: Material { @tally(material) == voxels.count_of(material) }
+}
+
+// Whether these are the slots of some voxels.
+pub spec fn Palette.has_slots(self, slots: [u16], voxels: [Material]) -> Bool {
+  slots.size == voxels.size and every at in 0..voxels.size { @slot_of(voxels[at]) == slots[at] }
+}
+
 // Whether this is an earlier palette, with a slot given to a material that had none.
 pub spec fn Palette.is_extension(self, earlier: Palette, material: Material, slot: Slot) -> Bool {
   not earlier.is_live(slot)

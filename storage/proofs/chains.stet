@@ -167,3 +167,10 @@ proof fn unlinking_keeps_order(
   )
   claim is_chained(new_entries, new_buckets, new_chains)
 }
+
+pub proof fn Palette.full_has_no_dead(self) {
+  require @is_valid(), @materials.size == @live_count
+  claim every slot in 0..@materials.size { @slot_of(@materials[slot]) == u16(slot) }
+
+  prove every home in @chains.homes { home >= 0 }
+}
