@@ -8,6 +8,7 @@ pub module
 
 import ./storage/blocks { block_size }
 import ./storage/builder { Builder }
+import ./storage/burial
 import ./storage/layout { each_in_block, offset, tile_y }
 import ./storage/pacing { Pacer }
 import ./storage/packed { Offset, Packed, Width }
@@ -83,7 +84,7 @@ pub inline fn Chunk.set(edit self, x: X, y: Y, z: Z, material: Material) -> igno
 // repacks once at most, however many materials it buries.
 pub fn Chunk.fill_box(edit self, corner: (X, Y, Z), opposite: (X, Y, Z), material: Material) {
   strips = layout.strips(corner, opposite)
-  @indices.tally(strips, (old_slot, voxels) => @palette.release(old_slot, voxels))
+  burial.release(edit @palette, @indices, strips)
   slot = @admit(material, u32(strips.sum(strip => strip.entry_count())))
   @indices.fill(strips, slot)
 }

@@ -191,3 +191,13 @@ pub proof fn or_has_bits(a: u32, b: u32) {
 pub proof fn and_has_bits(a: u32, b: u32) {
   claim every k in 0..32 { has_bit(a & b, k) == (has_bit(a, k) and has_bit(b, k)) } by bits
 }
+
+pub proof fn lowest_bit_clears(word: u32) {
+  require word != 0
+
+  spec lowest = word.trailing_zeros()
+  claim lowest < 32 and has_bit(word, lowest) by bits
+  claim every k in 0..32 {
+    has_bit(word & (word -% 1), k) == (has_bit(word, k) and k != lowest)
+  } by bits
+}

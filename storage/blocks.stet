@@ -161,6 +161,7 @@ pub inline fn tally(entries: [u8], edit shares: [Share; 256]) -> Size {
   require entries.size <= block_size, entries.size % tile_size == 0
   claim result <= 256
     and every share in shares[..result] { share.count > 0 and entries.has(share.value) }
+  claim every at in 0..result { shares[at].value >= at }
   claim every value: u16 {
     total(shares[..result], value) == if value < 256 { entries.count_of(u8(value)) } else { 0 }
   }

@@ -365,58 +365,29 @@ inline fn tile_mask(lanes: u32, width: Width) -> [u32; 16] {
   words
 }
 
-// Calls visit with values and counts that add up to the strips' entries. A value may come again.
-pub inline fn Packed.tally(self, strips: [Strip], visit: fn(u16, u32)) {
-  is_tiny = strips.sum(strip => strip.entry_count()) <= 16
-  if @width > 8 or is_tiny { return @tally_runs(strips, visit) }
-
-  var block: Block = [0; block_size], done = 0
-  while done < strips.size {
-    // Unpack as many strips as fit. The entries outside their lanes make extra zeros.
-    var size = 0, wanted = 0
-    while done < strips.size and size + strips[done].tiles * tile_size <= block_size {
-      strip = strips[done]
-      end = size + strip.tiles * tile_size
-      blocks.unpack(@bytes[4 * strip.first * @width..], @width, strip.lanes, edit block[size..end])
-      size = end
-      wanted += strip.entry_count()
-      done += 1
-    }
-
-    var shares = [blocks.Share { value: 0, count: 0 }; 256]
-    found = blocks.tally(block[..size], edit shares)
-    for share in shares[..found] {
-      extra = if share.value == 0 { u32(size - wanted) } else { 0 }
-      if share.count > extra { visit(share.value, share.count - extra) }
-    }
+// Unpacks a strip's tiles, from an array of up to eight bits. Entries outside its lanes become 0.
+pub inline fn Packed.unpack_strip(self, strip: Strip, edit entries: [u8]) {
+  proved require entries.size == strip.tiles * tile_size and strip.end() <= entry_count
+  claim every at in 0..entries.size {
+    entries[at]
+      == if has_bit(strip.lanes, at % tile_size) { @entries()[strip.start() + at] } else { 0 }
   }
+
+  blocks.unpack(@bytes[4 * strip.first * @width..], @width, strip.lanes, edit entries)
+  proof tiles_start_on_a_byte(@bytes, @width, strip.first, entries.size)
 }
 
-inline fn Packed.tally_runs(self, strips: [Strip], visit: fn(u16, u32)) {
-  var value: u16 = 0, count: u32 = 0
-  for strip in strips {
-    var copies: u32 = 0
-    for tile in strip.first..strip.first + strip.tiles {
-      // Of several equal tiles in a row, only the last is read.
-      copies += 1
-      if tile + 1 < strip.first + strip.tiles and @tile_bytes(tile) == @tile_bytes(tile + 1) {
-        continue
-      }
-
-      var rest = strip.lanes
-      while rest != 0 {
-        entry = @get(tile * tile_size + rest.trailing_zeros())
-        if entry != value and count > 0 { visit(value, replace(edit count, 0)) }
-        value = entry
-        count += copies
-        rest &= rest - 1
-      }
-
-      copies = 0
+pub inline fn Packed.is_same_as_next(self, tile: Int) -> Bool {
+  proved require 0 <= tile < entry_count / tile_size - 1
+  claim if result {
+    every at in tile * tile_size..(tile + 1) * tile_size {
+      @entries()[at] == @entries()[at + tile_size]
     }
+  } by {
+    same_bytes_make_same_tiles(@bytes, @width, tile)
   }
 
-  if count > 0 { visit(value, count) }
+  @tile_bytes(tile) == @tile_bytes(tile + 1)
 }
 
 inline fn Packed.tile_bytes(self, tile: Int) -> [u8] { @bytes.chunk(tile, 4 * @width) }

@@ -1,3 +1,5 @@
+import ./samples { has, sample, sample_lanes }
+
 test "an entry straddles two words, worked by hand" {
   var packed = Packed.zeros(5)
 
@@ -36,9 +38,6 @@ test "it agrees with a plain list" (width: Width, writes: List<(u8, u16)>) {
   expect List.filled_by(256, at => packed.get(at)) == model
 }
 
-// Scrambles an offset, so that every bit of every entry is tried both ways.
-fn sample(at: Offset, width: Width) -> u16 { u16((u32(at) *% 0x9e37_79b9) >> (32 - width)) }
-
 test "repacking to a wider or narrower array converts every entry" {
   from = each(1..=16)
   to = each(from % 16 + 1, 17 - from)
@@ -57,14 +56,6 @@ test "widening with a table that changes nothing keeps every entry" {
   expect widened == Packed.filled_by(from + 1, at => sample(at, from))
 }
 
-// Every single lane, and then runs of lanes that meet each end of a tile or cross its middle.
-const sample_lanes: List<u32> = List.filled_by(32, lane => u32(1) << lane)
-  + [0xffff_ffff, 0x0000_ff00, 0x3c3c_3c00, 0xe0e0_e0e0, 0x0007_0707, 0x00ff_ff00, 0x5555_5555]
-
-fn Strip.has(self, at: Int) -> Bool {
-  @first <= at / 32 < @first + @tiles and (@lanes >> (at % 32)) & 1 == 1
-}
-
 test "a fill changes its own entries and no others, at every alignment" {
   width = each(1..=16)
   (first, tiles) = each((0, 1), (1, 3), (2045, 3), (2047, 1))
@@ -75,49 +66,7 @@ test "a fill changes its own entries and no others, at every alignment" {
     var packed = copy noisy
     packed.fill([strip], value)
     for at in max(32 * first - 65, 0)..min(32 * (first + tiles) + 65, entry_count) {
-      expect packed.get(at) == if strip.has(at) { value } else { sample(at, width) }
-    }
-  }
-}
-
-// Thirteen strips don't fit in one block, and four are few enough to read singly. Short runs make
-// more values than the vector passes count.
-test "a tally adds up to the entries that it covers" {
-  width = each(1..=16)
-  run_size = each(1, 3, 100)
-  packed = Packed.filled_by(width, at => sample(at / run_size, width))
-  for (skip, strip_count) in [(0, 13), (1, 13), (2, 13), (1, 4)] {
-    strips = List.filled_by(strip_count, n => {
-      Strip { first: n * 2023 / 12, tiles: 2 * n + 1, lanes: sample_lanes[3 * n + skip] }
-    })
-
-    var found = Map<u16, Int>(), expected = Map<u16, Int>()
-    packed.tally(strips, (value, count) => found.get_or_insert(value, 0) += count)
-    for strip in strips {
-      for at in 32 * strip.first..32 * (strip.first + strip.tiles) {
-        if strip.has(at) { expected.increment(packed.get(at)) }
-      }
-    }
-
-    expect found == expected
-  }
-}
-
-// Equal tiles are counted without being read, so the comparison has to see each bit of them.
-test "a tally notices one odd bit among equal tiles" {
-  width = each(1..=16)
-  var packed = Packed.zeros(width)
-  for lane in 0..32 {
-    for value in [u16(1), u16(1) << (width - 1)] {
-      _ = packed.swap(32 + lane, value)
-      for lanes in [u32(1) << lane, u32.max_value()] {
-        var found = Map<u16, Int>()
-        strip = Strip { first: 0, tiles: 3, lanes }
-        packed.tally([strip], (entry, count) => found.get_or_insert(entry, 0) += count)
-        expect found == Map.of_pairs([(u16(0), strip.entry_count() - 1), (value, 1)])
-      }
-
-      _ = packed.swap(32 + lane, 0)
+      expect packed.get(at) == if has(strip, at) { value } else { sample(at, width) }
     }
   }
 }

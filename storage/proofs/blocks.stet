@@ -80,9 +80,11 @@ proof fn group_packs(entries: Block, before: Block, after: Block, width: NarrowW
 }
 
 spec fn has_shares_below(shares: [Share], entries: [u8], end: Int) -> Bool {
-  every share in shares { share.count > 0 and entries.has(share.value) } and every value: u8 {
-    total(shares, value) == if value < end { entries.count_of(value) } else { 0 }
-  }
+  every share in shares { share.count > 0 and entries.has(share.value) }
+    and every at in 0..shares.size { shares[at].value >= at }
+    and every value: u8 {
+      total(shares, value) == if value < end { entries.count_of(value) } else { 0 }
+    }
 }
 
 proof fn skipping_loses_none(entries: [u8], value: u8, gap: u8) {

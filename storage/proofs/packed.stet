@@ -157,3 +157,19 @@ proof fn quads_share_a_byte(low: u64, high: u64, width: Width) {
       == if k < 4 { has_bit(low, 4 * width - 4 + k) } else { has_bit(high, k - 4) }
   } by bits
 }
+
+proof fn same_bytes_make_same_tiles(bytes: [u8], width: Width, tile: Size) {
+  spec start = 4 * tile * width
+
+  require bytes.size == width * (entry_count / 8) + padding, tile < entry_count / tile_size - 1
+  require bytes[start..start + 4 * width] == bytes[start + 4 * width..start + 8 * width]
+
+  claim every at in tile * tile_size..(tile + 1) * tile_size {
+    entries_of(bytes, width)[at] == entries_of(bytes, width)[at + tile_size]
+  } by {
+    prove at * width == 8 * start + (at - tile * tile_size) * width
+    prove (at + tile_size) * width == 8 * (start + 4 * width) + (at - tile * tile_size) * width
+  }
+
+  bits.same_fields(bytes, start, bytes, start + 4 * width, width, tile_size)
+}

@@ -1,0 +1,183 @@
+// Lemmas about counting the entries in a strip's lanes.
+part of burial
+
+// Returns how many items have a value, of those in a range whose lanes are set.
+spec fn among<T: Exact>(items: [T], lanes: u32, from: Int, to: Int, value: T) -> Int {
+  decreases to - from
+  claim result >= 0
+  claim if lanes == 0 { result == 0 }
+
+  if to <= from or to <= 0 { return 0 }
+  is_match =
+    has_bit(lanes, (to - 1) % tile_size) and to <= items.size and identical(items[to - 1], value)
+  among(items, lanes, from, to - 1, value) + Int(is_match)
+}
+
+// Returns how many of the first few offsets have their lanes set.
+spec fn lane_count(lanes: u32, size: Int) -> Int {
+  claim 0 <= result <= max(size, 0)
+
+  if size <= 0 {
+    0
+  } else {
+    lane_count(lanes, size - 1) + Int(has_bit(lanes, (size - 1) % tile_size))
+  }
+}
+
+proof fn tile_has_ones(lanes: u32) {
+  claim lane_count(lanes, 32) == lanes.count_ones()
+
+  prove every size in 0..=32 {
+    lane_count(lanes, size) == (u64(lanes) & bits.mask(size)).count_ones()
+  } by {
+    if size > 0 { one_more_bit(lanes, size - 1) }
+  }
+
+  prove (u64(lanes) & bits.mask(32)).count_ones() == lanes.count_ones() by bits
+}
+
+proof fn one_more_bit(lanes: u32, size: Int) {
+  require 0 <= size < 32
+  claim (u64(lanes) & bits.mask(size + 1)).count_ones()
+    == (u64(lanes) & bits.mask(size)).count_ones() + Int(has_bit(lanes, size)) by bits
+}
+
+proof fn tiles_have_ones(lanes: u32, tiles: Size) {
+  claim lane_count(lanes, tiles * tile_size) == tiles * lanes.count_ones()
+
+  if tiles > 0 {
+    start = (tiles - 1) * tile_size
+    tiles_have_ones(lanes, tiles - 1)
+    tile_has_ones(lanes)
+    prove every size in 0..=tile_size {
+      lane_count(lanes, start + size) == lane_count(lanes, start) + lane_count(lanes, size)
+    }
+  }
+}
+
+// Returns how many unpacked entries have a slot, leaving out some extra zeros.
+spec fn kept(entries: [u8], extra_zeros: Int, slot: Slot) -> Int {
+  if slot > 255 {
+    0
+  } else {
+    entries.count_of(u8(slot)) - if slot == 0 { extra_zeros } else { 0 }
+  }
+}
+
+proof fn unpacked_counts(unpacked: [u8], entries: [u16], lanes: u32, start: Size, slot: Slot) {
+  require start % tile_size == 0, start + unpacked.size <= entries.size
+  require every at in 0..unpacked.size {
+    unpacked[at] == if has_bit(lanes, at % tile_size) { entries[start + at] } else { 0 }
+  }
+
+  claim kept(unpacked, unpacked.size - lane_count(lanes, unpacked.size), slot)
+    == among(entries, lanes, start, start + unpacked.size, slot)
+
+  if unpacked.size > 0 {
+    unpacked_counts(unpacked[..unpacked.size - 1], entries, lanes, start, slot)
+  }
+}
+
+proof fn one_more_strip(
+  before: [u8],
+  unpacked: [u8],
+  extra_zeros: Int,
+  entries: [u16],
+  strips: [Strip],
+  strip: Strip,
+) {
+  require unpacked.size == strip.tiles * tile_size, strip.end() <= entries.size
+  require every at in 0..unpacked.size {
+    unpacked[at]
+      == if has_bit(strip.lanes, at % tile_size) { entries[strip.start() + at] } else { 0 }
+  }
+
+  spec more_zeros = unpacked.size - strip.entry_count()
+  claim 0 <= more_zeros <= unpacked.size
+    and before.count_of(0) + more_zeros <= (before + unpacked).count_of(0)
+  claim every slot: Slot {
+    kept(before + unpacked, extra_zeros + more_zeros, slot) - kept(before, extra_zeros, slot)
+      == buried(entries, strips + [strip], slot) - buried(entries, strips, slot)
+  } by {
+    unpacked_counts(unpacked, entries, strip.lanes, strip.start(), slot)
+  }
+
+  tiles_have_ones(strip.lanes, strip.tiles)
+  unpacked_counts(unpacked, entries, strip.lanes, strip.start(), 0)
+}
+
+// Returns how many of a slot's voxels have been released, or are in the run that's about to be.
+spec fn taken(earlier: Palette, palette: Palette, value: Slot, count: Int, slot: Slot) -> Int {
+  earlier.count_at(slot) - palette.count_at(slot) + if slot == value { count } else { 0 }
+}
+
+// Returns how many entries have a slot, in some copies of a tile's lanes.
+spec fn owed(entries: [u16], lanes: u32, tile: Int, copies: Int, slot: Slot) -> Int {
+  opaque
+
+  claim if lanes == 0 or copies == 0 { result == 0 }
+
+  copies * among(entries, lanes, tile * tile_size, (tile + 1) * tile_size, slot)
+}
+
+proof fn one_more_copy(entries: [u16], strip: Strip, tile: Size, copies: Int) {
+  require strip.first <= tile
+
+  spec start = tile * tile_size
+  claim every slot: Slot {
+    owed(entries, strip.lanes, tile, copies + 1, slot)
+        - owed(entries, strip.lanes, tile, copies, slot)
+      == among(entries, strip.lanes, strip.start(), start + tile_size, slot)
+        - among(entries, strip.lanes, strip.start(), start, slot)
+  } by {
+    among_splits(entries, strip.lanes, strip.start(), start, start + tile_size, slot)
+  }
+}
+
+proof fn among_splits(entries: [u16], lanes: u32, from: Int, middle: Int, to: Int, slot: Slot) {
+  require 0 <= from <= middle <= to
+  decreases to - middle
+  claim among(entries, lanes, from, to, slot)
+    == among(entries, lanes, from, middle, slot) + among(entries, lanes, middle, to, slot)
+
+  if middle < to { among_splits(entries, lanes, from, middle, to - 1, slot) }
+}
+
+proof fn same_tiles_owe_the_same(entries: [u16], lanes: u32, tile: Size, copies: Int) {
+  spec start = tile * tile_size
+
+  require start + 2 * tile_size <= entries.size
+  require every at in start..start + tile_size { entries[at] == entries[at + tile_size] }
+
+  claim every slot: Slot {
+    owed(entries, lanes, tile, copies, slot) == owed(entries, lanes, tile + 1, copies, slot)
+  } by {
+    prove every size in 0..=tile_size {
+      among(entries, lanes, start, start + size, slot)
+        == among(entries, lanes, start + tile_size, start + tile_size + size, slot)
+    }
+  }
+}
+
+proof fn one_lane_fewer(entries: [u16], lanes: u32, tile: Size, copies: Int) {
+  spec start = tile * tile_size
+  spec lane = lanes.trailing_zeros()
+  spec rest = lanes & (lanes -% 1)
+
+  require lanes != 0, start + tile_size <= entries.size
+
+  claim lane < tile_size
+  claim every slot: Slot {
+    owed(entries, lanes, tile, copies, slot)
+      == owed(entries, rest, tile, copies, slot)
+        + if entries[start + lane] == slot { copies } else { 0 }
+  } by {
+    prove every size in 0..=tile_size {
+      among(entries, lanes, start, start + size, slot)
+        == among(entries, rest, start, start + size, slot)
+          + Int(lane < size and entries[start + lane] == slot)
+    }
+  }
+
+  bits.lowest_bit_clears(lanes)
+}
