@@ -9,10 +9,11 @@ pub module
 import ./storage/blocks { block_size }
 import ./storage/builder { Builder }
 import ./storage/burial
-import ./storage/layout { each_in_block, offset, tile_y }
+import ./storage/contents { refit, repack, stand_for, stand_for_one_list, voxels_of }
+import ./storage/layout { each_in_block, is_in_box, offset, position, tile_y }
 import ./storage/pacing { Pacer }
-import ./storage/packed { Offset, Packed, Width }
-import ./storage/palette { Palette, Slot }
+import ./storage/packed { Offset, Packed }
+import ./storage/palette { Palette }
 import ./storage/widths
 
 pub const size_x = layout.size_x  // 32
@@ -39,54 +40,118 @@ pub type Chunk {
   // How many times the chunk has widened, narrowed or been compacted.
   pub readonly repack_count: Int = 0,
 }
+  // Every voxel has a live palette entry, and the palette's counts match a fresh tally.
+  claim stand_for(@indices, @palette, voxels_of(@indices, @palette))
+  // Every palette entry has an index that fits the width.
+  claim @palette.materials.size <= 1 << @indices.width
+  // It's only wider than it should be while it can't pay for a narrowing.
+  claim widths.suits(@indices.width, @palette.live_count) or @pacer.saved() == 0
+
+// Returns each voxel's material once, in the order that they're stored.
+pub spec fn Chunk.voxels(self) -> List<Material> { voxels_of(@indices, @palette) }
 
 // Returns a chunk that's all one material.
 pub fn Chunk.new(material: Material) -> Chunk {
+  claim every x: X {
+    every y: Y {
+      every z: Z { result.get(x, y, z) == material }
+    }
+  }
+
   var palette = Palette.new()
   _ = palette.acquire(material, volume)
-  Chunk { indices: Packed.zeros(1), palette }
+  indices = Packed.zeros(1)
+  spec voxels = voxels_of(indices, palette)
+  prove every other: Material {
+    voxels.count_of(other) == if other == material { volume } else { 0 }
+  } by {
+    builder.uniform_counts(voxels, material, other)
+  }
+
+  Chunk { indices, palette }
 }
 
 // Builds a chunk from the material at each position, at the fewest bits that they need. This packs
 // once, so it's faster than setting each voxel. It asks in the order that `each` visits.
 pub fn Chunk.generate<E>(material_at: fn(X, Y, Z) -> Material fails E) -> Chunk fails E {
-  var builder = Builder.new(), materials = [Material(0); block_size]
+  var building = Builder.new(), materials = [Material(0); block_size]
   for bottom in 0..size_y by tile_y {
     each_in_block(bottom, (x, y, z, at) => materials[at] = material_at(x, y, z))
-    builder.add(materials)
+    building.add(materials)
   }
 
-  (indices, palette) = builder.finish()
+  spec voxels = building.voxels
+  (indices, palette) = building.finish()
+  proof stand_for_one_list(indices, palette, voxels)
   Chunk { indices, palette }
 }
 
 pub inline fn Chunk.get(self, x: X, y: Y, z: Z) -> Material {
+  claim result == @voxels()[offset(x, y, z)]
+
   @palette.prefetch_materials()
   @palette.material(@indices.get(offset(x, y, z)))
 }
 
 // Puts a material in a voxel, and returns the one that was there.
 pub inline fn Chunk.set(edit self, x: X, y: Y, z: Z, material: Material) -> ignorable Material {
+  claim result == (old self).get(x, y, z)
+  claim @voxels() == (old self).voxels().with_item_at(offset(x, y, z), material)
+
   at = offset(x, y, z)
   @palette.prefetch_materials()
   @palette.prefetch_counts()
   slot = @palette.find(material) else return @set_new_material(at, material)
+  spec voxels = @voxels().with_item_at(at, material)
+  proof contents.one_voxel_counts(@voxels(), at, material)
   old_slot = @indices.swap(at, slot)
   previous = @palette.material(old_slot)
   @palette.retain(slot)
   has_vanished = @palette.release(old_slot)
+  proof stand_for_one_list(@indices, @palette, voxels)
   if not has_vanished and @pacer.is_idle() { return previous }
-  if @pacer.should_repack(@indices.width, @palette.live_count, 1) { _ = @refit(material) }
+  if @pacer.should_repack(@indices.width, @palette.live_count, 1) {
+    _ = refit(edit @indices, edit @palette, material)
+    @repack_count += 1
+    proof stand_for_one_list(@indices, @palette, voxels)
+  }
+
   previous
 }
 
 // Puts a material in every voxel of the box between two opposite corners, which are included. It
 // repacks once at most, however many materials it buries.
 pub fn Chunk.fill_box(edit self, corner: (X, Y, Z), opposite: (X, Y, Z), material: Material) {
+  claim every at in 0..volume {
+    @voxels()[at]
+      == if is_in_box(position(at), corner, opposite) { material } else { (old self).voxels()[at] }
+  }
+
   strips = layout.strips(corner, opposite)
+  spec voxels = burial.filled(@voxels(), strips, material)
   burial.release(edit @palette, @indices, strips)
-  slot = @admit(material, u32(strips.sum(strip => strip.entry_count())))
+  proof burial.only_buried_are_lost(
+    @palette,
+    old @palette,
+    @indices,
+    strips,
+    (old self).voxels(),
+    material,
+  )
+  written = u32(strips.sum(strip => strip.entry_count()))
+  var slot = @palette.acquire(material, written)
+  prove @palette.is_tally_of(voxels)
+  prove every at in 0..volume {
+    packed.is_covered(strips, at) or @palette.slot_of(voxels[at]) == @indices.entries()[at]
+  }
+
+  if @pacer.should_repack(@indices.width, @palette.live_count, written) {
+    slot = refit(edit @indices, edit @palette, material)
+    @repack_count += 1
+  }
+
   @indices.fill(strips, slot)
+  proof stand_for_one_list(@indices, @palette, voxels)
 }
 
 // Visits every voxel, a layer at a time from the bottom, with x changing fastest. It stops at the
@@ -101,12 +166,23 @@ pub fn Chunk.each<E>(self, visit: fn(X, Y, Z, Material) fails E) fails E {
 
 // Returns how many voxels have a material, in constant time.
 pub fn Chunk.count(self, material: Material) -> Size {
+  claim result == @voxels().count_of(material)
+
   slot = @palette.find(material) else return 0
   @palette.count(slot)
 }
 
 // Returns each material in the chunk with its count, in no particular order.
-pub fn Chunk.counts(self) -> Map<Material, Size> { @palette.counts() }
+pub fn Chunk.counts(self) -> Map<Material, Size> {
+  claim every material: Material {
+    result.has(material) == @voxels().has(material)
+      and (result.get(material) else 0) == @voxels().count_of(material)
+  }
+
+  claim result.size == @material_count()
+
+  @palette.counts()
+}
 
 // Returns how many different materials the chunk has.
 pub fn Chunk.material_count(self) -> Size { @palette.live_count }
@@ -121,42 +197,43 @@ pub fn Chunk.byte_size(self) -> Size { @indices.byte_size() + @palette.byte_size
 // unless they're few and its width is right already. That leaves no slack, so it's for a chunk that
 // won't be edited for a while.
 pub fn Chunk.compact(edit self) {
+  claim @voxels() == (old self).voxels()
+
   width = widths.needed(@palette.live_count)
   if width < @indices.width or @palette.dead_count() > max_dead_after_compact {
-    @repack(width)
-  } else {
-    @repack_count += 1
+    repack(edit @indices, edit @palette, width)
+    proof stand_for_one_list(@indices, @palette, (old self).voxels())
   }
+
+  @repack_count += 1
 }
 
 // The slower path of `set`, for a material that has no slot yet.
 fn Chunk.set_new_material(edit self, at: Offset, material: Material) -> Material {
+  proved require @voxels().count_of(material) == 0
+  claim result == (old self).voxels()[at]
+    and @voxels() == (old self).voxels().with_item_at(at, material)
+
+  spec voxels = @voxels().with_item_at(at, material)
+  proof contents.one_voxel_counts(@voxels(), at, material)
   old_slot = @indices.get(at)
   previous = @palette.material(old_slot)
 
   // Releasing comes first, so that the last voxel of a material can hand its slot to the new one.
+  // Any repacking comes before the index is stored, since it may not fit until then.
   @palette.release(old_slot)
-  slot = @admit(material, 1)
+  var slot = @palette.acquire(material, 1)
+  prove @palette.is_tally_of(voxels)
+  prove every other in 0..volume {
+    other == at or @palette.slot_of(voxels[other]) == @indices.entries()[other]
+  }
+
+  if @pacer.should_repack(@indices.width, @palette.live_count, 1) {
+    slot = refit(edit @indices, edit @palette, material)
+    @repack_count += 1
+  }
+
   _ = @indices.swap(at, slot)
+  proof stand_for_one_list(@indices, @palette, voxels)
   previous
-}
-
-// Counts voxels that are about to be given a material, and returns the index to store in them.
-// Their old materials have to be released first. Any repacking is done here, before they're stored.
-inline fn Chunk.admit(edit self, material: Material, voxels: u32) -> Slot {
-  slot = @palette.acquire(material, voxels)
-  if @pacer.should_repack(@indices.width, @palette.live_count, voxels) { return @refit(material) }
-  slot
-}
-
-// Widens or narrows the chunk, and returns the slot that a material has afterward.
-fn Chunk.refit(edit self, material: Material) -> Slot {
-  @repack(widths.after_edit(@indices.width, @palette.live_count))
-  @palette.find(material) else panic("repacking keeps every live material")
-}
-
-fn Chunk.repack(edit self, width: Width) {
-  renumbered = @palette.compact()
-  @indices = @indices.repacked(width, renumbered)
-  @repack_count += 1
 }

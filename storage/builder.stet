@@ -230,7 +230,7 @@ simd fn find_slots(
   none
 }
 
-proof fn uniform_counts(voxels: [Material], only: Material, material: Material) {
+pub proof fn uniform_counts(voxels: [Material], only: Material, material: Material) {
   require every voxel in voxels { voxel == only }
   claim voxels.count_of(material) == if material == only { voxels.size } else { 0 }
 }

@@ -4,13 +4,27 @@ part proofs/burial
 import ./bits
 import ./blocks { Block, Share, block_size, tile_size }
 import ./packed { Packed, Strip, are_in_order, entry_count, is_covered }
-import ./palette { Palette, Slot }
+import ./palette { Material, Palette, Slot }
 
 // Returns how many of the items in some strips have a value.
 pub spec fn buried<T: Exact>(items: [T], strips: [Strip], value: T) -> Int {
+  claim result >= 0
+
   last = strips.last() else return 0
   buried(items, strips[..strips.size - 1], value)
     + among(items, last.lanes, last.start(), last.end(), value)
+}
+
+// Returns some items with a value in place of those in the strips.
+pub spec fn filled<T: Exact>(items: [T], strips: [Strip], value: T) -> List<T> {
+  opaque
+
+  claim result.size == items.size
+  claim every at in 0..items.size {
+    identical(result[at], if is_covered(strips, at) { value } else { items[at] })
+  }
+
+  range_list(0, items.size).map(at => if is_covered(strips, at) { value } else { items[at] })
 }
 
 // Whether this is an earlier palette, less any slots that have died.

@@ -15,6 +15,9 @@ const max_credit = 15 * narrowing_cost
 
 pub type Pacer { credit: Int where 0 <= it <= max_credit }
 
+// Returns how many narrowings it could pay for now.
+pub spec fn Pacer.saved(self) -> Int { @credit / narrowing_cost }
+
 pub fn Pacer.new() -> Pacer { Pacer { credit: max_credit } }
 
 // Whether a write can only matter by changing the number of materials. It couldn't earn any credit,

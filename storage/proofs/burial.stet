@@ -181,3 +181,164 @@ proof fn one_lane_fewer(entries: [u16], lanes: u32, tile: Size, copies: Int) {
 
   bits.lowest_bit_clears(lanes)
 }
+
+proof fn lanes_change_counts(
+  before: [Material],
+  after: [Material],
+  lanes: u32,
+  from: Size,
+  to: Size,
+  new: Material,
+  value: Material,
+) {
+  require from % tile_size == 0, from <= to <= before.size, after.size == before.size
+  require every at in from..to {
+    after[at] == if has_bit(lanes, at % tile_size) { new } else { before[at] }
+  }
+
+  decreases to
+  claim after[..to].count_of(value) - after[..from].count_of(value)
+    == before[..to].count_of(value)
+      - before[..from].count_of(value)
+      - among(before, lanes, from, to, value)
+      + if value == new { lane_count(lanes, to - from) } else { 0 }
+
+  if from < to {
+    lanes_change_counts(before, after, lanes, from, to - 1, new, value)
+  }
+}
+
+proof fn strips_change_counts(
+  before: [Material],
+  after: [Material],
+  strips: [Strip],
+  end: Size,
+  new: Material,
+  value: Material,
+) {
+  require end <= before.size, after.size == before.size, are_in_order(strips, end)
+  require every at in 0..end {
+    after[at] == if is_covered(strips, at) { new } else { before[at] }
+  }
+
+  decreases strips.size
+  claim after[..end].count_of(value)
+    == before[..end].count_of(value)
+      - buried(before, strips, value)
+      + if value == new { strips.sum(strip => strip.entry_count()) } else { 0 }
+
+  if strips.last() is some(last) {
+    earlier = strips[..strips.size - 1]
+    prove strips == earlier + [last]
+    prove every at in 0..end {
+      is_covered(strips, at)
+        == if at < last.start() { is_covered(earlier, at) } else { last.covers(at) }
+    }
+
+    strips_change_counts(before, after, earlier, last.start(), new, value)
+    lanes_change_counts(before, after, last.lanes, last.start(), last.end(), new, value)
+    tiles_have_ones(last.lanes, last.tiles)
+    prove after[last.end()..end] == before[last.end()..end]
+    prove after[..end] == after[..last.end()] + after[last.end()..end]
+    prove before[..end] == before[..last.end()] + before[last.end()..end]
+  } else {
+    prove after[..end] == before[..end]
+  }
+}
+
+proof fn same_places_among(
+  slots: [u16],
+  slot: Slot,
+  voxels: [Material],
+  material: Material,
+  lanes: u32,
+  from: Int,
+  to: Int,
+) {
+  require slots.size == voxels.size,
+    every at in 0..slots.size { (slots[at] == slot) == (voxels[at] == material) }
+  decreases to - from
+  claim among(slots, lanes, from, to, slot) == among(voxels, lanes, from, to, material)
+
+  if from < to {
+    same_places_among(slots, slot, voxels, material, lanes, from, to - 1)
+  }
+}
+
+proof fn same_places_buried(
+  slots: [u16],
+  slot: Slot,
+  voxels: [Material],
+  material: Material,
+  strips: [Strip],
+) {
+  require slots.size == voxels.size,
+    every at in 0..slots.size { (slots[at] == slot) == (voxels[at] == material) }
+  claim buried(slots, strips, slot) == buried(voxels, strips, material)
+
+  if strips.last() is some(last) {
+    same_places_buried(slots, slot, voxels, material, strips[..strips.size - 1])
+    same_places_among(slots, slot, voxels, material, last.lanes, last.start(), last.end())
+  }
+}
+
+// After `release`, only the strips' voxels have yet to be counted, and the rest still have their
+// slots.
+pub proof fn only_buried_are_lost(
+  palette: Palette,
+  earlier: Palette,
+  indices: Packed,
+  strips: [Strip],
+  voxels: [Material],
+  new: Material,
+) {
+  spec entries = indices.entries()
+
+  require earlier.is_tally_of(voxels), earlier.has_slots(entries, voxels)
+  require is_drained(palette, earlier), are_in_order(strips, entry_count)
+  require every slot: Slot {
+    palette.count_at(slot) == earlier.count_at(slot) - buried(entries, strips, slot)
+  }
+
+  claim every material: Material {
+    filled(voxels, strips, new).count_of(material)
+      == palette.tally(material)
+        + if material == new { strips.sum(strip => strip.entry_count()) } else { 0 }
+  } by {
+    strips_change_counts(voxels, filled(voxels, strips, new), strips, entry_count, new, material)
+  }
+
+  claim every at in 0..entry_count {
+    is_covered(strips, at) or palette.slot_of(voxels[at]) == entries[at]
+  } by {
+    // Had the fill been of some other material, this voxel would be among those still counted.
+    other = voxels[at] +% 1
+    strips_change_counts(
+      voxels,
+      filled(voxels, strips, other),
+      strips,
+      entry_count,
+      other,
+      voxels[at],
+    )
+    prove is_covered(strips, at) or filled(voxels, strips, other)[at] == voxels[at]
+    prove is_covered(strips, at) or filled(voxels, strips, other).count_of(voxels[at]) > 0
+  }
+
+  prove every material: Material {
+    palette.tally(material) == voxels.count_of(material) - buried(voxels, strips, material)
+  } by {
+    if earlier.slot_of(material) is some(slot) {
+      same_places_buried(entries, slot, voxels, material, strips)
+    } else {
+      strips_change_counts(
+        voxels,
+        filled(voxels, strips, material +% 1),
+        strips,
+        entry_count,
+        material +% 1,
+        material,
+      )
+    }
+  }
+}

@@ -174,3 +174,10 @@ pub proof fn Palette.full_has_no_dead(self) {
 
   prove every home in @chains.homes { home >= 0 }
 }
+
+pub proof fn Palette.live_slot_is_counted(self, slot: Slot) {
+  require @is_valid(), @is_live(slot)
+  claim @live_count > 0
+
+  prove @chains.homes[slot] >= 0
+}

@@ -1,0 +1,79 @@
+// What a chunk's indices and palette stand for together, and the repacking that has to keep that.
+import ./packed { Packed, Width, entry_count }
+import ./palette { Material, Palette, Slot }
+import ./widths
+
+// Returns the material at each offset.
+pub spec fn voxels_of(indices: Packed, palette: Palette) -> List<Material> {
+  opaque
+
+  claim result.size == entry_count
+  claim every at in 0..entry_count {
+    result[at] == (palette.materials.get(indices.entries()[at]) else 0)
+  }
+
+  indices.entries().map(slot => palette.materials.get(slot) else 0)
+}
+
+// Whether each index is its voxel's live slot, and the counts are a fresh tally of those voxels.
+pub spec fn stand_for(indices: Packed, palette: Palette, voxels: [Material]) -> Bool {
+  palette.has_slots(indices.entries(), voxels) and palette.is_tally_of(voxels)
+}
+
+pub proof fn stand_for_one_list(indices: Packed, palette: Palette, voxels: [Material]) {
+  require stand_for(indices, palette, voxels)
+  claim voxels_of(indices, palette) == voxels and palette.live_count > 0
+
+  palette.live_slot_is_counted(indices.entries()[0])
+}
+
+// Whether a repack has kept every count and live voxel, and dropped the dead slots. An index of a
+// dead slot is about to be overwritten, so it may become anything.
+pub spec fn is_repacked(
+  indices: Packed,
+  palette: Palette,
+  old_indices: Packed,
+  old_palette: Palette,
+) -> Bool {
+  palette.is_valid()
+    and palette.is_settled()
+    and palette.materials.size == palette.live_count == old_palette.live_count
+    and every material: Material { palette.tally(material) == old_palette.tally(material) }
+    and every at in 0..entry_count {
+      slot = old_indices.entries()[at]
+      if old_palette.is_live(slot) {
+        palette.slot_of(old_palette.materials[slot]) == indices.entries()[at]
+      }
+    }
+}
+
+pub fn repack(edit indices: Packed, edit palette: Palette, width: Width) {
+  proved require palette.is_valid() and palette.is_settled()
+  claim indices.width == width and is_repacked(indices, palette, old indices, old palette)
+
+  renumbered = palette.compact()
+  indices = indices.repacked(width, renumbered)
+}
+
+// Widens or narrows the indices, and returns the slot that a material has afterward.
+pub fn refit(edit indices: Packed, edit palette: Palette, material: Material) -> Slot {
+  proved require palette.is_valid() and palette.is_settled()
+  claim indices.width == widths.after_edit(old indices.width, palette.live_count)
+  claim is_repacked(indices, palette, old indices, old palette)
+    and palette.slot_of(material) == result
+
+  repack(edit indices, edit palette, widths.after_edit(indices.width, palette.live_count))
+  palette.find(material) else panic("repacking keeps every live material")
+}
+
+pub proof fn one_voxel_counts(voxels: [Material], at: Size, material: Material) {
+  require at < voxels.size
+
+  spec edited = voxels.with_item_at(at, material)
+  claim every other: Material {
+    edited.count_of(other)
+      == voxels.count_of(other) - Int(other == voxels[at]) + Int(other == material)
+  }
+
+  claim every voxel in edited { edited.count_of(voxel) > 0 }
+}
