@@ -11,7 +11,7 @@ import ./storage/builder { Builder }
 import ./storage/burial
 import ./storage/contents { refit, repack, stand_for, stand_for_one_list, voxels_of }
 import ./storage/layout { each_in_block, is_in_box, offset, position, tile_y }
-import ./storage/pacing { Pacer }
+import ./storage/pacing { Pacer, max_credit, narrowing_cost }
 import ./storage/packed { Offset, Packed }
 import ./storage/palette { Palette }
 import ./storage/widths
@@ -45,10 +45,25 @@ pub type Chunk {
   // Every palette entry has an index that fits the width.
   claim @palette.materials.size <= 1 << @indices.width
   // It's only wider than it should be while it can't pay for a narrowing.
-  claim widths.suits(@indices.width, @palette.live_count) or @pacer.saved() == 0
+  claim widths.suits(@indices.width, @palette.live_count) or @pacer.credit < narrowing_cost
 
 // Returns each voxel's material once, in the order that they're stored.
 pub spec fn Chunk.voxels(self) -> List<Material> { voxels_of(@indices, @palette) }
+
+// Returns how many voxels' worth of writes it has saved up to pay for narrowing.
+pub spec fn Chunk.credit(self) -> Int { @pacer.credit }
+
+// Whether an edit that wrote some voxels has repacked just if it had to, and paid for narrowing.
+pub spec fn Chunk.is_paced(self, earlier: Chunk, voxels: Int) -> Bool {
+  (width, materials) = (earlier.indices.width, @palette.live_count)
+  earned = min(earlier.pacer.credit + voxels, max_credit)
+  narrows = 4 * materials <= 1 << width and earned >= narrowing_cost
+  repacks = materials > 1 << width or narrows
+  @repack_count == earlier.repack_count + Int(repacks)
+    and @pacer.credit == earned - (if narrows { narrowing_cost } else { 0 })
+    and 1 <= materials <= volume
+    and @indices.width == if repacks { widths.after_edit(width, materials) } else { width }
+}
 
 // Returns a chunk that's all one material.
 pub fn Chunk.new(material: Material) -> Chunk {
@@ -97,6 +112,13 @@ pub inline fn Chunk.get(self, x: X, y: Y, z: Z) -> Material {
 pub inline fn Chunk.set(edit self, x: X, y: Y, z: Z, material: Material) -> ignorable Material {
   claim result == (old self).get(x, y, z)
   claim @voxels() == (old self).voxels().with_item_at(offset(x, y, z), material)
+  claim @material_count()
+    == (old self).material_count()
+      + Int((old self).voxels().count_of(material) == 0)
+      - Int(@voxels().count_of(result) == 0)
+
+  // The shortcut below makes no difference to when it repacks.
+  claim @is_paced(old self, 1)
 
   at = offset(x, y, z)
   @palette.prefetch_materials()
@@ -122,6 +144,7 @@ pub inline fn Chunk.set(edit self, x: X, y: Y, z: Z, material: Material) -> igno
 // Puts a material in every voxel of the box between two opposite corners, which are included. It
 // repacks once at most, however many materials it buries.
 pub fn Chunk.fill_box(edit self, corner: (X, Y, Z), opposite: (X, Y, Z), material: Material) {
+  claim @is_paced(old self, layout.box_size(corner, opposite))
   claim every at in 0..volume {
     @voxels()[at]
       == if is_in_box(position(at), corner, opposite) { material } else { (old self).voxels()[at] }
@@ -139,6 +162,7 @@ pub fn Chunk.fill_box(edit self, corner: (X, Y, Z), opposite: (X, Y, Z), materia
     material,
   )
   written = u32(strips.sum(strip => strip.entry_count()))
+  proof burial.strips_add_up(strips, corner, opposite)
   var slot = @palette.acquire(material, written)
   prove @palette.is_tally_of(voxels)
   prove every at in 0..volume {
@@ -191,13 +215,19 @@ pub fn Chunk.bits_per_voxel(self) -> Int { @indices.width }
 
 // Returns the bytes in use by the indices and the palette. It leaves out the allocator's overhead,
 // and any room that the palette has reserved to grow into.
-pub fn Chunk.byte_size(self) -> Size { @indices.byte_size() + @palette.byte_size() }
+pub fn Chunk.byte_size(self) -> Size {
+  claim result <= 8192 * @bits_per_voxel() + 20 * (1 << @bits_per_voxel()) + 136
+
+  @indices.byte_size() + @palette.byte_size()
+}
 
 // Narrows the chunk to the fewest bits that its materials need, and drops its dead palette entries,
 // unless they're few and its width is right already. That leaves no slack, so it's for a chunk that
 // won't be edited for a while.
 pub fn Chunk.compact(edit self) {
   claim @voxels() == (old self).voxels()
+  claim @bits_per_voxel() == widths.needed(@material_count())
+  claim @pacer == old @pacer and @repack_count == old @repack_count + 1
 
   width = widths.needed(@palette.live_count)
   if width < @indices.width or @palette.dead_count() > max_dead_after_compact {
@@ -213,6 +243,8 @@ fn Chunk.set_new_material(edit self, at: Offset, material: Material) -> Material
   proved require @voxels().count_of(material) == 0
   claim result == (old self).voxels()[at]
     and @voxels() == (old self).voxels().with_item_at(at, material)
+  claim @palette.live_count == old @palette.live_count + 1 - Int(@voxels().count_of(result) == 0)
+  claim @is_paced(old self, 1)
 
   spec voxels = @voxels().with_item_at(at, material)
   proof contents.one_voxel_counts(@voxels(), at, material)

@@ -3,6 +3,7 @@ part proofs/burial
 
 import ./bits
 import ./blocks { Block, Share, block_size, tile_size }
+import ./layout { X, Y, Z, is_in_box, position }
 import ./packed { Packed, Strip, are_in_order, entry_count, is_covered }
 import ./palette { Material, Palette, Slot }
 

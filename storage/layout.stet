@@ -64,6 +64,11 @@ pub spec fn is_in_box(at: (Int, Int, Int), a: (X, Y, Z), b: (X, Y, Z)) -> Bool {
     and (a.2 <= at.2 <= b.2 or b.2 <= at.2 <= a.2)
 }
 
+// Returns how many voxels are in a box.
+pub spec fn box_size(a: (X, Y, Z), b: (X, Y, Z)) -> Int {
+  range_list(0, entry_count).count(at => 0 <= at < entry_count and is_in_box(position(at), a, b))
+}
+
 // Returns the entries of the box between two opposite corners, which are included.
 pub fn strips(corner: (X, Y, Z), opposite: (X, Y, Z)) -> List<Strip> {
   claim are_in_order(result, entry_count)

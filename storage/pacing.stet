@@ -8,15 +8,12 @@ import ./packed { Width }
 import ./widths { MaterialCount }
 
 // The voxels that have to be written to pay for one narrowing.
-const narrowing_cost = 4096
+pub const narrowing_cost = 4096
 
 // A chunk starts with this, and can save no more. It pays for narrowing from sixteen bits to one.
-const max_credit = 15 * narrowing_cost
+pub const max_credit = 15 * narrowing_cost
 
-pub type Pacer { credit: Int where 0 <= it <= max_credit }
-
-// Returns how many narrowings it could pay for now.
-pub spec fn Pacer.saved(self) -> Int { @credit / narrowing_cost }
+pub type Pacer { pub readonly credit: Int where 0 <= it <= max_credit }
 
 pub fn Pacer.new() -> Pacer { Pacer { credit: max_credit } }
 

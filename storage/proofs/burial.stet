@@ -342,3 +342,25 @@ pub proof fn only_buried_are_lost(
     }
   }
 }
+
+// The sizes of a box's strips add up to the size of the box.
+pub proof fn strips_add_up(strips: [Strip], a: (X, Y, Z), b: (X, Y, Z)) {
+  require are_in_order(strips, entry_count)
+  require every at in 0..entry_count { is_covered(strips, at) == is_in_box(position(at), a, b) }
+  claim strips.sum(strip => strip.entry_count()) == layout.box_size(a, b)
+
+  zeros = range_list(0, entry_count).map(_ => Material(0))
+  marked = filled(zeros, strips, Material(1))
+  strips_change_counts(zeros, marked, strips, entry_count, 1, 1)
+  strips_change_counts(zeros, filled(zeros, strips, Material(0)), strips, entry_count, 0, 1)
+  marks_count_the_box(marked, a, b)
+}
+
+proof fn marks_count_the_box(marked: [Material], a: (X, Y, Z), b: (X, Y, Z)) {
+  require marked.size <= entry_count
+  require every at in 0..marked.size { (marked[at] == 1) == is_in_box(position(at), a, b) }
+  claim marked.count_of(1) == range_list(0, marked.size)
+    .count(at => 0 <= at < entry_count and is_in_box(position(at), a, b))
+
+  if marked.size > 0 { marks_count_the_box(marked[..marked.size - 1], a, b) }
+}

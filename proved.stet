@@ -1,0 +1,97 @@
+// The rules in NOTES.md, as laws about the calls that a game makes. This file is only here for its
+// proofs, so the package's users can't import it.
+import ./storage/layout { is_in_box, offset, position }
+import ./storage/widths
+import ./terrain { Chunk, Material, X, Y, Z, volume }
+
+pub type Position = (X, Y, Z)
+pub type Edit = set(Position, Material) | fill(Position, Position, Material) | compact
+
+// Returns the material that some edits last put at a position.
+spec fn last_put(edits: [Edit], at: Position, at_first: Material) -> Material {
+  last = edits.last() else return at_first
+  if last is :set(target, material) and target == at { return material }
+  if last is :fill(a, b, material) and is_in_box(at, a, b) { return material }
+  last_put(edits[..edits.size - 1], at, at_first)
+}
+
+// After any edits, each voxel has what was last put there, and one that they missed is unchanged.
+pub fn read_after_edits(take chunk: Chunk, edits: [Edit], at: Position) -> Material {
+  claim result == last_put(edits, at, (old chunk).get(at.0, at.1, at.2))
+
+  spec index = offset(at.0, at.1, at.2)
+  for done, change in edits {
+    invariant chunk.voxels()[index] == last_put(edits[..done], at, (old chunk).voxels()[index])
+
+    match change {
+      :set((x, y, z), material) => _ = chunk.set(x, y, z, material)
+      :fill(corner, opposite, material) => chunk.fill_box(corner, opposite, material)
+      :compact => chunk.compact()
+    }
+  }
+
+  chunk.get(at.0, at.1, at.2)
+}
+
+// A chunk's counts are of `voxels()`, and that has each position's material once and nothing else.
+pub proof fn voxels_are_what_get_reads(chunk: Chunk, at: Int) {
+  require 0 <= at < volume
+
+  spec (x, y, z) = (position(at).0, position(at).1, position(at).2)
+  claim chunk.voxels().size == volume and offset(x, y, z) == at
+  claim chunk.voxels()[at] == chunk.get(x, y, z)
+}
+
+// However often a voxel is changed and changed back, the chunk repacks at most twice.
+pub fn place_and_mine(edit chunk: Chunk, at: Position, block: Material, rounds: Size) {
+  claim chunk.repack_count <= old chunk.repack_count + 2
+  claim chunk.voxels() == (old chunk).voxels()
+
+  (x, y, z) = at
+  spec mined = chunk.material_count()
+  spec ground = chunk.get(x, y, z)
+  spec placed = mined
+    + Int(chunk.voxels().count_of(block) == 0)
+    - Int(ground != block and chunk.voxels().count_of(ground) == 1)
+  for _ in 0..rounds {
+    invariant chunk.voxels() == (old chunk).voxels() and chunk.material_count() == mined
+    invariant chunk.repack_count + repacks_left(chunk.bits_per_voxel(), placed, mined)
+      <= old chunk.repack_count + 2
+
+    proof repacking_makes_progress(chunk.bits_per_voxel(), placed, mined)
+    previous = chunk.set(x, y, z, block)
+    prove chunk.material_count() == placed
+    proof repacking_makes_progress(chunk.bits_per_voxel(), mined, placed)
+    chunk.set(x, y, z, previous)
+    prove chunk.voxels() == (old chunk).voxels()
+  }
+}
+
+spec fn repacks_left(width: Int, a: Int, b: Int) -> Int {
+  require 1 <= width <= 16
+
+  Int(not ((1 << width) / 4 < a <= 1 << width)) + Int(not ((1 << width) / 4 < b <= 1 << width))
+}
+
+proof fn repacking_makes_progress(width: Int, now: Int, other: Int) {
+  require 1 <= width <= 16, -1 <= now - other <= 1
+  claim if 1 <= now <= volume and not widths.suits(width, now) {
+    repacks_left(widths.after_edit(width, now), now, other) < repacks_left(width, now, other)
+  } by {
+    cases width
+  }
+}
+
+// Once 4,096 voxels have been written with no change in the number of materials, a chunk has at
+// most one bit more than they need.
+pub fn wait_for_narrowing(edit chunk: Chunk, at: Position) {
+  claim chunk.bits_per_voxel() <= widths.needed(chunk.material_count()) + 1
+
+  (x, y, z) = at
+  for writes in 0..4096 {
+    invariant widths.suits(chunk.bits_per_voxel(), chunk.material_count())
+      or chunk.credit() >= writes
+
+    chunk.set(x, y, z, chunk.get(x, y, z))
+  }
+}
