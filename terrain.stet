@@ -89,6 +89,10 @@ pub fn Chunk.new(material: Material) -> Chunk {
 // Builds a chunk from the material at each position, at the fewest bits that they need. This packs
 // once, so it's faster than setting each voxel. It asks in the order that `each` visits.
 pub fn Chunk.generate<E>(material_at: fn(X, Y, Z) -> Material fails E) -> Chunk fails E {
+  claim if succeeds {
+    result.bits_per_voxel() == widths.needed(result.material_count())
+  }
+
   var building = Builder.new(), materials = [Material(0); block_size]
   for bottom in 0..size_y by tile_y {
     each_in_block(bottom, (x, y, z, at) => materials[at] = material_at(x, y, z))
@@ -183,8 +187,13 @@ pub fn Chunk.fill_box(edit self, corner: (X, Y, Z), opposite: (X, Y, Z), materia
 pub fn Chunk.each<E>(self, visit: fn(X, Y, Z, Material) fails E) fails E {
   var materials = [Material(0); block_size]
   for bottom in 0..size_y by tile_y {
-    @indices.look_up(offset(0, bottom, 0), @palette.materials, edit materials)
-    each_in_block(bottom, (x, y, z, at) => visit(x, y, z, materials[at]))
+    @look_up(bottom, edit materials)
+    each_in_block(bottom, (x, y, z, at) => {
+      // Each position comes with the material that's there.
+      prove materials[at] == @voxels()[layout.index(x, y, z)]
+
+      visit(x, y, z, materials[at])
+    })
   }
 }
 
@@ -236,6 +245,14 @@ pub fn Chunk.compact(edit self) {
   }
 
   @repack_count += 1
+}
+
+// Stores the materials in the block that starts at a height.
+inline fn Chunk.look_up(self, bottom: Y, edit materials: [Material; block_size]) {
+  proved require bottom % tile_y == 0
+  claim every at in 0..block_size { materials[at] == @voxels()[bottom * size_x * size_z + at] }
+
+  @indices.look_up(offset(0, bottom, 0), @palette.materials, edit materials)
 }
 
 // The slower path of `set`, for a material that has no slot yet.

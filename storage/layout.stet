@@ -24,10 +24,19 @@ pub const tile_y = 4
 pub inline fn offset(x: X, y: Y, z: Z) -> Offset {
   // No two positions share an entry, since each can be worked out from its offset.
   claim position(result) == (x, y, z)
-  claim result == y / 4 * 4096 + x / 8 * 1024 + z * 32 + y % 4 * 8 + x % 8
+  claim result == index(x, y, z)
 
   // Each product has a second copy of the coordinate, and the mask keeps a part of each copy.
   ((x * 0x81) & 0x0c07) | ((y * 0x408) & 0xf018) | (z * tile_size)
+}
+
+// The same as `offset`, in plain arithmetic.
+pub spec fn index(x: X, y: Y, z: Z) -> Int {
+  opaque
+
+  claim 0 <= result < entry_count
+
+  y / tile_y * 4096 + x / tile_x * 1024 + z * tile_size + y % tile_y * tile_x + x % tile_x
 }
 
 pub spec fn position(at: Offset) -> (Int, Int, Int) {
@@ -51,7 +60,10 @@ pub inline fn each_in_block<E>(bottom: Y, visit: fn(X, Y, Z, Offset) fails E) fa
     for z in 0..size_z {
       for left in 0..size_x by tile_x {
         at = offset(left, y, z)
-        for k in 0..tile_x { visit(left + k, bottom + y, z, at + k) }
+        for k in 0..tile_x {
+          proof row_is_in_order(bottom, left, y, z, k)
+          visit(left + k, bottom + y, z, at + k)
+        }
       }
     }
   }
@@ -166,4 +178,10 @@ proof fn one_more_strip(strips: [Strip], strip: Strip, a: (X, Y, Z), b: (X, Y, Z
   prove every at in 0..entry_count {
     is_covered(strips + [strip], at) == (is_covered(strips, at) or strip.covers(at))
   }
+}
+
+proof fn row_is_in_order(bottom: Y, left: X, y: Y, z: Z, k: Size) {
+  require bottom % tile_y == 0, y < tile_y, left % tile_x == 0, k < tile_x
+  claim index(left, y, z) + k < 4096
+  claim index(left + k, bottom + y, z) == bottom * size_x * size_z + index(left, y, z) + k
 }
