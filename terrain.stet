@@ -67,6 +67,7 @@ pub spec fn Chunk.is_paced(self, earlier: Chunk, voxels: Int) -> Bool {
 
 // Returns a chunk that's all one material.
 pub fn Chunk.new(material: Material) -> Chunk {
+  claim never panics
   claim every x: X {
     every y: Y {
       every z: Z { result.get(x, y, z) == material }
@@ -95,6 +96,8 @@ pub fn Chunk.generate<E>(material_at: fn(X, Y, Z) -> Material fails E) -> Chunk 
 
   var building = Builder.new(), materials = [Material(0); block_size]
   for bottom in 0..size_y by tile_y {
+    invariant building.voxels.size == bottom * size_x * size_z
+
     each_in_block(bottom, (x, y, z, at) => materials[at] = material_at(x, y, z))
     building.add(materials)
   }
@@ -106,6 +109,7 @@ pub fn Chunk.generate<E>(material_at: fn(X, Y, Z) -> Material fails E) -> Chunk 
 }
 
 pub inline fn Chunk.get(self, x: X, y: Y, z: Z) -> Material {
+  claim never panics
   claim result == @voxels()[offset(x, y, z)]
 
   @palette.prefetch_materials()
@@ -114,6 +118,7 @@ pub inline fn Chunk.get(self, x: X, y: Y, z: Z) -> Material {
 
 // Puts a material in a voxel, and returns the one that was there.
 pub inline fn Chunk.set(edit self, x: X, y: Y, z: Z, material: Material) -> ignorable Material {
+  claim never panics except [count_repack]
   claim result == (old self).get(x, y, z)
   claim @voxels() == (old self).voxels().with_item_at(offset(x, y, z), material)
   claim @material_count()
@@ -138,7 +143,7 @@ pub inline fn Chunk.set(edit self, x: X, y: Y, z: Z, material: Material) -> igno
   if not has_vanished and @pacer.is_idle() { return previous }
   if @pacer.should_repack(@indices.width, @palette.live_count, 1) {
     _ = refit(edit @indices, edit @palette, material)
-    @repack_count += 1
+    count_repack(edit @repack_count)
     proof stand_for_one_list(@indices, @palette, voxels)
   }
 
@@ -148,6 +153,7 @@ pub inline fn Chunk.set(edit self, x: X, y: Y, z: Z, material: Material) -> igno
 // Puts a material in every voxel of the box between two opposite corners, which are included. It
 // repacks once at most, however many materials it buries.
 pub fn Chunk.fill_box(edit self, corner: (X, Y, Z), opposite: (X, Y, Z), material: Material) {
+  claim never panics except [count_repack]
   claim @is_paced(old self, layout.box_size(corner, opposite))
   claim every at in 0..volume {
     @voxels()[at]
@@ -155,7 +161,9 @@ pub fn Chunk.fill_box(edit self, corner: (X, Y, Z), opposite: (X, Y, Z), materia
   }
 
   strips = layout.strips(corner, opposite)
+  proof burial.strips_add_up(strips, corner, opposite)
   spec voxels = burial.filled(@voxels(), strips, material)
+  proof burial.buried_are_counted(@palette, @indices, strips, @voxels())
   burial.release(edit @palette, @indices, strips)
   proof burial.only_buried_are_lost(
     @palette,
@@ -166,7 +174,7 @@ pub fn Chunk.fill_box(edit self, corner: (X, Y, Z), opposite: (X, Y, Z), materia
     material,
   )
   written = u32(strips.sum(strip => strip.entry_count()))
-  proof burial.strips_add_up(strips, corner, opposite)
+  proof @palette.has_room(voxels, material)
   var slot = @palette.acquire(material, written)
   prove @palette.is_tally_of(voxels)
   prove every at in 0..volume {
@@ -175,9 +183,10 @@ pub fn Chunk.fill_box(edit self, corner: (X, Y, Z), opposite: (X, Y, Z), materia
 
   if @pacer.should_repack(@indices.width, @palette.live_count, written) {
     slot = refit(edit @indices, edit @palette, material)
-    @repack_count += 1
+    count_repack(edit @repack_count)
   }
 
+  prove slot < 1 << @indices.width
   @indices.fill(strips, slot)
   proof stand_for_one_list(@indices, @palette, voxels)
 }
@@ -234,6 +243,7 @@ pub fn Chunk.byte_size(self) -> Size {
 // unless they're few and its width is right already. That leaves no slack, so it's for a chunk that
 // won't be edited for a while.
 pub fn Chunk.compact(edit self) {
+  claim never panics except [count_repack]
   claim @voxels() == (old self).voxels()
   claim @bits_per_voxel() == widths.needed(@material_count())
   claim @pacer == old @pacer and @repack_count == old @repack_count + 1
@@ -244,7 +254,7 @@ pub fn Chunk.compact(edit self) {
     proof stand_for_one_list(@indices, @palette, (old self).voxels())
   }
 
-  @repack_count += 1
+  count_repack(edit @repack_count)
 }
 
 // Stores the materials in the block that starts at a height.
@@ -258,6 +268,7 @@ inline fn Chunk.look_up(self, bottom: Y, edit materials: [Material; block_size])
 // The slower path of `set`, for a material that has no slot yet.
 fn Chunk.set_new_material(edit self, at: Offset, material: Material) -> Material {
   proved require @voxels().count_of(material) == 0
+  claim never panics except [count_repack]
   claim result == (old self).voxels()[at]
     and @voxels() == (old self).voxels().with_item_at(at, material)
   claim @palette.live_count == old @palette.live_count + 1 - Int(@voxels().count_of(result) == 0)
@@ -271,6 +282,7 @@ fn Chunk.set_new_material(edit self, at: Offset, material: Material) -> Material
   // Releasing comes first, so that the last voxel of a material can hand its slot to the new one.
   // Any repacking comes before the index is stored, since it may not fit until then.
   @palette.release(old_slot)
+  proof @palette.has_room(voxels, material)
   var slot = @palette.acquire(material, 1)
   prove @palette.is_tally_of(voxels)
   prove every other in 0..volume {
@@ -279,10 +291,13 @@ fn Chunk.set_new_material(edit self, at: Offset, material: Material) -> Material
 
   if @pacer.should_repack(@indices.width, @palette.live_count, 1) {
     slot = refit(edit @indices, edit @palette, material)
-    @repack_count += 1
+    count_repack(edit @repack_count)
   }
 
   _ = @indices.swap(at, slot)
   proof stand_for_one_list(@indices, @palette, voxels)
   previous
 }
+
+// This is all that can panic in an edit, and only after 2^63 repacks.
+inline fn count_repack(edit repack_count: Int) { repack_count += 1 }

@@ -21,6 +21,7 @@ pub type Block = [u8; block_size]
 // whose bits aren't set in `lanes` come out as 0.
 pub simd fn unpack(packed: [u8], width: NarrowWidth, lanes: u32, edit entries: [u8]) {
   require entries.size % tile_size == 0, packed.size >= entries.size / 8 * width + 8
+  claim never panics
   claim every at in 0..entries.size { entries[at] == unpacked(packed, width, lanes, at) }
 
   // A whole block is part of a pass over the array, so the bytes after it are wanted next.
@@ -57,6 +58,8 @@ pub spec fn unpacked(packed: [u8], width: NarrowWidth, lanes: u32, at: Int) -> u
 
 // Packs a block's entries into its first bytes.
 pub simd fn pack(edit block: Block, width: NarrowWidth) {
+  proved require every entry in block { entry < 1 << width }
+  claim never panics
   claim every at in 0..block_size { field(block, at * width, width) == (old block)[at] }
 
   var seen: u64 = 0
@@ -66,12 +69,12 @@ pub simd fn pack(edit block: Block, width: NarrowWidth) {
       block.load_le64(8 * done) == squeeze((old block).load_le64(8 * done), width)
     }
 
-    invariant if fits(seen, width) {
-      every done in 0..group { fits((old block).load_le64(8 * done), width) }
-    }
+    invariant fits(seen, width)
+      and every done in 0..group { fits((old block).load_le64(8 * done), width) }
 
     bytes = block.load_le64(8 * group)
     proof both_fit(seen, bytes, width)
+    proof small_bytes_fit(block, 8 * group, width)
     seen |= bytes
     block.store_le64(8 * group, squeeze(bytes, width))
   }
@@ -159,6 +162,7 @@ pub spec fn total(shares: [Share], value: Int) -> Int {
 // Stores a share for each value among the entries, and returns how many it stored.
 pub inline fn tally(entries: [u8], edit shares: [Share; 256]) -> Size {
   require entries.size <= block_size, entries.size % tile_size == 0
+  claim never panics
   claim result <= 256
     and every share in shares[..result] { share.count > 0 and entries.has(share.value) }
   claim every at in 0..result { shares[at].value >= at }

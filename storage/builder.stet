@@ -45,6 +45,8 @@ pub fn Builder.new() -> Builder {
 }
 
 pub fn Builder.add(edit self, materials: [Material; block_size]) {
+  proved require @voxels.size + block_size <= entry_count
+  claim never panics
   claim @voxels == old @voxels + materials
 
   start = @low_bytes.size
@@ -106,6 +108,7 @@ pub fn Builder.add(edit self, materials: [Material; block_size]) {
 
     prove @voxels[..start + at + 1] == @voxels[..start + at] + [material]
       and @voxels.count_of(material) > 0
+    proof @palette.has_room(@voxels, material)
     [low, high] = @palette.acquire(material, 1).le_bytes()
     @low_bytes[start + at] = low
     @high_bytes[start + at] = high
@@ -139,6 +142,8 @@ pub fn Builder.finish(take self) -> (Packed, Palette) {
 
 inline fn count_slots(slots: [u8], edit palette: Palette, voxels: ProofOnly<List<Material>>) {
   proved require palette.is_valid() and slots.size == voxels.size
+  proved require slots.size == block_size
+    and every slot: u16 { palette.count_at(slot) <= entry_count }
   proved require every at in 0..slots.size { palette.slot_of(voxels[at]) == u16(slots[at]) }
   claim palette.is_valid() and palette.has_same_slots(old palette)
   claim every material: Material {
@@ -157,6 +162,7 @@ inline fn count_slots(slots: [u8], edit palette: Palette, voxels: ProofOnly<List
       palette.count_at(slot) == (old palette).count_at(slot) + blocks.total(shares[..done], slot)
     }
 
+    proof blocks.share_is_part(shares[..size], done)
     palette.retain(share.value, share.count)
   }
 }

@@ -10,6 +10,7 @@ import ./palette { Material, Palette, Slot }
 // Returns how many of the items in some strips have a value.
 pub spec fn buried<T: Exact>(items: [T], strips: [Strip], value: T) -> Int {
   claim result >= 0
+  claim result == 0 or any item in items { identical(item, value) }
 
   last = strips.last() else return 0
   buried(items, strips[..strips.size - 1], value)
@@ -30,12 +31,20 @@ pub spec fn filled<T: Exact>(items: [T], strips: [Strip], value: T) -> List<T> {
 
 // Whether this is an earlier palette, less any slots that have died.
 pub spec fn is_drained(palette: Palette, earlier: Palette) -> Bool {
-  palette.is_valid() and palette.is_settled() and palette.materials == earlier.materials
+  palette.is_valid()
+    and palette.is_settled()
+    and palette.materials == earlier.materials
+    and every slot: Slot { palette.count_at(slot) <= earlier.count_at(slot) }
 }
 
 // Releases the slot of each entry in the strips.
 pub inline fn release(edit palette: Palette, indices: Packed, strips: [Strip]) {
   proved require palette.is_valid() and palette.is_settled() and are_in_order(strips, entry_count)
+  proved require every slot: Slot {
+    buried(indices.entries(), strips, slot) <= palette.count_at(slot)
+  }
+
+  claim never panics
   claim is_drained(palette, old palette)
   claim every slot: Slot {
     palette.count_at(slot) == (old palette).count_at(slot) - buried(indices.entries(), strips, slot)
@@ -77,6 +86,7 @@ pub inline fn release(edit palette: Palette, indices: Packed, strips: [Strip]) {
       done += 1
     }
 
+    proof first_strips_bury_less(entries, strips, done)
     release_block(edit palette, block[..size], u16(size - wanted))
   }
 }
@@ -84,6 +94,9 @@ pub inline fn release(edit palette: Palette, indices: Packed, strips: [Strip]) {
 // Releases the slot of each unpacked entry, apart from some of the zeros.
 inline fn release_block(edit palette: Palette, entries: [u8], extra_zeros: u16) {
   proved require palette.is_valid() and palette.is_settled() and extra_zeros <= entries.count_of(0)
+  proved require entries.size <= block_size and entries.size % tile_size == 0
+  proved require every slot: Slot { kept(entries, extra_zeros, slot) <= palette.count_at(slot) }
+  claim never panics
   claim is_drained(palette, old palette)
   claim every slot: Slot {
     palette.count_at(slot) == (old palette).count_at(slot) - kept(entries, extra_zeros, slot)
@@ -100,6 +113,7 @@ inline fn release_block(edit palette: Palette, entries: [u8], extra_zeros: u16) 
           - if slot == 0 and done > 0 { max(total - extra_zeros, 0) } else { total }
     }
 
+    proof blocks.share_is_part(shares[..size], done)
     extra = if share.value == 0 { extra_zeros } else { 0 }
     prove if share.value == 0 { done == 0 }
     if share.count > extra { palette.release(share.value, share.count - extra) }
@@ -109,6 +123,11 @@ inline fn release_block(edit palette: Palette, entries: [u8], extra_zeros: u16) 
 // Reads the entries singly, and releases each run of one slot at once.
 inline fn release_runs(edit palette: Palette, indices: Packed, strips: [Strip]) {
   proved require palette.is_valid() and palette.is_settled() and are_in_order(strips, entry_count)
+  proved require every slot: Slot {
+    buried(indices.entries(), strips, slot) <= palette.count_at(slot)
+  }
+
+  claim never panics
   claim is_drained(palette, old palette)
   claim every slot: Slot {
     palette.count_at(slot) == (old palette).count_at(slot) - buried(indices.entries(), strips, slot)
@@ -126,6 +145,7 @@ inline fn release_runs(edit palette: Palette, indices: Packed, strips: [Strip]) 
     for tile in strip.first..strip.first + strip.tiles {
       invariant is_drained(palette, old palette)
         and (copies == 0 or tile < strip.first + strip.tiles)
+        and copies <= tile
       invariant every slot: Slot {
         taken(old palette, palette, value, count, slot)
             + owed(entries, strip.lanes, tile, copies, slot)
@@ -141,6 +161,7 @@ inline fn release_runs(edit palette: Palette, indices: Packed, strips: [Strip]) 
         continue
       }
 
+      proof first_tiles_bury_less(entries, strips, done, tile + 1)
       var rest = strip.lanes
       while rest != 0 {
         invariant is_drained(palette, old palette)
@@ -150,11 +171,13 @@ inline fn release_runs(edit palette: Palette, indices: Packed, strips: [Strip]) 
               + among(entries, strip.lanes, strip.start(), (tile + 1) * tile_size, slot)
         }
 
+        proof one_lane_fewer(entries, rest, tile, copies)
         entry = indices.get(tile * tile_size + rest.trailing_zeros())
         if entry != value and count > 0 { palette.release(value, replace(edit count, 0)) }
         value = entry
+        prove taken(old palette, palette, value, count, value) + copies
+          <= (old palette).count_at(value)
         count += copies
-        proof one_lane_fewer(entries, rest, tile, copies)
         rest &= rest - 1
       }
 

@@ -49,6 +49,9 @@ pub spec fn is_repacked(
 
 pub fn repack(edit indices: Packed, edit palette: Palette, width: Width) {
   proved require palette.is_valid() and palette.is_settled()
+  proved require every slot in indices.entries() { slot < palette.materials.size }
+  proved require palette.live_count <= 1 << width
+  claim never panics
   claim indices.width == width and is_repacked(indices, palette, old indices, old palette)
 
   renumbered = palette.compact()
@@ -58,6 +61,9 @@ pub fn repack(edit indices: Packed, edit palette: Palette, width: Width) {
 // Widens or narrows the indices, and returns the slot that a material has afterward.
 pub fn refit(edit indices: Packed, edit palette: Palette, material: Material) -> Slot {
   proved require palette.is_valid() and palette.is_settled()
+  proved require every slot in indices.entries() { slot < palette.materials.size }
+  proved require palette.tally(material) > 0 and palette.live_count > 0
+  claim never panics
   claim indices.width == widths.after_edit(old indices.width, palette.live_count)
   claim is_repacked(indices, palette, old indices, old palette)
     and palette.slot_of(material) == result

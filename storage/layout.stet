@@ -83,6 +83,7 @@ pub spec fn box_size(a: (X, Y, Z), b: (X, Y, Z)) -> Int {
 
 // Returns the entries of the box between two opposite corners, which are included.
 pub fn strips(corner: (X, Y, Z), opposite: (X, Y, Z)) -> List<Strip> {
+  claim never panics
   claim are_in_order(result, entry_count)
   claim every at in 0..entry_count {
     is_covered(result, at) == is_in_box(position(at), corner, opposite)

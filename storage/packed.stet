@@ -87,6 +87,8 @@ pub fn Packer.new(width: NarrowWidth) -> Packer {
 
 // This uses the block as scratch space.
 pub fn Packer.add(edit self, edit block: Block) {
+  proved require @count < entry_count and every entry in block { entry < 1 << @width }
+  claim never panics
   claim @width == old @width
   claim @entries() == (old self).entries() + (old block).map(entry => u16(entry))
 
@@ -108,6 +110,8 @@ pub fn Packer.finish(take self) -> Packed {
 // Unpacks a block of entries, from an array of up to eight bits.
 fn Packed.unpack(self, start: Offset, edit block: Block) {
   require start % block_size == 0
+  proved require @width <= 8
+  claim never panics
   claim every at in 0..block_size { block[at] == @entries()[start + at] }
 
   blocks.unpack(@bytes[start / 8 * @width..], @width, u32.max_value(), edit block)
@@ -145,6 +149,9 @@ pub fn Packed.look_up(self, start: Offset, table: [u32], edit items: [u32; block
 
 // Returns an array of another width, in which each entry is replaced with its item in a table.
 pub fn Packed.repacked(self, width: Width, table: [u16]) -> Packed {
+  proved require every entry in @entries() { entry < table.size }
+  proved require every item in table { item < 1 << width }
+  claim never panics
   claim result.width == width
   claim every at in 0..entry_count { is_item(result.entries()[at], table, @entries()[at]) }
 
@@ -187,12 +194,19 @@ inline fn quad_of(width: Width, value: fn(Int) -> u16) -> u64 {
   claim every k in 0..4 { bits.part(result, k * width, width) == value(k) }
 
   (a, b, c, d) = (u64(value(0)), u64(value(1)), u64(value(2)), u64(value(3)))
+  proof {
+    both_fit(a, b, width)
+    both_fit(a | b, c, width)
+    both_fit(a | b | c, d, width)
+  }
+
   if (a | b | c | d) > low_bits(width) { panic("a value is too wide for its array") }
   proof quad_has_parts(a, b, c, d, width)
   a | (b <<% width) | ((c | (d <<% width)) <<% (2 * width))
 }
 
 inline fn entry_of(quad: u64, k: Int, width: Width) -> u16 {
+  require 0 <= k < 4
   claim result == bits.part(quad, k * width, width)
 
   u16((quad >> (k * width)) & low_bits(width))
@@ -214,6 +228,7 @@ inline fn Packed.from_quads(width: Width, quad_at: fn(Offset) -> u64) -> Packed 
 
     spec before = packed.bytes
     (low, high) = (quad_at(8 * group), quad_at(8 * group + 4))
+    prove width % 2 == 0 or high < 1 << 60 by { odd_quads_leave_room(high, width) }
     packed.bytes.store_le64(group * width, low)
     spec halfway = packed.bytes
 
@@ -261,6 +276,8 @@ pub inline fn Packed.swap(edit self, at: Offset, value: u16) -> u16 {
 // takes the same change all along a strip.
 pub fn Packed.fill(edit self, strips: [Strip], value: u16) {
   require u64(value) <= low_bits(@width)
+  proved require are_in_order(strips, entry_count)
+  claim never panics
   claim @width == old @width
   claim every at in 0..entry_count {
     @entries()[at] == if is_covered(strips, at) { value } else { (old self).entries()[at] }
@@ -368,9 +385,15 @@ inline fn tile_mask(lanes: u32, width: Width) -> [u32; 16] {
 // Unpacks a strip's tiles, from an array of up to eight bits. Entries outside its lanes become 0.
 pub inline fn Packed.unpack_strip(self, strip: Strip, edit entries: [u8]) {
   proved require entries.size == strip.tiles * tile_size and strip.end() <= entry_count
+  proved require @width <= 8
+  claim never panics
   claim every at in 0..entries.size {
     entries[at]
       == if has_bit(strip.lanes, at % tile_size) { @entries()[strip.start() + at] } else { 0 }
+  }
+
+  prove 4 * strip.first * @width + entries.size / 8 * @width <= entry_count / 8 * @width by {
+    cases @width
   }
 
   blocks.unpack(@bytes[4 * strip.first * @width..], @width, strip.lanes, edit entries)

@@ -136,6 +136,7 @@ pub fn Palette.dead_count(self) -> Size { @entries.size - @live_count }
 pub inline fn Palette.find(self, material: Material) -> Slot? {
   proved require @is_valid()
   claim result == @slot_of(material)
+  claim never panics
 
   var link = @buckets[@bucket_of(material)]
   spec home = home_of(material, @buckets.size)
@@ -154,6 +155,9 @@ pub inline fn Palette.find(self, material: Material) -> Slot? {
 pub inline fn Palette.acquire(edit self, material: Material, voxels: u32) -> Slot {
   require voxels > 0
   proved require @is_valid()
+  proved require @tally(material) + voxels <= u32.max_value()
+  proved require @slot_of(material) is not none or @live_count < 1 << 16
+  claim never panics
   claim @is_valid() and @slot_of(material) == result and @has_added(old self, result, voxels)
   claim if (old self).slot_of(material) is none {
     @is_extension(old self, material, result)
@@ -169,6 +173,8 @@ pub inline fn Palette.acquire(edit self, material: Material, voxels: u32) -> Slo
 // Counts more voxels in a live slot.
 pub inline fn Palette.retain(edit self, slot: Slot, voxels: u32 = 1) {
   proved require @is_valid() and @is_live(slot)
+  proved require @count_at(slot) + voxels <= u32.max_value()
+  claim never panics
   claim @is_valid() and @has_same_slots(old self) and @has_added(old self, slot, voxels)
 
   @entries[slot].count += voxels
@@ -178,6 +184,8 @@ pub inline fn Palette.retain(edit self, slot: Slot, voxels: u32 = 1) {
 pub inline fn Palette.release(edit self, slot: Slot, voxels: u32 = 1) -> ignorable Bool {
   require voxels > 0
   proved require @is_valid()
+  proved require voxels <= @count_at(slot)
+  claim never panics
   claim @is_valid() and (old self).is_live(slot) and @has_added(old self, slot, -Int(voxels))
   claim result == (@count_at(slot) == 0) and @live_count == old @live_count - Int(result)
   claim @materials == old @materials
@@ -230,6 +238,8 @@ pub fn Palette.byte_size(self) -> Size {
 // Drops the dead slots, and returns the new number of each old slot. A dead one's is 0.
 pub fn Palette.compact(edit self) -> List<Slot> {
   proved require @is_valid() and @is_settled()
+  claim never panics
+  claim every slot in result { slot < max(@live_count, 1) }
   claim @is_valid() and @is_settled() and @materials.size == @live_count == old @live_count
   claim every material: Material { @tally(material) == (old self).tally(material) }
   claim result.size == old @materials.size
@@ -243,6 +253,7 @@ pub fn Palette.compact(edit self) -> List<Slot> {
   var renumbered = List.filled(previous.entries.size, Slot(0))
   for slot, entry in previous.entries {
     invariant @is_valid() and renumbered.size == previous.entries.size
+    invariant every number in renumbered { number < max(@live_count, 1) }
     invariant @materials.size
       == @live_count
       == previous.chains.homes[..slot].count(home => home >= 0)
@@ -266,6 +277,8 @@ pub fn Palette.compact(edit self) -> List<Slot> {
 // Gives a slot to a material that has none. If its count starts at 0, the caller has to add to it.
 pub fn Palette.insert(edit self, material: Material, count: u32) -> Slot {
   proved require @is_valid() and @slot_of(material) is none
+  proved require @live_count < 1 << 16
+  claim never panics
   claim @is_valid()
     and @is_extension(old self, material, result)
     and @has_added(old self, result, count)
@@ -295,6 +308,7 @@ pub fn Palette.insert(edit self, material: Material, count: u32) -> Slot {
 // Moves a slot from its bucket's chain to the chain of dead slots.
 fn Palette.retire(edit self, slot: Slot) {
   proved require @is_valid() and @is_live(slot) and @count_at(slot) == 0
+  claim never panics
   claim @is_valid() and @has_added(old self, slot, 0) and @live_count == old @live_count - 1
   claim @materials == old @materials
     and @chains.slots == (old @chains).slots.without(@materials[slot])
@@ -369,6 +383,8 @@ fn Palette.link(edit self, slot: Slot) {
 // Changes the link in a bucket's chain that leads to `from`.
 fn Palette.redirect(edit self, bucket: Int, from: u32, to: u32) {
   proved require is_chained(@entries, @buckets, @chains) and 0 <= bucket < @buckets.size
+  proved require from == end or @chains.is_in(from, bucket)
+  claim never panics
   claim is_redirected(old @entries, old @buckets, @chains, @entries, @buckets, bucket, from, to)
   claim @materials == old @materials
     and @live_count == old @live_count
@@ -380,7 +396,8 @@ fn Palette.redirect(edit self, bucket: Int, from: u32, to: u32) {
     @buckets[bucket] = to
   } else {
     while @entries[link].next != from {
-      invariant link == end or @chains.is_in(link, bucket)
+      invariant @chains.is_in(link, bucket)
+        and (from == end or @chains.rank(link) < @chains.rank(from))
 
       link = @entries[link].next
     }

@@ -96,3 +96,25 @@ proof fn skipping_loses_none(entries: [u8], value: u8, gap: u8) {
     if other > value and (other <= Int(value) + gap or above == 0) { entries.count_of(other) == 0 }
   }
 }
+
+proof fn small_bytes_fit(block: Block, at: Size, width: NarrowWidth) {
+  require at + 8 <= block_size, every k in at..at + 8 { block[k] < 1 << width }
+  claim fits(block.load_le64(at), width)
+
+  loaded_word_has_bytes(block, at)
+  word_of_small_bytes_fits(block.load_le64(at), width)
+}
+
+proof fn word_of_small_bytes_fits(word: u64, width: NarrowWidth) {
+  require every k in 0..8 { byte_of(word, k) < 1 << width }
+  claim fits(word, width) by bits
+}
+
+pub proof fn share_is_part(shares: [Share], at: Size) {
+  require at < shares.size
+
+  spec value = shares[at].value
+  claim 0 <= total(shares[..at], value) <= total(shares, value) - shares[at].count
+
+  prove shares == shares[..at] + [shares[at]] + shares[at + 1..]
+}

@@ -4,6 +4,7 @@ part of burial
 // Returns how many items have a value, of those in a range whose lanes are set.
 spec fn among<T: Exact>(items: [T], lanes: u32, from: Int, to: Int, value: T) -> Int {
   decreases to - from
+  claim result == 0 or any item in items { identical(item, value) }
   claim result >= 0
   claim if lanes == 0 { result == 0 }
 
@@ -106,6 +107,36 @@ proof fn one_more_strip(
   unpacked_counts(unpacked, entries, strip.lanes, strip.start(), 0)
 }
 
+proof fn first_strips_bury_less(entries: [u16], strips: [Strip], done: Size) {
+  require done <= strips.size
+  decreases strips.size
+  claim every slot: Slot {
+    buried(entries, strips[..done], slot) <= buried(entries, strips, slot)
+  }
+
+  if done < strips.size {
+    first_strips_bury_less(entries, strips[..strips.size - 1], done)
+  }
+}
+
+proof fn first_tiles_bury_less(entries: [u16], strips: [Strip], done: Size, tile: Size) {
+  require done < strips.size, strips[done].start() <= tile * tile_size <= strips[done].end()
+
+  spec strip = strips[done]
+  claim every slot: Slot {
+    buried(entries, strips[..done], slot)
+        + among(entries, strip.lanes, strip.start(), tile * tile_size, slot)
+      <= buried(entries, strips, slot)
+  } by {
+    among_splits(entries, strip.lanes, strip.start(), tile * tile_size, strip.end(), slot)
+    prove buried(entries, strips[..done + 1], slot)
+      == buried(entries, strips[..done], slot)
+        + among(entries, strip.lanes, strip.start(), strip.end(), slot)
+  }
+
+  first_strips_bury_less(entries, strips, done + 1)
+}
+
 // Returns how many of a slot's voxels have been released, or are in the run that's about to be.
 spec fn taken(earlier: Palette, palette: Palette, value: Slot, count: Int, slot: Slot) -> Int {
   earlier.count_at(slot) - palette.count_at(slot) + if slot == value { count } else { 0 }
@@ -116,6 +147,7 @@ spec fn owed(entries: [u16], lanes: u32, tile: Int, copies: Int, slot: Slot) -> 
   opaque
 
   claim if lanes == 0 or copies == 0 { result == 0 }
+  claim if copies >= 0 { result >= 0 }
 
   copies * among(entries, lanes, tile * tile_size, (tile + 1) * tile_size, slot)
 }
@@ -282,6 +314,38 @@ proof fn same_places_buried(
   }
 }
 
+// A fill can't bury more of a slot's voxels than were counted.
+pub proof fn buried_are_counted(
+  palette: Palette,
+  indices: Packed,
+  strips: [Strip],
+  voxels: [Material],
+) {
+  spec entries = indices.entries()
+
+  require palette.is_tally_of(voxels),
+    palette.has_slots(entries, voxels),
+    are_in_order(strips, entry_count)
+
+  claim every slot: Slot { buried(entries, strips, slot) <= palette.count_at(slot) } by {
+    if palette.is_live(slot) {
+      material = palette.materials[slot]
+      other = material +% 1
+      same_places_buried(entries, slot, voxels, material, strips)
+      strips_change_counts(
+        voxels,
+        filled(voxels, strips, other),
+        strips,
+        entry_count,
+        other,
+        material,
+      )
+    } else {
+      prove not entries.has(slot)
+    }
+  }
+}
+
 // After `release`, only the strips' voxels have yet to be counted, and the rest still have their
 // slots.
 pub proof fn only_buried_are_lost(
@@ -348,12 +412,14 @@ pub proof fn strips_add_up(strips: [Strip], a: (X, Y, Z), b: (X, Y, Z)) {
   require are_in_order(strips, entry_count)
   require every at in 0..entry_count { is_covered(strips, at) == is_in_box(position(at), a, b) }
   claim strips.sum(strip => strip.entry_count()) == layout.box_size(a, b)
+  claim 0 < layout.box_size(a, b) <= entry_count
 
   zeros = range_list(0, entry_count).map(_ => Material(0))
   marked = filled(zeros, strips, Material(1))
   strips_change_counts(zeros, marked, strips, entry_count, 1, 1)
   strips_change_counts(zeros, filled(zeros, strips, Material(0)), strips, entry_count, 0, 1)
   marks_count_the_box(marked, a, b)
+  prove marked[layout.offset(a.0, a.1, a.2)] == 1
 }
 
 proof fn marks_count_the_box(marked: [Material], a: (X, Y, Z), b: (X, Y, Z)) {

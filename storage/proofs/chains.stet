@@ -181,3 +181,20 @@ pub proof fn Palette.live_slot_is_counted(self, slot: Slot) {
 
   prove @chains.homes[slot] >= 0
 }
+
+// There's a slot to spare for any material of some voxels, if only their materials have slots.
+pub proof fn Palette.has_room(self, voxels: [Material], material: Material) {
+  require @is_valid(), voxels.count_of(material) > 0
+  require every other: Material { @slot_of(other) is none or voxels.count_of(other) > 0 }
+  claim @slot_of(material) is not none or @live_count < voxels.size
+
+  live = range_list(0, @materials.size).filter(slot => @chains.homes[slot] >= 0)
+  prove every size in 0..=@materials.size {
+    range_list(0, size).count(slot => @chains.homes[slot] >= 0)
+      == @chains.homes[..size].count(home => home >= 0)
+  }
+
+  prove every slot in live { 0 <= slot < @materials.size and @is_live(u16(slot)) }
+  prove every slot in live { voxels.count_of(@materials[slot]) > 0 }
+  pigeonhole(live, slot => @materials.get(slot) else 0, voxels)
+}

@@ -173,3 +173,12 @@ proof fn same_bytes_make_same_tiles(bytes: [u8], width: Width, tile: Size) {
 
   bits.same_fields(bytes, start, bytes, start + 4 * width, width, tile_size)
 }
+
+proof fn odd_quads_leave_room(quad: u64, width: Width) {
+  require is_quad(quad, width)
+  claim width % 2 == 0 or quad < 1 << 60 by bits
+}
+
+proof fn both_fit(a: u64, b: u64, width: Width) {
+  claim if a < 1 << width and b < 1 << width { (a | b) < 1 << width } by bits
+}
