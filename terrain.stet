@@ -119,6 +119,7 @@ pub inline fn Chunk.get(self, x: X, y: Y, z: Z) -> Material {
 // Puts a material in a voxel, and returns the one that was there.
 pub inline fn Chunk.set(edit self, x: X, y: Y, z: Z, material: Material) -> ignorable Material {
   claim never panics except [count_repack]
+  claim terminates
   claim result == (old self).get(x, y, z)
   claim @voxels() == (old self).voxels().with_item_at(offset(x, y, z), material)
   claim @material_count()
@@ -154,6 +155,7 @@ pub inline fn Chunk.set(edit self, x: X, y: Y, z: Z, material: Material) -> igno
 // repacks once at most, however many materials it buries.
 pub fn Chunk.fill_box(edit self, corner: (X, Y, Z), opposite: (X, Y, Z), material: Material) {
   claim never panics except [count_repack]
+  claim terminates
   claim @is_paced(old self, layout.box_size(corner, opposite))
   claim every at in 0..volume {
     @voxels()[at]
@@ -208,6 +210,8 @@ pub fn Chunk.each<E>(self, visit: fn(X, Y, Z, Material) fails E) fails E {
 
 // Returns how many voxels have a material, in constant time.
 pub fn Chunk.count(self, material: Material) -> Size {
+  claim never panics
+  claim terminates
   claim result == @voxels().count_of(material)
 
   slot = @palette.find(material) else return 0
@@ -244,6 +248,7 @@ pub fn Chunk.byte_size(self) -> Size {
 // won't be edited for a while.
 pub fn Chunk.compact(edit self) {
   claim never panics except [count_repack]
+  claim terminates
   claim @voxels() == (old self).voxels()
   claim @bits_per_voxel() == widths.needed(@material_count())
   claim @pacer == old @pacer and @repack_count == old @repack_count + 1
@@ -269,6 +274,7 @@ inline fn Chunk.look_up(self, bottom: Y, edit materials: [Material; block_size])
 fn Chunk.set_new_material(edit self, at: Offset, material: Material) -> Material {
   proved require @voxels().count_of(material) == 0
   claim never panics except [count_repack]
+  claim terminates
   claim result == (old self).voxels()[at]
     and @voxels() == (old self).voxels().with_item_at(at, material)
   claim @palette.live_count == old @palette.live_count + 1 - Int(@voxels().count_of(result) == 0)

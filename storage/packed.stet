@@ -151,6 +151,7 @@ pub fn Packed.look_up(self, start: Offset, table: [u32], edit items: [u32; block
 pub fn Packed.repacked(self, width: Width, table: [u16]) -> Packed {
   proved require every entry in @entries() { entry < table.size }
   proved require every item in table { item < 1 << width }
+  claim terminates
   claim never panics
   claim result.width == width
   claim every at in 0..entry_count { is_item(result.entries()[at], table, @entries()[at]) }

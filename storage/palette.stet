@@ -141,6 +141,7 @@ pub inline fn Palette.find(self, material: Material) -> Slot? {
   var link = @buckets[@bucket_of(material)]
   spec home = home_of(material, @buckets.size)
   while link != end {
+    decreases @chains.distance_left(link)
     invariant link == end or @chains.is_in(link, home)
     invariant if @slot_of(material) is some(slot) { @chains.leads_to(link, slot) }
 
@@ -396,6 +397,7 @@ fn Palette.redirect(edit self, bucket: Int, from: u32, to: u32) {
     @buckets[bucket] = to
   } else {
     while @entries[link].next != from {
+      decreases @chains.distance_left(link)
       invariant @chains.is_in(link, bucket)
         and (from == end or @chains.rank(link) < @chains.rank(from))
 

@@ -28,6 +28,11 @@ spec fn Chains.rank(self, slot: Int) -> Int {
   if 0 <= slot < @ranks.size { @ranks[slot] } else { 0 }
 }
 
+// This gets smaller with each step along a chain.
+spec fn Chains.distance_left(self, link: u32) -> Int {
+  if link == end { 0 } else { @clock + 1 - @rank(link) }
+}
+
 // Whether a link comes no later than a slot of the same chain.
 spec fn Chains.leads_to(self, link: u32, slot: Int) -> Bool {
   link != end and @rank(link) <= @rank(slot)
