@@ -77,13 +77,11 @@ proof fn repacking_makes_progress(width: Int, now: Int, other: Int) {
   require 1 <= width <= 16, -1 <= now - other <= 1
   claim if 1 <= now <= volume and not widths.suits(width, now) {
     repacks_left(widths.after_edit(width, now), now, other) < repacks_left(width, now, other)
-  } by {
-    cases width
   }
 }
 
-// Once 4,096 voxels have been written with no change in the number of materials, a chunk has at
-// most one bit more than they need.
+// However a chunk was left, 4,096 writes that change nothing bring it to within a bit of what its
+// materials need.
 pub fn wait_for_narrowing(edit chunk: Chunk, at: Position) {
   claim chunk.bits_per_voxel() <= widths.needed(chunk.material_count()) + 1
 

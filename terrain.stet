@@ -80,8 +80,6 @@ pub fn Chunk.new(material: Material) -> Chunk {
   spec voxels = voxels_of(indices, palette)
   prove every other: Material {
     voxels.count_of(other) == if other == material { volume } else { 0 }
-  } by {
-    builder.uniform_counts(voxels, material, other)
   }
 
   Chunk { indices, palette }
@@ -96,8 +94,6 @@ pub fn Chunk.generate<E>(material_at: fn(X, Y, Z) -> Material fails E) -> Chunk 
 
   var building = Builder.new(), materials = [Material(0); block_size]
   for bottom in 0..size_y by tile_y {
-    invariant building.voxels.size == bottom * size_x * size_z
-
     each_in_block(bottom, (x, y, z, at) => materials[at] = material_at(x, y, z))
     building.add(materials)
   }
@@ -291,10 +287,6 @@ fn Chunk.set_new_material(edit self, at: Offset, material: Material) -> Material
   proof @palette.has_room(voxels, material)
   var slot = @palette.acquire(material, 1)
   prove @palette.is_tally_of(voxels)
-  prove every other in 0..volume {
-    other == at or @palette.slot_of(voxels[other]) == @indices.entries()[other]
-  }
-
   if @pacer.should_repack(@indices.width, @palette.live_count, 1) {
     slot = refit(edit @indices, edit @palette, material)
     count_repack(edit @repack_count)

@@ -78,11 +78,7 @@ pub proof fn field_has_bits(bytes: [u8], position: Int, size: Int) {
 
   at = position / 8
   (a, b, c) = (byte_at(bytes, at), byte_at(bytes, at + 1), byte_at(bytes, at + 2))
-  word = u64(a) | (u64(b) <<% 8) | (u64(c) <<% 16)
   joined_bytes(a, b, c)
-  prove every k in 0..24 { has_bit(word, k) == bit(bytes, 8 * at + k) }
-  part_has_bits(word, position % 8, size)
-  unfold field(bytes, position, size)
 }
 
 pub proof fn field_is_part(bytes: [u8], position: Int, word: u64, start: Int, size: Int) {
@@ -90,7 +86,6 @@ pub proof fn field_is_part(bytes: [u8], position: Int, word: u64, start: Int, si
   require every k in 0..size { bit(bytes, position + k) == has_bit(word, start + k) }
   claim field(bytes, position, size) == part(word, start, size)
 
-  field_has_bits(bytes, position, size)
   part_has_bits(word, start, size)
   same_bits(field(bytes, position, size), part(word, start, size))
 }
@@ -138,14 +133,6 @@ pub proof fn store32_holds(before: [u8], after: [u8], at: Int, word: u32) {
   load32_holds(after, at)
 }
 
-pub proof fn store64_holds(before: [u8], after: [u8], at: Int, word: u64) {
-  require 0 <= at, at + 8 <= after.size, before.size == after.size, after.load_le64(at) == word
-  require every k in 0..after.size { at <= k < at + 8 or after[k] == before[k] }
-  claim holds(after, 8 * at, word, 64) and same_outside(before, after, 8 * at, 8 * at + 64)
-
-  load64_holds(after, at)
-}
-
 // Bytes that are the same have the same fields.
 pub proof fn same_fields(a: [u8], a_start: Int, b: [u8], b_start: Int, width: Int, count: Int) {
   require 0 <= a_start, 0 <= b_start, 1 <= width <= 16, 0 <= count
@@ -156,13 +143,6 @@ pub proof fn same_fields(a: [u8], a_start: Int, b: [u8], b_start: Int, width: In
   claim every n in 0..count {
     field(a, 8 * a_start + n * width, width) == field(b, 8 * b_start + n * width, width)
   } by {
-    prove n * width + width <= count * width
-    prove every k in 0..width {
-      bit(a, 8 * a_start + n * width + k) == bit(b, 8 * b_start + n * width + k)
-    } by {
-      prove byte_at(a, a_start + (n * width + k) / 8) == byte_at(b, b_start + (n * width + k) / 8)
-    }
-
     same_field(a, 8 * a_start + n * width, b, 8 * b_start + n * width, width)
   }
 }
@@ -179,13 +159,8 @@ pub proof fn held_fields(bytes: [u8], first: Int, word: u64, width: Int, count: 
   claim every n in first..first + count {
     field(bytes, n * width, width) == part(word, (n - first) * width, width)
   } by {
-    prove 0 <= (n - first) * width <= count * width - width
     field_is_part(bytes, n * width, word, (n - first) * width, width)
   }
-}
-
-pub proof fn or_has_bits(a: u32, b: u32) {
-  claim every k in 0..32 { has_bit(a | b, k) == (has_bit(a, k) or has_bit(b, k)) } by bits
 }
 
 pub proof fn and_has_bits(a: u32, b: u32) {

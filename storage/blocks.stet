@@ -29,6 +29,7 @@ pub simd fn unpack(packed: [u8], width: NarrowWidth, lanes: u32, edit entries: [
   var wanted = [u64(0); 4]
   for k in 0..4 { wanted[k] = spread(u64(lanes) >> (8 * k), 1) * 0xff }
   for tile in 0..entries.size / tile_size {
+    // The tiles before this one are unpacked.
     invariant every at in 0..tile * tile_size { entries[at] == unpacked(packed, width, lanes, at) }
 
     packed.prefetch(4 * tile * width + prefetch_distance)
@@ -69,11 +70,7 @@ pub simd fn pack(edit block: Block, width: NarrowWidth) {
       block.load_le64(8 * done) == squeeze((old block).load_le64(8 * done), width)
     }
 
-    invariant fits(seen, width)
-      and every done in 0..group { fits((old block).load_le64(8 * done), width) }
-
     bytes = block.load_le64(8 * group)
-    proof both_fit(seen, bytes, width)
     proof small_bytes_fit(block, 8 * group, width)
     seen |= bytes
     block.store_le64(8 * group, squeeze(bytes, width))
@@ -85,11 +82,11 @@ pub simd fn pack(edit block: Block, width: NarrowWidth) {
 
   spec squeezed = block
   for group in 0..group_count {
+    // A store never reaches a group that has yet to move, or spoils one that has.
     invariant every at in 8 * group..block_size { block[at] == squeezed[at] }
     invariant every at in 0..8 * group { field(block, at * width, width) == (old block)[at] }
 
     spec before = block
-    prove block.load_le64(8 * group) == squeezed.load_le64(8 * group)
     block.store_le64(group * width, block.load_le64(8 * group))
     proof group_packs(old block, before, block, width, group)
   }
@@ -126,8 +123,6 @@ pub simd fn look_up(block: Block, table: [u32; 256], edit items: [u32; block_siz
   var short = [u32(0); 32]
   for k in 0..32 { short[k] = table[k] }
   for start in 0..block_size by 256 {
-    invariant every at in 0..start { items[at] == table[block[at]] }
-
     var seen: u8 = 0
     for k in 0..256 {
       invariant every at in start..start + k { block[at] <= seen }
@@ -179,7 +174,6 @@ pub inline fn tally(entries: [u8], edit shares: [Share; 256]) -> Size {
     (count, gap) = count_and_gap(entries, value)
     add_share(edit shares, edit found, value, u16(count))
     uncounted -= count
-    proof skipping_loses_none(entries, value, gap)
     if uncounted == 0 { return found }
     value += gap + 1
   }

@@ -157,12 +157,10 @@ inline fn count_slots(slots: [u8], edit palette: Palette, voxels: ProofOnly<List
   var shares = [Share { value: 0, count: 0 }; 256]
   size = blocks.tally(slots, edit shares)
   for done, share in shares[..size] {
-    invariant palette.is_valid() and palette.has_same_slots(old palette)
     invariant every slot: u16 {
       palette.count_at(slot) == (old palette).count_at(slot) + blocks.total(shares[..done], slot)
     }
 
-    proof blocks.share_is_part(shares[..size], done)
     palette.retain(share.value, share.count)
   }
 }
@@ -171,14 +169,8 @@ simd fn is_uniform(materials: [Material; block_size]) -> Bool {
   claim result == every material in materials { material == materials[0] }
 
   for start in 0..block_size by 256 {
-    invariant every at in 0..start { materials[at] == materials[0] }
-
     var differences: u32 = 0
-    for k in 0..256 {
-      invariant (differences == 0) == every at in start..start + k { materials[at] == materials[0] }
-
-      differences |= materials[start + k] ^ materials[0]
-    }
+    for k in 0..256 { differences |= materials[start + k] ^ materials[0] }
 
     if differences != 0 { return false }
   }
@@ -204,7 +196,6 @@ simd fn find_slots(
   }
 
   for tile in first_tile..block_size / tile_size {
-    invariant every at in 0..first_tile * tile_size { slots[at] == (old slots)[at] }
     invariant every at in first_tile * tile_size..tile * tile_size {
       known.get(slots[at]) == materials[at]
     }

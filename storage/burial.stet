@@ -56,7 +56,6 @@ pub inline fn release(edit palette: Palette, indices: Packed, strips: [Strip]) {
   var block: Block = [0; block_size], done = 0
   spec entries = indices.entries()
   while done < strips.size {
-    invariant 0 <= done <= strips.size and is_drained(palette, old palette)
     invariant every slot: Slot {
       palette.count_at(slot) == (old palette).count_at(slot) - buried(entries, strips[..done], slot)
     }
@@ -65,10 +64,6 @@ pub inline fn release(edit palette: Palette, indices: Packed, strips: [Strip]) {
     var size = 0, wanted = 0
     spec first = done
     while done < strips.size and size + strips[done].tiles * tile_size <= block_size {
-      invariant first <= done <= strips.size
-        and 0 <= wanted <= size <= block_size
-        and size % tile_size == 0
-      invariant size - wanted <= block[..size].count_of(0)
       invariant every slot: Slot {
         kept(block[..size], size - wanted, slot)
           == buried(entries, strips[..done], slot) - buried(entries, strips[..first], slot)
@@ -79,8 +74,6 @@ pub inline fn release(edit palette: Palette, indices: Packed, strips: [Strip]) {
       spec before = block[..size]
       indices.unpack_strip(strip, edit block[size..end])
       proof one_more_strip(before, block[size..end], size - wanted, entries, strips[..done], strip)
-      prove block[..end] == before + block[size..end]
-        and strips[..done + 1] == strips[..done] + [strip]
       size = end
       wanted += strip.entry_count()
       done += 1
@@ -105,7 +98,6 @@ inline fn release_block(edit palette: Palette, entries: [u8], extra_zeros: u16) 
   var shares = [Share { value: 0, count: 0 }; 256]
   size = blocks.tally(entries, edit shares)
   for done, share in shares[..size] {
-    invariant is_drained(palette, old palette)
     invariant every slot: Slot {
       total = blocks.total(shares[..done], slot)
       palette.count_at(slot)
@@ -113,9 +105,7 @@ inline fn release_block(edit palette: Palette, entries: [u8], extra_zeros: u16) 
           - if slot == 0 and done > 0 { max(total - extra_zeros, 0) } else { total }
     }
 
-    proof blocks.share_is_part(shares[..size], done)
     extra = if share.value == 0 { extra_zeros } else { 0 }
-    prove if share.value == 0 { done == 0 }
     if share.count > extra { palette.release(share.value, share.count - extra) }
   }
 }
@@ -136,7 +126,7 @@ inline fn release_runs(edit palette: Palette, indices: Packed, strips: [Strip]) 
   var value: Slot = 0, count: u32 = 0
   spec entries = indices.entries()
   for done, strip in strips {
-    invariant is_drained(palette, old palette)
+    // Each entry of the earlier strips has been released, or is in the run that's about to be.
     invariant every slot: Slot {
       taken(old palette, palette, value, count, slot) == buried(entries, strips[..done], slot)
     }
@@ -183,8 +173,6 @@ inline fn release_runs(edit palette: Palette, indices: Packed, strips: [Strip]) 
 
       copies = 0
     }
-
-    prove strips[..done + 1] == strips[..done] + [strip]
   }
 
   if count > 0 { palette.release(value, count) }

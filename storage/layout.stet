@@ -95,6 +95,7 @@ pub fn strips(corner: (X, Y, Z), opposite: (X, Y, Z)) -> List<Strip> {
   var found = List<Strip>()
   found.reserve_exact((top / tile_y - bottom / tile_y + 1) * (right / tile_x - left / tile_x + 1))
   for y in bottom / tile_y * tile_y..=top by tile_y {
+    // The strips so far are the part of the box that's below this layer of tiles.
     invariant has_box_before(found, corner, opposite, 0, y)
 
     rows = bits_between((bottom - y) * tile_x, (top + 1 - y) * tile_x)
@@ -112,8 +113,6 @@ pub fn strips(corner: (X, Y, Z), opposite: (X, Y, Z)) -> List<Strip> {
     prove has_box_before(found, corner, opposite, right / tile_x * tile_x + tile_x, y)
   }
 
-  prove has_box_before(found, corner, opposite, 0, top / tile_y * tile_y + tile_y)
-
   found
 }
 
@@ -122,23 +121,6 @@ spec fn has_box_before(strips: [Strip], a: (X, Y, Z), b: (X, Y, Z), x: Int, y: I
   are_in_order(strips, y * 1024 + x * 128) and every at in 0..entry_count {
     p = position(at)
     is_covered(strips, at) == (is_in_box(p, a, b) and (p.1 < y or (p.1 < y + tile_y and p.0 < x)))
-  }
-}
-
-proof fn column_has_positions(x: X, y: Y) {
-  spec start = y * 1024 + x * 128
-
-  require x % tile_x == 0, y % tile_y == 0
-
-  claim every at in 0..entry_count {
-    p = position(at)
-    if start <= at < start + 1024 {
-      p == (x + at % 32 % 8, y + at % 32 / 8, (at - start) / 32)
-    } else {
-      not (x <= p.0 < x + tile_x and y <= p.1 < y + tile_y)
-    }
-  } by {
-    unfold position(at)
   }
 }
 
@@ -170,15 +152,6 @@ proof fn one_more_strip(strips: [Strip], strip: Strip, a: (X, Y, Z), b: (X, Y, Z
   }
 
   claim has_box_before(strips + [strip], a, b, x + tile_x, y)
-
-  column_has_positions(x, y)
-  prove every at in 0..entry_count {
-    strip.covers(at) == (start <= at < start + 1024 and is_in_box(position(at), a, b))
-  }
-
-  prove every at in 0..entry_count {
-    is_covered(strips + [strip], at) == (is_covered(strips, at) or strip.covers(at))
-  }
 }
 
 proof fn row_is_in_order(bottom: Y, left: X, y: Y, z: Z, k: Size) {

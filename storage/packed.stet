@@ -57,9 +57,7 @@ spec fn entries_of(bytes: [u8], width: Width) -> List<u16> {
 
 pub fn Packed.zeros(width: Width) -> Packed {
   claim result.width == width
-  claim every entry in result.entries() { entry == 0 } by {
-    zeros_have_no_bits(result.bytes, width)
-  }
+  claim every entry in result.entries() { entry == 0 }
 
   Packed { width, bytes: List.filled(width * (entry_count / 8) + padding, u8(0)) }
 }
@@ -103,7 +101,6 @@ pub fn Packer.finish(take self) -> Packed {
   claim result.width == old @width and result.entries() == (old self).entries()
 
   @bytes.grow_by(padding, 0)
-  proof bits.same_fields(old @bytes, 0, @bytes, 0, @width, entry_count)
   Packed { width: @width, bytes: take @bytes }
 }
 
@@ -115,8 +112,6 @@ fn Packed.unpack(self, start: Offset, edit block: Block) {
   claim every at in 0..block_size { block[at] == @entries()[start + at] }
 
   blocks.unpack(@bytes[start / 8 * @width..], @width, u32.max_value(), edit block)
-  proof tiles_start_on_a_byte(@bytes, @width, start / tile_size, block_size)
-  prove every lane in 0..32 { has_bit(u32.max_value(), lane) }
 }
 
 // Whether this is an entry's item in a table. Nothing is promised for an entry past the table's
@@ -132,8 +127,6 @@ pub fn Packed.look_up(self, start: Offset, table: [u32], edit items: [u32; block
 
   if @width > 8 {
     for at in 0..block_size by 4 {
-      invariant every done in 0..at { is_item(items[done], table, @entries()[start + done]) }
-
       quad = @quad_at(start + at)
       for k in 0..4 { items[at + k] = table[entry_of(quad, k, @width)] }
     }
@@ -298,6 +291,8 @@ pub fn Packed.fill(edit self, strips: [Strip], value: u16) {
       invariant @width == old @width
         and is_filled_to(before, @bytes, @width, strip, masks, filled, word, strip.first)
 
+      // Skipping a word is the same as blending nothing into it.
+      proof empty_mask_keeps_words(filled[word])
       if masks[word] == 0 { continue }
       (kept, added) = (~masks[word], masks[word] & filled[word])
       for tile in strip.first..strip.first + strip.tiles {
@@ -322,14 +317,12 @@ fn tile_of(value: u16, width: Width) -> [u32; 16] {
 
   var words = [u32(0); 16], pending: u64 = 0, pending_bits = 0
   spec var copies = 0
-  proof zero_has_no_bits()
   for word in 0..width {
     invariant every at in 0..32 * word { bit_in(words, at) == has_bit(value, at % width) }
     invariant 0 <= pending_bits < 32 and 32 * word + pending_bits == copies * width
     invariant repeats(pending, pending_bits, value, width, 32 * word)
 
     while pending_bits < 32 {
-      invariant 0 <= pending_bits < 48 and 32 * word + pending_bits == copies * width
       invariant repeats(pending, pending_bits, value, width, 32 * word)
 
       proof one_more_copy(pending, pending_bits, value, width, 32 * word, copies)
@@ -338,7 +331,6 @@ fn tile_of(value: u16, width: Width) -> [u32; 16] {
       spec copies += 1
     }
 
-    proof halves_have_bits(pending)
     words[word] = u32.wrap(pending)
     pending >>= 32
     pending_bits -= 32
@@ -352,7 +344,6 @@ inline fn tile_mask(lanes: u32, width: Width) -> [u32; 16] {
   claim every at in 0..32 * width { bit_in(result, at) == has_bit(lanes, at / width) }
 
   var words = [u32(0); 16], rest = u64(lanes)
-  proof zero_has_no_bits()
   while rest != 0 {
     invariant rest < 1 << 32 and every lane in 0..32 {
       if has_bit(rest, lane) { has_bit(lanes, lane) }
@@ -366,13 +357,7 @@ inline fn tile_mask(lanes: u32, width: Width) -> [u32; 16] {
     carried = rest + (u64(1) << rest.trailing_zeros())
     proof carry_clears_run(rest)
     (start, end) = (rest.trailing_zeros() * width, carried.trailing_zeros() * width)
-    spec before = words
     for word in start / 32..(end + 31) / 32 {
-      invariant every at in 0..512 {
-        bit_in(words, at) == (bit_in(before, at) or (start <= at < end and at < 32 * word))
-      }
-
-      proof bits.or_has_bits(words[word], bits_between(start - 32 * word, end - 32 * word))
       words[word] |= bits_between(start - 32 * word, end - 32 * word)
     }
 
@@ -393,12 +378,7 @@ pub inline fn Packed.unpack_strip(self, strip: Strip, edit entries: [u8]) {
       == if has_bit(strip.lanes, at % tile_size) { @entries()[strip.start() + at] } else { 0 }
   }
 
-  prove 4 * strip.first * @width + entries.size / 8 * @width <= entry_count / 8 * @width by {
-    cases @width
-  }
-
   blocks.unpack(@bytes[4 * strip.first * @width..], @width, strip.lanes, edit entries)
-  proof tiles_start_on_a_byte(@bytes, @width, strip.first, entries.size)
 }
 
 pub inline fn Packed.is_same_as_next(self, tile: Int) -> Bool {

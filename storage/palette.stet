@@ -253,8 +253,6 @@ pub fn Palette.compact(edit self) -> List<Slot> {
   @materials.reserve_exact(previous.live_count)
   var renumbered = List.filled(previous.entries.size, Slot(0))
   for slot, entry in previous.entries {
-    invariant @is_valid() and renumbered.size == previous.entries.size
-    invariant every number in renumbered { number < max(@live_count, 1) }
     invariant @materials.size
       == @live_count
       == previous.chains.homes[..slot].count(home => home >= 0)

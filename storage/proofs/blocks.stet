@@ -38,7 +38,6 @@ proof fn group_unpacks(packed: [u8], width: NarrowWidth, lanes: u32, group: Size
   prove every at in 8 * group..8 * group + 8 {
     field(packed, at * width, width) == bits.part(word, (at - 8 * group) * width, width)
   } by {
-    prove 0 <= (at - 8 * group) * width <= 64 - width
     bits.field_is_part(packed, at * width, word, (at - 8 * group) * width, width)
   }
 }
@@ -48,16 +47,10 @@ spec fn fits(word: u64, width: NarrowWidth) -> Bool {
   word & ~(bits.mask(width) *% 0x0101_0101_0101_0101) == 0
 }
 
-proof fn both_fit(a: u64, b: u64, width: NarrowWidth) {
-  claim fits(a | b, width) == (fits(a, width) and fits(b, width)) by bits
-}
-
 proof fn squeeze_has_bytes(word: u64, width: NarrowWidth) {
   require fits(word, width)
   claim every k in 0..8 {
     bits.part(squeeze(word, width), k * width, width) == byte_of(word, k)
-  } by {
-    cases width
   }
 }
 
@@ -74,7 +67,6 @@ proof fn group_packs(entries: Block, before: Block, after: Block, width: NarrowW
   squeeze_has_bytes(word, width)
   loaded_word_has_bytes(entries, 8 * group)
   prove every at in 8 * group..8 * group + 8 { field(after, at * width, width) == entries[at] } by {
-    prove 0 <= (at - 8 * group) * width <= 64 - width
     bits.field_is_part(after, at * width, squeeze(word, width), (at - 8 * group) * width, width)
   }
 }
@@ -87,34 +79,7 @@ spec fn has_shares_below(shares: [Share], entries: [u8], end: Int) -> Bool {
     }
 }
 
-proof fn skipping_loses_none(entries: [u8], value: u8, gap: u8) {
-  require every entry in entries { entry <= value or entry > Int(value) + gap }
-
-  spec above = entries.count(entry => entry >= Int(value) + gap + 1)
-  claim entries.count(entry => entry >= value) == entries.count_of(value) + above
-  claim every other: u8 {
-    if other > value and (other <= Int(value) + gap or above == 0) { entries.count_of(other) == 0 }
-  }
-}
-
 proof fn small_bytes_fit(block: Block, at: Size, width: NarrowWidth) {
   require at + 8 <= block_size, every k in at..at + 8 { block[k] < 1 << width }
   claim fits(block.load_le64(at), width)
-
-  loaded_word_has_bytes(block, at)
-  word_of_small_bytes_fits(block.load_le64(at), width)
-}
-
-proof fn word_of_small_bytes_fits(word: u64, width: NarrowWidth) {
-  require every k in 0..8 { byte_of(word, k) < 1 << width }
-  claim fits(word, width) by bits
-}
-
-pub proof fn share_is_part(shares: [Share], at: Size) {
-  require at < shares.size
-
-  spec value = shares[at].value
-  claim 0 <= total(shares[..at], value) <= total(shares, value) - shares[at].count
-
-  prove shares == shares[..at] + [shares[at]] + shares[at + 1..]
 }

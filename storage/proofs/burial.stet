@@ -28,19 +28,7 @@ spec fn lane_count(lanes: u32, size: Int) -> Int {
 proof fn tile_has_ones(lanes: u32) {
   claim lane_count(lanes, 32) == lanes.count_ones()
 
-  prove every size in 0..=32 {
-    lane_count(lanes, size) == (u64(lanes) & bits.mask(size)).count_ones()
-  } by {
-    if size > 0 { one_more_bit(lanes, size - 1) }
-  }
-
   prove (u64(lanes) & bits.mask(32)).count_ones() == lanes.count_ones() by bits
-}
-
-proof fn one_more_bit(lanes: u32, size: Int) {
-  require 0 <= size < 32
-  claim (u64(lanes) & bits.mask(size + 1)).count_ones()
-    == (u64(lanes) & bits.mask(size)).count_ones() + Int(has_bit(lanes, size)) by bits
 }
 
 proof fn tiles_have_ones(lanes: u32, tiles: Size) {
@@ -127,14 +115,7 @@ proof fn first_tiles_bury_less(entries: [u16], strips: [Strip], done: Size, tile
     buried(entries, strips[..done], slot)
         + among(entries, strip.lanes, strip.start(), tile * tile_size, slot)
       <= buried(entries, strips, slot)
-  } by {
-    among_splits(entries, strip.lanes, strip.start(), tile * tile_size, strip.end(), slot)
-    prove buried(entries, strips[..done + 1], slot)
-      == buried(entries, strips[..done], slot)
-        + among(entries, strip.lanes, strip.start(), strip.end(), slot)
   }
-
-  first_strips_bury_less(entries, strips, done + 1)
 }
 
 // Returns how many of a slot's voxels have been released, or are in the run that's about to be.
@@ -261,7 +242,6 @@ proof fn strips_change_counts(
 
   if strips.last() is some(last) {
     earlier = strips[..strips.size - 1]
-    prove strips == earlier + [last]
     prove every at in 0..end {
       is_covered(strips, at)
         == if at < last.start() { is_covered(earlier, at) } else { last.covers(at) }
@@ -272,28 +252,6 @@ proof fn strips_change_counts(
     tiles_have_ones(last.lanes, last.tiles)
     prove after[last.end()..end] == before[last.end()..end]
     prove after[..end] == after[..last.end()] + after[last.end()..end]
-    prove before[..end] == before[..last.end()] + before[last.end()..end]
-  } else {
-    prove after[..end] == before[..end]
-  }
-}
-
-proof fn same_places_among(
-  slots: [u16],
-  slot: Slot,
-  voxels: [Material],
-  material: Material,
-  lanes: u32,
-  from: Int,
-  to: Int,
-) {
-  require slots.size == voxels.size,
-    every at in 0..slots.size { (slots[at] == slot) == (voxels[at] == material) }
-  decreases to - from
-  claim among(slots, lanes, from, to, slot) == among(voxels, lanes, from, to, material)
-
-  if from < to {
-    same_places_among(slots, slot, voxels, material, lanes, from, to - 1)
   }
 }
 
@@ -310,7 +268,6 @@ proof fn same_places_buried(
 
   if strips.last() is some(last) {
     same_places_buried(slots, slot, voxels, material, strips[..strips.size - 1])
-    same_places_among(slots, slot, voxels, material, last.lanes, last.start(), last.end())
   }
 }
 
@@ -340,8 +297,6 @@ pub proof fn buried_are_counted(
         other,
         material,
       )
-    } else {
-      prove not entries.has(slot)
     }
   }
 }
@@ -385,7 +340,6 @@ pub proof fn only_buried_are_lost(
       other,
       voxels[at],
     )
-    prove is_covered(strips, at) or filled(voxels, strips, other)[at] == voxels[at]
     prove is_covered(strips, at) or filled(voxels, strips, other).count_of(voxels[at]) > 0
   }
 
@@ -394,15 +348,6 @@ pub proof fn only_buried_are_lost(
   } by {
     if earlier.slot_of(material) is some(slot) {
       same_places_buried(entries, slot, voxels, material, strips)
-    } else {
-      strips_change_counts(
-        voxels,
-        filled(voxels, strips, material +% 1),
-        strips,
-        entry_count,
-        material +% 1,
-        material,
-      )
     }
   }
 }

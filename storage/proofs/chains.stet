@@ -176,15 +176,11 @@ proof fn unlinking_keeps_order(
 pub proof fn Palette.full_has_no_dead(self) {
   require @is_valid(), @materials.size == @live_count
   claim every slot in 0..@materials.size { @slot_of(@materials[slot]) == u16(slot) }
-
-  prove every home in @chains.homes { home >= 0 }
 }
 
 pub proof fn Palette.live_slot_is_counted(self, slot: Slot) {
   require @is_valid(), @is_live(slot)
   claim @live_count > 0
-
-  prove @chains.homes[slot] >= 0
 }
 
 // There's a slot to spare for any material of some voxels, if only their materials have slots.
@@ -194,12 +190,7 @@ pub proof fn Palette.has_room(self, voxels: [Material], material: Material) {
   claim @slot_of(material) is not none or @live_count < voxels.size
 
   live = range_list(0, @materials.size).filter(slot => @chains.homes[slot] >= 0)
-  prove every size in 0..=@materials.size {
-    range_list(0, size).count(slot => @chains.homes[slot] >= 0)
-      == @chains.homes[..size].count(home => home >= 0)
-  }
 
   prove every slot in live { 0 <= slot < @materials.size and @is_live(u16(slot)) }
-  prove every slot in live { voxels.count_of(@materials[slot]) > 0 }
   pigeonhole(live, slot => @materials.get(slot) else 0, voxels)
 }

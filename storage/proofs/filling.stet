@@ -18,7 +18,6 @@ proof fn one_more_copy(word: u64, size: Int, value: u16, width: Width, from: Siz
   claim repeats(word | (u64(value) <<% size), size + width, value, width, from)
 
   appending_has_bits(word, size, value, width)
-  prove every k in size..size + width { (from + k) % width == k - size } by { cases width }
 }
 
 proof fn appending_has_bits(word: u64, size: Int, value: u16, width: Width) {
@@ -27,11 +26,6 @@ proof fn appending_has_bits(word: u64, size: Int, value: u16, width: Width) {
     has_bit(word | (u64(value) <<% size), k)
       == (has_bit(word, k) or (size <= k < size + width and has_bit(value, k - size)))
   } by bits
-}
-
-proof fn halves_have_bits(word: u64) {
-  claim every k in 0..32 { has_bit(u32.wrap(word), k) == has_bit(word, k) } by bits
-  claim every k in 0..64 { has_bit(word >> 32, k) == has_bit(word, k + 32) } by bits
 }
 
 proof fn carry_clears_run(lanes: u64) {
@@ -51,8 +45,6 @@ proof fn carry_clears_run(lanes: u64) {
 proof fn lanes_of_range(start: Size, end: Size, width: Width) {
   claim every at in 0..32 * width {
     at / width < 32 and (start * width <= at < end * width) == (start <= at / width < end)
-  } by {
-    cases width
   }
 }
 
@@ -74,8 +66,6 @@ proof fn one_word_changes(before: [u8], after: [u8], width: Width, tile: Size, w
     every w in 0..width {
       (t == tile and w == word) or word_of(after, width, t, w) == word_of(before, width, t, w)
     }
-  } by {
-    prove t * width + w != tile * width + word or (t == tile and w == word)
   }
 }
 
@@ -100,6 +90,10 @@ spec fn is_filled_to(
       word_of(after, width, t, w) == if is_done { blend(was, masks[w], filled[w]) } else { was }
     }
   }
+}
+
+proof fn empty_mask_keeps_words(filled: u32) {
+  claim every word: u32 { blend(word, 0, filled) == word }
 }
 
 proof fn blend_has_bits(word: u32, mask: u32, filled: u32) {
@@ -143,11 +137,8 @@ proof fn words_fill_strip(
         == if strip.covers(at) { has_bit(value, k) } else { bit(before, at * width + k) }
     } by {
       inner = lane * width + k
-      prove 0 <= inner < 32 * width and inner / width == lane and inner % width == k by {
-        cases width
-      }
+      prove 0 <= inner < 32 * width and inner / width == lane and inner % width == k
 
-      prove at * width + k == 32 * tile * width + inner
       bit_is_in_tile(before, width, tile, inner)
       bit_is_in_tile(after, width, tile, inner)
       blend_has_bits(

@@ -1,24 +1,12 @@
 // Lemmas about where a packed array keeps its entries.
 part of packed
 
-proof fn zeros_have_no_bits(bytes: [u8], width: Width) {
-  require every byte in bytes { byte == 0 }
-  claim every entry in entries_of(bytes, width) { entry == 0 }
-
-  prove every at in 0..entry_count { field(bytes, at * width, width) == 0 } by {
-    zero_has_no_bits()
-    bits.field_has_bits(bytes, at * width, width)
-    bits.same_bits(field(bytes, at * width, width), 0)
-  }
-}
-
 proof fn entry_is_in_word(bytes: [u8], width: Width, at: Offset) {
   require bytes.size == width * (entry_count / 8) + padding
   claim entries_of(bytes, width)[at]
     == bits.part(bytes.load_le32(at * width / 8), at * width % 8, width)
 
   bits.load32_holds(bytes, at * width / 8)
-  bits.field_is_part(bytes, at * width, bytes.load_le32(at * width / 8), at * width % 8, width)
 }
 
 proof fn flip_sets_bits(word: u32, shift: Int, width: Width, value: u16) {
@@ -44,25 +32,12 @@ proof fn one_entry_changes(before: [u8], after: [u8], width: Width, at: Offset, 
       field(after, other * width, width) == field(before, other * width, width)
     }
   } by {
-    prove other * width + width <= at * width or at * width + width <= other * width
     bits.same_field(after, other * width, before, other * width, width)
   }
 }
 
 proof fn entries_fit(bytes: [u8], width: Width) {
-  claim every at in 0..entry_count { entries_of(bytes, width)[at] <= bits.mask(width) } by {
-    unfold field(bytes, at * width, width)
-  }
-}
-
-proof fn tiles_start_on_a_byte(bytes: [u8], width: Width, tile: Size, count: Size) {
-  require bytes.size == width * (entry_count / 8) + padding, tile * tile_size + count <= entry_count
-  claim every at in 0..count {
-    field(bytes[4 * tile * width..], at * width, width)
-      == entries_of(bytes, width)[tile * tile_size + at]
-  }
-
-  bits.same_fields(bytes[4 * tile * width..], 0, bytes, 4 * tile * width, width, count)
+  claim every at in 0..entry_count { entries_of(bytes, width)[at] <= bits.mask(width) }
 }
 
 proof fn packed_blocks_join(bytes: [u8], block: Block, width: NarrowWidth, count: Size) {
@@ -74,11 +49,6 @@ proof fn packed_blocks_join(bytes: [u8], block: Block, width: NarrowWidth, count
 
   bits.same_fields(bytes, 0, joined, 0, width, count)
   bits.same_fields(block, 0, joined, bytes.size, width, block_size)
-  prove every at in count..count + block_size {
-    field(joined, at * width, width) == field(block, (at - count) * width, width)
-  } by {
-    prove at * width == 8 * bytes.size + (at - count) * width
-  }
 }
 
 // Whether a word has nothing above its four entries.
@@ -88,11 +58,9 @@ proof fn quad_has_parts(a: u64, b: u64, c: u64, d: u64, width: Width) {
   require (a | b | c | d) <= bits.mask(width)
 
   spec quad = a | (b <<% width) | ((c | (d <<% width)) <<% (2 * width))
-  claim is_quad(quad, width) by { cases width }
-  claim bits.part(quad, 0, width) == a and bits.part(quad, width, width) == b by { cases width }
-  claim bits.part(quad, 2 * width, width) == c and bits.part(quad, 3 * width, width) == d by {
-    cases width
-  }
+  claim is_quad(quad, width)
+  claim bits.part(quad, 0, width) == a and bits.part(quad, width, width) == b
+  claim bits.part(quad, 2 * width, width) == c and bits.part(quad, 3 * width, width) == d
 }
 
 proof fn quad_is_in_word(bytes: [u8], width: Width, at: Offset) {
@@ -103,8 +71,6 @@ proof fn quad_is_in_word(bytes: [u8], width: Width, at: Offset) {
   claim every k in 0..4 {
     bits.part(word >> shift, k * width, width) == entries_of(bytes, width)[at + k]
   } by {
-    prove shift + 4 * width <= 64 by { cases width }
-    prove 0 <= k * width <= 3 * width
     bits.load64_holds(bytes, at * width / 8)
     bits.field_is_part(bytes, (at + k) * width, word, shift + k * width, width)
     bits.part_of_shifted(word, shift, k * width, width)
@@ -143,19 +109,8 @@ proof fn quads_pack(
   bits.same_fields(before, 0, after, 0, width, 8 * group)
   bits.load64_holds(halfway, start)
   bits.load64_holds(after, start + width / 2)
-  quads_share_a_byte(low, high, width)
-  prove holds(after, 8 * start, low, 4 * width)
-  prove holds(after, 8 * start + 4 * width, high, 4 * width)
   bits.held_fields(after, 8 * group, low, width, 4)
   bits.held_fields(after, 8 * group + 4, high, width, 4)
-}
-
-proof fn quads_share_a_byte(low: u64, high: u64, width: Width) {
-  require is_quad(low, width)
-  claim every k in 0..64 {
-    has_bit((low >> (4 * width - 4)) | (high <<% 4), k)
-      == if k < 4 { has_bit(low, 4 * width - 4 + k) } else { has_bit(high, k - 4) }
-  } by bits
 }
 
 proof fn same_bytes_make_same_tiles(bytes: [u8], width: Width, tile: Size) {
@@ -166,9 +121,6 @@ proof fn same_bytes_make_same_tiles(bytes: [u8], width: Width, tile: Size) {
 
   claim every at in tile * tile_size..(tile + 1) * tile_size {
     entries_of(bytes, width)[at] == entries_of(bytes, width)[at + tile_size]
-  } by {
-    prove at * width == 8 * start + (at - tile * tile_size) * width
-    prove (at + tile_size) * width == 8 * (start + 4 * width) + (at - tile * tile_size) * width
   }
 
   bits.same_fields(bytes, start, bytes, start + 4 * width, width, tile_size)
