@@ -124,8 +124,7 @@ pub fn Builder.finish(take self) -> (Packed, Palette) {
 
   width = widths.needed(@palette.live_count)
   if width > 8 {
-    wide = Packed.filled_by(width, at => (u16(@high_bytes[at]) << 8) | @low_bytes[at])
-    return (wide, take @palette)
+    return (Packed.from_bytes(width, @low_bytes, @high_bytes), take @palette)
   }
 
   var packer = Packer.new(width), block: Block = [0; block_size]

@@ -1,5 +1,5 @@
 import ./packed { Width }
-import ./samples { has, sample, sample_lanes }
+import ./samples { has, packed_by, sample, sample_lanes }
 
 const plenty = 1_000_000
 
@@ -29,7 +29,7 @@ fn released(packed: Packed, strips: [Strip], edit palette: Palette) -> Map<u16, 
 test "what is released adds up to the entries that the strips cover" {
   width = each(1..=16)
   run_size = each(1, 3, 100)
-  packed = Packed.filled_by(width, at => sample(at / run_size, width))
+  packed = packed_by(width, at => sample(at / run_size, width))
   var palette = full_palette(width)
   for (skip, strip_count) in [(0, 13), (1, 13), (2, 13), (1, 4)] {
     strips = List.filled_by(strip_count, n => {

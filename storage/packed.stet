@@ -62,13 +62,6 @@ pub fn Packed.zeros(width: Width) -> Packed {
   Packed { width, bytes: List.filled(width * (entry_count / 8) + padding, u8(0)) }
 }
 
-pub fn Packed.filled_by(width: Width, value_at: fn(Offset) -> u16) -> Packed {
-  claim result.width == width
-  claim every at in 0..entry_count { result.entries()[at] == value_at(at) }
-
-  Packed.from_quads(width, at => quad_of(width, k => value_at(at + k)))
-}
-
 // Builds an array of up to eight bits from its blocks, which it's given in order.
 pub type Packer { pub readonly width: NarrowWidth, bytes: List<u8>, count: Size }
   claim @count % 8 == 0 and @bytes.size == @count / 8 * @width
@@ -149,12 +142,7 @@ pub fn Packed.repacked(self, width: Width, table: [u16]) -> Packed {
   claim result.width == width
   claim every at in 0..entry_count { is_item(result.entries()[at], table, @entries()[at]) }
 
-  if max(width, @width) > 8 {
-    return Packed.from_quads(width, at => {
-      quad = @quad_at(at)
-      quad_of(width, k => table[entry_of(quad, k, @width)])
-    })
-  }
+  if max(width, @width) > 8 { return @repacked_by_quads(width, table) }
 
   var narrow_table = [u8(0); 256], changes_entries = false
   for entry, value in table.first_items(1 << @width) {
@@ -181,13 +169,82 @@ pub fn Packed.repacked(self, width: Width, table: [u16]) -> Packed {
   packer.finish()
 }
 
+fn Packed.repacked_by_quads(self, width: Width, table: [u16]) -> Packed {
+  proved require every entry in @entries() { entry < table.size }
+  proved require every item in table { item < 1 << width }
+  claim never panics
+  claim result.width == width
+  claim every at in 0..entry_count { result.entries()[at] == table[@entries()[at]] }
+
+  var packed = Packed.zeros(width)
+  for group in 0..entry_count / 8 {
+    invariant packed.width == width
+    invariant every at in 0..8 * group { packed.entries()[at] == table[@entries()[at]] }
+
+    low = @converted_quad(8 * group, width, table)
+    high = @converted_quad(8 * group + 4, width, table)
+    packed.put_quads(group, low, high)
+  }
+
+  packed
+}
+
+inline fn Packed.converted_quad(self, at: Offset, width: Width, table: [u16]) -> u64 {
+  proved require at % 4 == 0 and every entry in @entries() { entry < table.size }
+  proved require every item in table { item < 1 << width }
+  claim never panics
+  claim is_quad(result, width)
+  claim every n in at..at + 4 {
+    bits.part(result, n % 4 * width, width) == table[@entries()[n]]
+  }
+
+  quad = @quad_at(at)
+  quad_of(width, [
+    table[entry_of(quad, 0, @width)],
+    table[entry_of(quad, 1, @width)],
+    table[entry_of(quad, 2, @width)],
+    table[entry_of(quad, 3, @width)],
+  ])
+}
+
+// Builds an array from the low and the high byte of each entry.
+pub fn Packed.from_bytes(width: Width, low: [u8], high: [u8]) -> Packed {
+  require low.size == entry_count, high.size == entry_count
+  claim result.width == width
+  claim every at in 0..entry_count { result.entries()[at] == 256 * Int(high[at]) + low[at] }
+
+  var packed = Packed.zeros(width)
+  for group in 0..entry_count / 8 {
+    invariant packed.width == width
+    invariant every at in 0..8 * group { packed.entries()[at] == 256 * Int(high[at]) + low[at] }
+
+    first = joined_quad(8 * group, width, low, high)
+    second = joined_quad(8 * group + 4, width, low, high)
+    packed.put_quads(group, first, second)
+  }
+
+  packed
+}
+
+inline fn joined_quad(at: Offset, width: Width, low: [u8], high: [u8]) -> u64 {
+  proved require at % 4 == 0 and low.size == entry_count and high.size == entry_count
+  claim is_quad(result, width)
+  claim every n in at..at + 4 {
+    bits.part(result, n % 4 * width, width) == 256 * Int(high[n]) + low[n]
+  }
+
+  var values = [u16(0); 4]
+  for k in 0..4 { values[k] = 256 * u16(high[at + k]) + low[at + k] }
+  quad_of(width, values)
+}
+
 // A quad is four entries side by side. One always fits in a word, so bulk work moves entries a quad
 // at a time if they're too wide for the vector code.
-inline fn quad_of(width: Width, value: fn(Int) -> u16) -> u64 {
+inline fn quad_of(width: Width, values: [u16; 4]) -> u64 {
   claim is_quad(result, width)
-  claim every k in 0..4 { bits.part(result, k * width, width) == value(k) }
+  claim every k in 0..4 { bits.part(result, k * width, width) == values[k] }
 
-  (a, b, c, d) = (u64(value(0)), u64(value(1)), u64(value(2)), u64(value(3)))
+  (a, b, c, d) = (u64(values[0]), u64(values[1]), u64(values[2]), u64(values[3]))
   proof {
     both_fit(a, b, width)
     both_fit(a | b, c, width)
@@ -206,33 +263,24 @@ inline fn entry_of(quad: u64, k: Int, width: Width) -> u16 {
   u16((quad >> (k * width)) & low_bits(width))
 }
 
-inline fn Packed.from_quads(width: Width, quad_at: fn(Offset) -> u64) -> Packed {
-  proved require every n in 0..entry_count / 4 { is_quad(quad_at(4 * n), width) }
-  claim result.width == width
-  claim every at in 0..entry_count {
-    result.entries()[at] == bits.part(quad_at(at / 4 * 4), at % 4 * width, width)
+// Stores a group of eight entries. That may spoil the next few, so groups have to come in order.
+inline fn Packed.put_quads(edit self, group: Size, low: u64, high: u64) {
+  proved require group < entry_count / 8 and is_quad(low, @width) and is_quad(high, @width)
+  claim never panics
+  claim @width == old @width
+  claim every at in 0..8 * group { @entries()[at] == (old self).entries()[at] }
+  claim every at in 8 * group..8 * group + 8 {
+    @entries()[at] == bits.part(if at % 8 < 4 { low } else { high }, at % 4 * @width, @width)
   }
 
-  var packed = Packed.zeros(width)
-  for group in 0..entry_count / 8 {
-    invariant packed.width == width
-    invariant every at in 0..8 * group {
-      packed.entries()[at] == bits.part(quad_at(at / 4 * 4), at % 4 * width, width)
-    }
+  proof odd_quads_leave_room(high, @width)
+  @bytes.store_le64(group * @width, low)
+  spec halfway = @bytes
 
-    spec before = packed.bytes
-    (low, high) = (quad_at(8 * group), quad_at(8 * group + 4))
-    prove width % 2 == 0 or high < 1 << 60 by { odd_quads_leave_room(high, width) }
-    packed.bytes.store_le64(group * width, low)
-    spec halfway = packed.bytes
-
-    // With an odd width, the two quads share a byte.
-    rest = if width % 2 == 0 { high } else { (low >> (4 * width - 4)) | (high << 4) }
-    packed.bytes.store_le64(group * width + width / 2, rest)
-    proof quads_pack(before, halfway, packed.bytes, width, group, low, high)
-  }
-
-  packed
+  // With an odd width, the two quads share a byte.
+  rest = if @width % 2 == 0 { high } else { (low >> (4 * @width - 4)) | (high << 4) }
+  @bytes.store_le64(group * @width + @width / 2, rest)
+  proof quads_pack(old @bytes, halfway, @bytes, @width, group, low, high)
 }
 
 pub inline fn Packed.get(self, at: Offset) -> u16 {

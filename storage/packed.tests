@@ -1,4 +1,4 @@
-import ./samples { has, sample, sample_lanes }
+import ./samples { has, packed_by, sample, sample_lanes }
 
 test "an entry straddles two words, worked by hand" {
   var packed = Packed.zeros(5)
@@ -41,7 +41,7 @@ test "it agrees with a plain list" (width: Width, writes: List<(u8, u16)>) {
 test "repacking to a wider or narrower array converts every entry" {
   from = each(1..=16)
   to = each(from % 16 + 1, 17 - from)
-  packed = Packed.filled_by(from, at => sample(at, from))
+  packed = packed_by(from, at => sample(at, from))
   repacked = packed.repacked(to, List.filled_by(1 << from, value => u16((value + 1) % (1 << to))))
   for at in 0..entry_count {
     expect packed.get(at) == sample(at, from)
@@ -51,15 +51,15 @@ test "repacking to a wider or narrower array converts every entry" {
 
 test "widening with a table that changes nothing keeps every entry" {
   from = each(1..=8)
-  packed = Packed.filled_by(from, at => sample(at, from))
+  packed = packed_by(from, at => sample(at, from))
   widened = packed.repacked(from + 1, List.filled_by(1 << from, value => u16(value)))
-  expect widened == Packed.filled_by(from + 1, at => sample(at, from))
+  expect widened == packed_by(from + 1, at => sample(at, from))
 }
 
 test "a fill changes its own entries and no others, at every alignment" {
   width = each(1..=16)
   (first, tiles) = each((0, 1), (1, 3), (2045, 3), (2047, 1))
-  noisy = Packed.filled_by(width, at => sample(at, width))
+  noisy = packed_by(width, at => sample(at, width))
   for number, lanes in sample_lanes {
     strip = Strip { first, tiles, lanes }
     value = sample(number + 1, width)

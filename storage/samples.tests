@@ -1,5 +1,10 @@
 // Entries and strips for the tests of packing and of burial.
-import ./packed { Offset, Strip, Width }
+import ./packed { Offset, Packed, Strip, Width, entry_count }
+
+pub fn packed_by(width: Width, value_at: fn(Offset) -> u16) -> Packed {
+  values = List.filled_by(entry_count, at => value_at(at))
+  Packed.from_bytes(width, values.map(value => u8.wrap(value)), values.map(value => u8(value >> 8)))
+}
 
 // Scrambles an offset, so that every bit of every entry is tried both ways.
 pub fn sample(at: Offset, width: Width) -> u16 { u16((u32(at) *% 0x9e37_79b9) >> (32 - width)) }
