@@ -63,22 +63,11 @@ pub proof fn same_bits(a: u16, b: u16) {
   claim a == b by bits
 }
 
-proof fn joined_bytes(a: u8, b: u8, c: u8) {
-  claim every k in 0..24 {
-    has_bit(u64(a) | (u64(b) <<% 8) | (u64(c) <<% 16), k)
-      == has_bit(if k < 8 { a } else if k < 16 { b } else { c }, k % 8)
-  } by bits
-}
-
 pub proof fn field_has_bits(bytes: [u8], position: Int, size: Int) {
   require 0 <= position, 0 <= size <= 16
   claim every k in 0..16 {
     has_bit(field(bytes, position, size), k) == (k < size and bit(bytes, position + k))
   }
-
-  at = position / 8
-  (a, b, c) = (byte_at(bytes, at), byte_at(bytes, at + 1), byte_at(bytes, at + 2))
-  joined_bytes(a, b, c)
 }
 
 pub proof fn field_is_part(bytes: [u8], position: Int, word: u64, start: Int, size: Int) {
@@ -86,7 +75,6 @@ pub proof fn field_is_part(bytes: [u8], position: Int, word: u64, start: Int, si
   require every k in 0..size { bit(bytes, position + k) == has_bit(word, start + k) }
   claim field(bytes, position, size) == part(word, start, size)
 
-  part_has_bits(word, start, size)
   same_bits(field(bytes, position, size), part(word, start, size))
 }
 

@@ -82,8 +82,10 @@ pub simd fn pack(edit block: Block, width: NarrowWidth) {
 
   spec squeezed = block
   for group in 0..group_count {
-    // A store never reaches a group that has yet to move, or spoils one that has.
+    // A store never reaches a group that has yet to move.
     invariant every at in 8 * group..block_size { block[at] == squeezed[at] }
+
+    // Nor does it spoil one that has moved.
     invariant every at in 0..8 * group { field(block, at * width, width) == (old block)[at] }
 
     spec before = block

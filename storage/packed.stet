@@ -178,7 +178,6 @@ fn Packed.repacked_by_quads(self, width: Width, table: [u16]) -> Packed {
 
   var packed = Packed.zeros(width)
   for group in 0..entry_count / 8 {
-    invariant packed.width == width
     invariant every at in 0..8 * group { packed.entries()[at] == table[@entries()[at]] }
 
     low = @converted_quad(8 * group, width, table)
@@ -215,7 +214,6 @@ pub fn Packed.from_bytes(width: Width, low: [u8], high: [u8]) -> Packed {
 
   var packed = Packed.zeros(width)
   for group in 0..entry_count / 8 {
-    invariant packed.width == width
     invariant every at in 0..8 * group { packed.entries()[at] == 256 * Int(high[at]) + low[at] }
 
     first = joined_quad(8 * group, width, low, high)
@@ -245,14 +243,9 @@ inline fn quad_of(width: Width, values: [u16; 4]) -> u64 {
   claim every k in 0..4 { bits.part(result, k * width, width) == values[k] }
 
   (a, b, c, d) = (u64(values[0]), u64(values[1]), u64(values[2]), u64(values[3]))
-  proof {
-    both_fit(a, b, width)
-    both_fit(a | b, c, width)
-    both_fit(a | b | c, d, width)
-  }
+  proof both_fit(a | b | c, d, width)
 
   if (a | b | c | d) > low_bits(width) { panic("a value is too wide for its array") }
-  proof quad_has_parts(a, b, c, d, width)
   a | (b <<% width) | ((c | (d <<% width)) <<% (2 * width))
 }
 
@@ -273,7 +266,6 @@ inline fn Packed.put_quads(edit self, group: Size, low: u64, high: u64) {
     @entries()[at] == bits.part(if at % 8 < 4 { low } else { high }, at % 4 * @width, @width)
   }
 
-  proof odd_quads_leave_room(high, @width)
   @bytes.store_le64(group * @width, low)
   spec halfway = @bytes
 
@@ -327,7 +319,6 @@ pub fn Packed.fill(edit self, strips: [Strip], value: u16) {
 
   filled = tile_of(value, @width)
   for done, strip in strips {
-    invariant @width == old @width
     invariant every at in 0..entry_count {
       @entries()[at]
         == if is_covered(strips[..done], at) { value } else { (old self).entries()[at] }
@@ -336,6 +327,7 @@ pub fn Packed.fill(edit self, strips: [Strip], value: u16) {
     masks = tile_mask(strip.lanes, @width)
     spec before = @bytes
     for word in 0..@width {
+      // The words before this one are done, all along the strip.
       invariant @width == old @width
         and is_filled_to(before, @bytes, @width, strip, masks, filled, word, strip.first)
 

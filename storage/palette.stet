@@ -264,7 +264,6 @@ pub fn Palette.compact(edit self) -> List<Slot> {
       }
     }
 
-    prove (entry.count > 0) == previous.is_live(u16(slot))
     if entry.count > 0 {
       renumbered[slot] = @insert(previous.materials[slot], entry.count)
     }

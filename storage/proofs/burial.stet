@@ -25,11 +25,7 @@ spec fn lane_count(lanes: u32, size: Int) -> Int {
   }
 }
 
-proof fn tile_has_ones(lanes: u32) {
-  claim lane_count(lanes, 32) == lanes.count_ones()
-
-  prove (u64(lanes) & bits.mask(32)).count_ones() == lanes.count_ones() by bits
-}
+proof fn tile_has_ones(lanes: u32) { claim lane_count(lanes, 32) == lanes.count_ones() }
 
 proof fn tiles_have_ones(lanes: u32, tiles: Size) {
   claim lane_count(lanes, tiles * tile_size) == tiles * lanes.count_ones()
@@ -242,16 +238,11 @@ proof fn strips_change_counts(
 
   if strips.last() is some(last) {
     earlier = strips[..strips.size - 1]
-    prove every at in 0..end {
-      is_covered(strips, at)
-        == if at < last.start() { is_covered(earlier, at) } else { last.covers(at) }
-    }
 
     strips_change_counts(before, after, earlier, last.start(), new, value)
     lanes_change_counts(before, after, last.lanes, last.start(), last.end(), new, value)
     tiles_have_ones(last.lanes, last.tiles)
     prove after[last.end()..end] == before[last.end()..end]
-    prove after[..end] == after[..last.end()] + after[last.end()..end]
   }
 }
 

@@ -54,15 +54,6 @@ proof fn packed_blocks_join(bytes: [u8], block: Block, width: NarrowWidth, count
 // Whether a word has nothing above its four entries.
 spec fn is_quad(word: u64, width: Width) -> Bool { (word >> (2 * width)) >> (2 * width) == 0 }
 
-proof fn quad_has_parts(a: u64, b: u64, c: u64, d: u64, width: Width) {
-  require (a | b | c | d) <= bits.mask(width)
-
-  spec quad = a | (b <<% width) | ((c | (d <<% width)) <<% (2 * width))
-  claim is_quad(quad, width)
-  claim bits.part(quad, 0, width) == a and bits.part(quad, width, width) == b
-  claim bits.part(quad, 2 * width, width) == c and bits.part(quad, 3 * width, width) == d
-}
-
 proof fn quad_is_in_word(bytes: [u8], width: Width, at: Offset) {
   require bytes.size == width * (entry_count / 8) + padding, at % 4 == 0
 
@@ -124,11 +115,6 @@ proof fn same_bytes_make_same_tiles(bytes: [u8], width: Width, tile: Size) {
   }
 
   bits.same_fields(bytes, start, bytes, start + 4 * width, width, tile_size)
-}
-
-proof fn odd_quads_leave_room(quad: u64, width: Width) {
-  require is_quad(quad, width)
-  claim width % 2 == 0 or quad < 1 << 60 by bits
 }
 
 proof fn both_fit(a: u64, b: u64, width: Width) {
