@@ -13,6 +13,6 @@
 
 ## Other rules
 - A write that puts back the same material still counts toward the next narrowing.
-- `compact()` always counts as a repack, even if it finds nothing to rewrite, and doesn't use up a narrowing.
+- `compact()` always counts as a repack, even if it finds nothing to rewrite, and neither uses up a saved narrowing nor gives one back.
 - `byte_size()` includes the few dead palette entries that `compact()` may leave.
 - If the closure given to `generate` or `each` fails, the call stops there and passes the failure on.

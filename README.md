@@ -61,13 +61,22 @@ The chunks take 101 MiB at first and 172 MiB after the play, against 1 GiB unpac
 Reads and edits mostly wait for memory, so voxels are stored in small tiles that keep neighbours in one cache line. Bulk work uses vector code in chunks of up to 256 materials, and is slower in wider ones. A fill takes 70 ns or more however small it is, so use `set` for a voxel or two. Materials are looked up by a hash with no secret key, so identifiers that an attacker chose could slow writes, though not reads.
 
 ## What's proved, and what's tested
-These are proved, of the functions that decide where voxels go, store their indices and decide when to repack:
-- No two positions share an entry.
-- When a single index is written, it reads back at once, and the write returns the index that was there.
-- The width that's chosen after an edit fits every material, with at most one bit to spare.
-- Once a block has been placed and mined, and the width chosen after each, doing it again doesn't change that choice.
-- Widening is never put off, and narrowing is allowed exactly when it's due and the chunk can pay for it.
+**These are proved,** for every chunk and at every width, through the vector code, the palette's hash table and any repacking. The claims are in terrain.stet, and those about series of calls are in proved.stet.
+- After any series of `set`, `fill_box` and `compact`, each voxel reads back as the material last put there. One that they didn't write is unchanged, and `set` returns what was there.
+- `count`, `counts` and `material_count` match a fresh tally of the voxels.
+- Any material can be put anywhere: for positions inside the chunk, `get`, `set`, `fill_box`, `compact` and `count` never panic. The one exception is that `repack_count` would overflow after 2^63 repacks.
+- A new chunk is all one material. `generate` and `compact` leave a chunk at the fewest bits that its materials need.
+- An edit repacks exactly when its materials don't fit, or when the palette is down to a quarter full and the chunk can pay for narrowing. That leaves at most one bit to spare. `compact` doesn't change what a chunk has saved.
+- However often one voxel is changed and changed back, with no other edit between, the chunk repacks at most twice.
+- A chunk only has more than a bit to spare while it can't pay for a narrowing, and 4,096 writes that change nothing are enough to end that. `byte_size()` is at most 8 KiB for each bit, 20 bytes for each palette entry that the width allows, and 136 more.
 
-The rest of the packing, the vector code, the palette and the chunk that joins them up are **only tested**. That includes when a write skips asking whether to repack, and the three main rules: that each voxel reads back as it was written, that a write disturbs no other, and that the counts match a fresh tally. The tests compare with a plain array at every width and alignment, from one material to 65,536 and back, over generated series of edits, and across both benchmarks' whole worlds.
+**Where the proofs stop.**
+- `generate` is proved to keep each block of materials that it has gathered, and to count them rightly. Gathering them, by asking your closure once for each position, is only tested.
+- `each` is proved to pair each position with its material. That it visits each position once, in order, is only tested.
+- That `generate`, `each` and `counts` never panic is only tested.
+- The proofs take their constants from the code, so it's a test that holds a chunk to fifteen saved narrowings.
+- Constant time, and the memory that the allocator really uses, are only measured.
 
-At run time, every position is in range or is refused, and each write checks that its index fits the width and that no count goes below zero.
+**These are only tested,** too: that narrowing leaves the palette at most half full, that cycling several blocks can't make repacking common, and when `compact` drops dead entries. The tests also check the proved rules against a plain array: at every width and alignment, from one material to 65,536 and back, with one odd voxel in solid stone, over generated series of edits, and across both benchmarks' whole worlds.
+
+**At run time,** a position or a corner outside the chunk is refused.
