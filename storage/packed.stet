@@ -209,6 +209,8 @@ inline fn Packed.converted_quad(self, at: Offset, width: Width, table: [u16]) ->
 // Builds an array from the low and the high byte of each entry.
 pub fn Packed.from_bytes(width: Width, low: [u8], high: [u8]) -> Packed {
   require low.size == entry_count, high.size == entry_count
+  proved require every at in 0..entry_count { 256 * Int(high[at]) + low[at] < 1 << width }
+  claim never panics
   claim result.width == width
   claim every at in 0..entry_count { result.entries()[at] == 256 * Int(high[at]) + low[at] }
 
@@ -226,6 +228,8 @@ pub fn Packed.from_bytes(width: Width, low: [u8], high: [u8]) -> Packed {
 
 inline fn joined_quad(at: Offset, width: Width, low: [u8], high: [u8]) -> u64 {
   proved require at % 4 == 0 and low.size == entry_count and high.size == entry_count
+  proved require every n in at..at + 4 { 256 * Int(high[n]) + low[n] < 1 << width }
+  claim never panics
   claim is_quad(result, width)
   claim every n in at..at + 4 {
     bits.part(result, n % 4 * width, width) == 256 * Int(high[n]) + low[n]
