@@ -126,6 +126,9 @@ pub inline fn Chunk.set(edit self, x: X, y: Y, z: Z, material: Material) -> igno
   // The shortcut below makes no difference to when it repacks.
   claim @is_paced(old self, 1)
 
+  // The rules about repacking go by `repack_count`, so no repack may go uncounted.
+  claim Packed.repacked.calls.size == @repack_count - old @repack_count
+
   at = offset(x, y, z)
   @palette.prefetch_materials()
   @palette.prefetch_counts()
@@ -153,6 +156,7 @@ pub fn Chunk.fill_box(edit self, corner: (X, Y, Z), opposite: (X, Y, Z), materia
   claim never panics except [count_repack]
   claim terminates
   claim @is_paced(old self, layout.box_size(corner, opposite))
+  claim Packed.repacked.calls.size == @repack_count - old @repack_count
   claim every at in 0..volume {
     @voxels()[at]
       == if is_in_box(position(at), corner, opposite) { material } else { (old self).voxels()[at] }
@@ -275,6 +279,7 @@ fn Chunk.set_new_material(edit self, at: Offset, material: Material) -> Material
     and @voxels() == (old self).voxels().with_item_at(at, material)
   claim @palette.live_count == old @palette.live_count + 1 - Int(@voxels().count_of(result) == 0)
   claim @is_paced(old self, 1)
+  claim Packed.repacked.calls.size == @repack_count - old @repack_count
 
   spec voxels = @voxels().with_item_at(at, material)
   proof contents.one_voxel_counts(@voxels(), at, material)
