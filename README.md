@@ -66,7 +66,7 @@ Reads and edits mostly wait for memory, so voxels are stored in small tiles that
 - `count`, `counts` and `material_count` match a fresh tally of the voxels.
 - Any material can be put anywhere: for positions inside the chunk, `get`, `set`, `fill_box`, `compact` and `count` never panic. The one exception is that `repack_count` would overflow after 2^63 repacks.
 - A new chunk is all one material. `generate` and `compact` leave a chunk at the fewest bits that its materials need.
-- An edit repacks exactly when its materials don't fit, or when the palette is down to a quarter full and the chunk can pay for narrowing. A repack leaves at most one bit to spare. `compact` doesn't change what a chunk has saved.
+- An edit repacks exactly when its materials don't fit, or when the palette is down to a quarter full and the chunk can pay for narrowing. Widening leaves no bit to spare. Narrowing leaves at most one, and the palette at most half full. `compact` doesn't change what a chunk has saved.
 - However often one voxel is changed and changed back, with no other edit between, the chunk repacks at most twice.
 - A chunk only has more than a bit to spare while it can't pay for a narrowing, and 4,096 writes that change nothing are enough to end that. `byte_size()` reports at most 8 KiB for each bit, 20 bytes for each palette entry that the width allows, and 136 more.
 
@@ -77,6 +77,6 @@ Reads and edits mostly wait for memory, so voxels are stored in small tiles that
 - The proofs take their constants from the code, so it's a test that holds a chunk to fifteen saved narrowings.
 - That `byte_size()` doesn't report too little is only tested. Constant time, and the memory that the allocator really uses, are only measured.
 
-**These are only tested,** too: that narrowing leaves the palette at most half full, that cycling several blocks can't make repacking common, and when `compact` drops dead entries. The tests also check the proved rules against a plain array: at every width and alignment, from one material to 65,536 and back, with one odd voxel in solid stone, over generated series of edits, and across both benchmarks' whole worlds.
+**These are only tested,** too: that cycling several blocks can't make repacking common and when `compact` drops dead entries. The tests also check the proved rules against a plain array: at every width and alignment, from one material to 65,536 and back, with one odd voxel in solid stone, over generated series of edits, and across both benchmarks' whole worlds.
 
 **At run time,** a position or a corner outside the chunk is refused.

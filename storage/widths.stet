@@ -24,6 +24,10 @@ pub fn after_edit(width: Width, materials: MaterialCount) -> Width {
   claim materials <= 1 << result
   claim result <= needed(materials) + 1
 
+  // Widening leaves none spare, and narrowing leaves room for as many materials again.
+  claim if result > width { result == needed(materials) }
+  claim if result < width { 2 * materials <= 1 << result }
+
   // The width only changes when it has to.
   claim (result == width) == suits(width, materials)
   claim (result > width) == (materials > 1 << width)
