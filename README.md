@@ -64,7 +64,7 @@ Reads and edits mostly wait for memory, so voxels are stored in small tiles that
 **These are proved,** for every chunk and at every width, through the vector code, the palette's hash table and any repacking. The claims are in terrain.stet, and those about series of calls are in proved.stet.
 - After any series of `set`, `fill_box` and `compact`, each voxel reads back as the material last put there. One that they didn't write is unchanged, and `set` returns what was there.
 - `count`, `counts` and `material_count` match a fresh tally of the voxels.
-- Any material can be put anywhere: for positions inside the chunk, `get`, `set`, `fill_box`, `compact` and `count` never panic. The one exception is that `repack_count` would overflow after 2^63 repacks.
+- Any material can be put anywhere: for positions inside the chunk, `get`, `set`, `fill_box`, `compact`, `count` and `counts` never panic, short of 2^63 repacks. Nor do `generate` and `each`, apart from what your closure does.
 - A new chunk is all one material. `generate` and `compact` leave a chunk at the fewest bits that its materials need.
 - An edit repacks exactly when its materials don't fit, or when the palette is down to a quarter full and the chunk can pay for narrowing. Widening leaves no bit to spare. Narrowing leaves at most one, and the palette at most half full. `compact` doesn't change what a chunk has saved.
 - However often one voxel is changed and changed back, with no other edit between, the chunk repacks at most twice.
@@ -73,7 +73,6 @@ Reads and edits mostly wait for memory, so voxels are stored in small tiles that
 **Where the proofs stop.**
 - `generate` is proved to keep each block of materials that it has gathered, and to count them rightly. Gathering them, by asking your closure once for each position, is only tested.
 - `each` is proved to look up the right material for each position. Passing those to your closure, once each and in order, is only tested.
-- That `generate`, `each` and `counts` never panic is only tested.
 - The proofs take their constants from the code, so it's a test that holds a chunk to fifteen saved narrowings.
 - That `byte_size()` doesn't report too little is only tested. Constant time, and the memory that the allocator really uses, are only measured.
 

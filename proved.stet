@@ -93,3 +93,19 @@ pub fn wait_for_narrowing(edit chunk: Chunk, at: Position) {
     chunk.set(x, y, z, chunk.get(x, y, z))
   }
 }
+
+// Any materials can be generated with no panic. The claim isn't on `generate` or `each` itself,
+// since there it would demand the same of every caller's closure.
+pub fn generate_any(materials: [Material]) -> Chunk {
+  require materials.size == volume
+  claim never panics
+
+  Chunk.generate((x, y, z) => materials[offset(x, y, z)])
+}
+
+// Any chunk can be visited with no panic.
+pub fn visit_any(chunk: Chunk) {
+  claim never panics
+
+  chunk.each((_, _, _, _) => {})
+}

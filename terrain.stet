@@ -220,6 +220,7 @@ pub fn Chunk.count(self, material: Material) -> Size {
 
 // Returns each material in the chunk with its count, in no particular order.
 pub fn Chunk.counts(self) -> Map<Material, Size> {
+  claim never panics
   claim every material: Material {
     result.has(material) == @voxels().has(material)
       and (result.get(material) else 0) == @voxels().count_of(material)
