@@ -38,11 +38,11 @@ For a longer example, which digs a mine and draws it, run `stet build demo/main.
 ## When it repacks
 - **It widens** by a bit when a new material doesn't fit, and no dead palette entry is free.
 - **It narrows** when its palette is down to a quarter full, to a width at which it's at most half full.
-- **Narrowing is rationed,** so that no pattern of edits can make repacking common. A chunk earns a narrowing for each 4,096 voxels written. It starts with fifteen, and can save no more. One that has run out stays wide until later writes pay for it, or you call `compact()`.
+- **Narrowing is rationed,** so that repacks stay rare compared with the voxels written. A chunk earns a narrowing for each 4,096 of those, and a fill counts every voxel in its box, so each large fill can pay for one. It starts with fifteen, and can save no more. One that has run out stays wide, even with a single material left, until later writes pay for it or you call `compact()`.
 
 `compact()` only rewrites the indices if that narrows the chunk, or frees over 32 dead palette entries. So it's cheap to call on a chunk that has hardly changed.
 
-A palette costs about 16 bytes a material, so a chunk with over 8,000 or so is larger than a plain array.
+A palette costs about 16 bytes a material, so a chunk with over 8,000 or so is larger than a plain array. `byte_size()` leaves out the room that a palette has reserved to grow into, so with thousands of materials a chunk can take half as much again as it reports.
 
 ## Speed
 `stet build bench/play/main.stet -o tmp/play && tmp/play` generates 4,096 chunks, and has 64 players make 200 million reads, 50 million edits, 100,000 box fills and 10,000 visits to a whole chunk. These times are from one core of a shared Intel Xeon with AVX-512, whose speed varies by 2x. They include the caller's own work.
@@ -58,7 +58,9 @@ A palette costs about 16 bytes a material, so a chunk with over 8,000 or so is l
 
 The chunks take 101 MiB at first and 172 MiB after the play, against 1 GiB unpacked. The program peaks at about 190 MiB. bench/main.stet times each kind of call by itself.
 
-Reads and edits mostly wait for memory, so voxels are stored in small tiles that keep neighbours in one cache line. Bulk work uses vector code in chunks of up to 256 materials, and is slower in wider ones. A fill takes 70 ns or more however small it is, so use `set` for a voxel or two. Materials are looked up by a hash with no secret key, so identifiers that an attacker chose could slow writes, though not reads.
+Reads and edits mostly wait for memory, so voxels are stored in small tiles that keep neighbours in one cache line. Bulk work uses vector code in chunks of up to 256 materials, and is slower in wider ones. A fill takes 70 ns or more however small it is, so use `set` for a voxel or two.
+
+**Check identifiers that come from a stranger,** as in a shared save, against your own list of materials. They're looked up by a hash with no secret key, so ones chosen to collide slow `set`, `fill_box`, `count`, `compact` and `generate`, though not `get` or `each`. With 65,536 of them, generating one chunk takes 13 s instead of 2 ms.
 
 ## What's proved, and what's tested
 **These are proved,** for every chunk and at every width, through the vector code, the palette's hash table and any repacking. The claims are in terrain.stet, and those about series of calls are in proved.stet.
@@ -74,8 +76,8 @@ Reads and edits mostly wait for memory, so voxels are stored in small tiles that
 - `generate` is proved to keep each block of materials that it has gathered, and to count them rightly. Gathering them, by asking your closure once for each position, is only tested.
 - `each` is proved to look up the right material for each position. Passing those to your closure, once each and in order, is only tested.
 - The proofs take their constants from the code, so it's a test that holds a chunk to fifteen saved narrowings.
-- That `byte_size()` doesn't report too little is only tested. Constant time, and the memory that the allocator really uses, are only measured.
+- That `byte_size()` counts all the bytes in use is only tested. Constant time, and the memory that the allocator really uses, are only measured.
 
-**These are only tested,** too: that cycling several blocks can't make repacking common and when `compact` drops dead entries. The tests also check the proved rules against a plain array: at every width and alignment, from one material to 65,536 and back, with one odd voxel in solid stone, over generated series of edits, and across both benchmarks' whole worlds.
+**These are only tested,** too: that placing and mining several blocks in turn seldom repacks, and when `compact` drops dead entries. The tests also check the proved rules against a plain array: at every width and alignment, from one material to 65,536 and back, with one odd voxel in solid stone, over generated series of edits, and across both benchmarks' whole worlds.
 
 **At run time,** a position or a corner outside the chunk is refused.
