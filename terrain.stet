@@ -6,6 +6,8 @@
 
 pub module
 
+import ./saving/format
+import ./saving/listing { Listing }
 import ./storage/blocks { block_size }
 import ./storage/builder { Builder }
 import ./storage/burial
@@ -262,6 +264,9 @@ pub fn Chunk.compact(edit self) {
 
   count_repack(edit @repack_count)
 }
+
+// Returns the chunk as bytes, in the form that README.md gives. They depend only on its voxels.
+pub fn Chunk.save(self) -> List<u8> { format.encode(Listing.of(@indices, @palette)) }
 
 // Stores the materials in the block that starts at a height.
 inline fn Chunk.look_up(self, bottom: Y, edit materials: [Material; block_size]) {

@@ -16,7 +16,7 @@ pub type X = Int where 0 <= it < size_x
 pub type Y = Int where 0 <= it < size_y
 pub type Z = Int where 0 <= it < size_z
 
-const tile_x = 8
+pub const tile_x = 8
 
 // This is also the height of a block of indices, which is one layer of tiles.
 pub const tile_y = 4
@@ -49,6 +49,11 @@ pub spec fn position(at: Offset) -> (Int, Int, Int) {
     at / 4096 * tile_y + at / tile_x % tile_y,
     at / tile_size % size_z,
   )
+}
+
+// Returns the offset of a voxel, given its place in a scan from the bottom with x changing fastest.
+pub inline fn scanned(place: Offset) -> Offset {
+  offset(place % size_x, place / (size_x * size_z), place / size_x % size_z)
 }
 
 // Visits the positions in the block that starts at a height, from the bottom and with x changing

@@ -1,6 +1,7 @@
 import random
 import terrain { Chunk, Material, X, Y, Z, volume }
 import ./model { Model, expect_same, set_both }
+import ./plain_save { plain_save }
 
 // Returns a chunk in which this many materials take turns, and its model.
 fn striped(materials: Int) -> (Chunk, Model) {
@@ -134,4 +135,5 @@ test "any series of edits agrees with the plain model" (start: Few, steps: Steps
   }
 
   expect_same(chunk, model)
+  expect chunk.save() == plain_save(model)
 }
