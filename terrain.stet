@@ -31,6 +31,9 @@ pub type Z = layout.Z
 // The game's identifier for a material. No value is special.
 pub type Material = u32
 
+// Why bytes didn't load: `:not_a_save`, `:unknown_version(number)` or `:damaged`.
+pub type LoadError = format.LoadError
+
 // It isn't worth rewriting every index to free this many palette entries, of 12 bytes each.
 const max_dead_after_compact = 32
 
@@ -267,6 +270,14 @@ pub fn Chunk.compact(edit self) {
 
 // Returns the chunk as bytes, in the form that README.md gives. They depend only on its voxels.
 pub fn Chunk.save(self) -> List<u8> { format.encode(Listing.of(@indices, @palette)) }
+
+// Returns the chunk that was saved to some bytes, as if it were freshly generated. It refuses any
+// bytes that `save` couldn't have written.
+pub fn Chunk.load(bytes: [u8]) -> Chunk fails LoadError {
+  saved = format.decode(bytes)
+  (indices, palette) = listing.build(saved.materials, saved.indices).finish()
+  Chunk { indices, palette }
+}
 
 // Stores the materials in the block that starts at a height.
 inline fn Chunk.look_up(self, bottom: Y, edit materials: [Material; block_size]) {

@@ -1,4 +1,5 @@
 // The two forms that a layer of indices can take in a save.
+import ../storage/blocks { low_bits }
 import ../storage/layout { size_x, size_z }
 import ../storage/packed { Width }
 
@@ -18,6 +19,18 @@ pub fn write(layer: [u16], width: Width, edit bytes: List<u8>) {
   } else {
     bytes.push(packed_tag)
     write_packed(layer, width, edit bytes)
+  }
+}
+
+// Reads the layer that starts at a byte, and returns where it ends, or none if it makes no sense.
+// It may be in a form that `write` wouldn't have chosen.
+pub fn read(bytes: [u8], start: Size, width: Width, edit layer: [u16]) -> Size? {
+  require layer.size == layer_size
+
+  match try bytes.get(start) {
+    layers.runs_tag => read_runs(bytes, start + 1, edit layer)
+    layers.packed_tag => read_packed(bytes, start + 1, width, edit layer)
+    else => none
   }
 }
 
@@ -56,4 +69,34 @@ fn write_packed(layer: [u16], width: Width, edit bytes: List<u8>) {
       pending_bits -= 32
     }
   }
+}
+
+fn read_runs(bytes: [u8], start: Size, edit layer: [u16]) -> Size? {
+  require layer.size == layer_size
+
+  var at = start, filled = 0
+  while filled < layer_size {
+    index = try bytes.le16(at)
+    length = try bytes.le16(at + 2)
+    if length == 0 or length > layer_size - filled { return none }
+    layer[filled..filled + length].fill(index)
+    filled += length
+    at += run_size
+  }
+
+  at
+}
+
+fn read_packed(bytes: [u8], start: Size, width: Width, edit layer: [u16]) -> Size? {
+  require layer.size == layer_size
+
+  // At least the checksum follows a layer, so there's room to load a word at its last byte.
+  end = start + packed_size(width)
+  packed = try bytes.slice(start, end + 3)
+  for at in 0..layer_size {
+    bit = at * width
+    layer[at] = u16(u64(packed.load_le32(bit / 8) >> (bit % 8)) & low_bits(width))
+  }
+
+  end
 }

@@ -136,4 +136,5 @@ test "any series of edits agrees with the plain model" (start: Few, steps: Steps
 
   expect_same(chunk, model)
   expect chunk.save() == plain_save(model)
+  expect_same(Chunk.load(chunk.save()), model)
 }

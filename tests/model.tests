@@ -5,6 +5,12 @@ pub type Model { voxels: List<Material> }
 
 pub fn Model.new(material: Material) -> Model { Model { voxels: List.filled(volume, material) } }
 
+pub fn Model.of(chunk: Chunk) -> Model {
+  var model = Model.new(0)
+  chunk.each((x, y, z, material) => _ = model.set(x, y, z, material))
+  model
+}
+
 pub fn Model.get(self, x: Int, y: Int, z: Int) -> Material {
   @voxels[(x * size_y + y) * size_z + z]
 }

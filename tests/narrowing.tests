@@ -159,3 +159,11 @@ test "each 4,096 voxels written earn a narrowing, and no more than fifteen are s
   chunk.fill_box((0, 0, 0), (31, layers - 1, 31), 0)
   expect saved_narrowings(chunk) == earned
 }
+
+test "saving keeps a chunk's narrowings as they were, and a loaded chunk has fifteen" {
+  spent = each(0, 1, 15)
+  var chunk = Chunk.new(0)
+  for _ in 0..spent { place_and_mine(edit chunk, 2) }
+  expect saved_narrowings(Chunk.load(chunk.save())) == 15
+  expect saved_narrowings(chunk) == 15 - spent
+}
