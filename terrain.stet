@@ -274,8 +274,19 @@ pub fn Chunk.save(self) -> List<u8> { format.encode(Listing.of(@indices, @palett
 // Returns the chunk that was saved to some bytes, as if it were freshly generated. It refuses any
 // bytes that `save` couldn't have written.
 pub fn Chunk.load(bytes: [u8]) -> Chunk fails LoadError {
+  Chunk.load_translated(bytes, material => material)
+}
+
+// Loads a chunk, with today's identifier in place of each saved one. Materials that are given the
+// same one become one material. `translate` is asked once for each, in ascending order, until it
+// fails. It's never asked if the bytes are refused.
+pub fn Chunk.load_translated<E>(bytes: [u8], translate: fn(Material) -> Material fails E) -> Chunk
+    fails LoadError | E {
   saved = format.decode(bytes)
-  (indices, palette) = listing.build(saved.materials, saved.indices).finish()
+
+  // Only these reach the palette, as a stranger may have chosen the saved ones to collide there.
+  materials = saved.materials.map(material => translate(material))
+  (indices, palette) = listing.build(materials, saved.indices).finish()
   Chunk { indices, palette }
 }
 

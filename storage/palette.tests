@@ -1,4 +1,5 @@
 import random
+import ../bench/saves/colliding
 
 test "a dead slot is given to the next new material" {
   var palette = Palette.new()
@@ -61,6 +62,16 @@ test "evenly spaced identifiers make short chains" {
   var palette = Palette.new()
   for n in 0..size { _ = palette.acquire(u32(n * spacing), 1) }
   expect palette.longest_chain() <= 8
+}
+
+// If the hash changes, the tests of a stranger's save need new identifiers.
+test "the identifiers that are meant to collide do" {
+  var palette = Palette.new()
+  for material in colliding.identifiers(65_536).last_items(2000) {
+    _ = palette.acquire(material, 1)
+  }
+
+  expect palette.longest_chain() == 2000
 }
 
 test "compacting keeps the live materials, and says where they went" {

@@ -47,6 +47,8 @@ test "a loaded chunk is like a generated one, at both ends of every width" {
 
 fn expect_refused(bytes: [u8], reason: LoadError = :damaged) {
   expect Chunk.load(bytes) fails found and found == reason
+  expect Chunk.load_translated(bytes, _ => panic("it mustn't be asked")) fails same
+    and same == reason
 }
 
 test "a refusal gives the first reason that applies" {

@@ -5,6 +5,8 @@ pub type Model { voxels: List<Material> }
 
 pub fn Model.new(material: Material) -> Model { Model { voxels: List.filled(volume, material) } }
 
+pub fn Model.from_list(take voxels: List<Material>) -> Model { Model { voxels } }
+
 pub fn Model.of(chunk: Chunk) -> Model {
   var model = Model.new(0)
   chunk.each((x, y, z, material) => _ = model.set(x, y, z, material))
