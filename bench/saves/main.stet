@@ -1,0 +1,77 @@
+// Times saving and loading a world of 4,096 chunks, and the largest saves. It fails if a chunk
+// comes back changed, or if identifiers that were chosen to collide slow a load that doesn't keep
+// them.
+import crc
+import terrain { Chunk, Material, volume }
+import ../play/land { Site }
+import ./colliding
+
+const chunk_count = 4096
+
+type Problem = changed | turned_down | slowed
+
+fn main() {
+  time_world("The game's world", List.filled_by(chunk_count, number => {
+    site = Site.new(number, number >= 3072)
+    Chunk.generate((x, y, z) => site.material_at(x, y, z))
+  }))
+
+  time_world("Empty sky", List.filled(chunk_count, Chunk.new(0)))
+  widest = Chunk.generate((x, y, z) => u32(1024 * y + 32 * z + x) *% 0x9e37_79b9)
+  time_world("65,536 materials", List.filled(20, widest))
+
+  ordinary = time_vetting("ordinary", widest.save())
+  chosen = time_vetting("colliding", relisted(widest.save(), colliding.identifiers(volume)))
+
+  // Hashing them would take thousands of times as long, so this leaves room for a busy machine.
+  if chosen > ordinary * 10 + 1s { fail Problem.slowed }
+}
+
+fn time_world(title: Str, chunks: [Chunk]) {
+  Console.print("{title}, {chunks.size.with_noun("chunk", "chunks")}")
+  saves = timed("Saving", () => chunks.map(chunk => chunk.save()))
+  loaded = timed("Loading", () => saves.map(bytes => Chunk.load(bytes)))
+  halved =
+    timed("Translating", () => saves.map(bytes => Chunk.load_translated(bytes, id => id / 2)))
+  Console.print("  {saves.sum(bytes => bytes.size).with_commas()} bytes")
+  for number, chunk in chunks {
+    if loaded[number].counts() != chunk.counts() { fail Problem.changed }
+    chunk.each((x, y, z, material) => {
+      if loaded[number].get(x, y, z) != material { fail Problem.changed }
+      if halved[number].get(x, y, z) != material / 2 { fail Problem.changed }
+    })
+  }
+}
+
+// Loads a stranger's save in each of the ways that keep none of its identifiers.
+fn time_vetting(kind: Str, bytes: [u8]) -> Duration {
+  Console.print("A save of 65,536 {kind} identifiers")
+  start = Clock.monotonic()
+  merged = timed("Merging", () => Chunk.load_translated(bytes, _ => 3))
+  if merged.count(3) != volume { fail Problem.changed }
+  timed("Turning down", () => {
+    _ = Chunk.load_translated(bytes, _ => fail Problem.turned_down) catch Problem.turned_down {}
+  })
+
+  timed("Refusing", () => {
+    _ = Chunk.load(bytes[..bytes.size - 1]) catch :damaged {}
+  })
+
+  Clock.monotonic() - start
+}
+
+// Returns a save with other materials, since generating a chunk of colliding ones takes seconds.
+fn relisted(take bytes: List<u8>, materials: [Material]) -> List<u8> {
+  for index, material in materials.sorted() { bytes.store_le32(7 + 4 * index, material) }
+  bytes.truncate(bytes.size - 4)
+  bytes.put_le32(crc.crc32(0, bytes))
+  bytes
+}
+
+fn timed<T, E>(title: Str, work: fn() -> T fails E) -> T fails E {
+  start = Clock.monotonic()
+  outcome = work()
+  ms = (Clock.monotonic() - start).float_seconds() * 1000.0
+  Console.print("  {title.pad_end(14)}{ms.to_fixed(1).pad_start(8)} ms")
+  outcome
+}
