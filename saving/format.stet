@@ -23,6 +23,8 @@ pub LoadError is Shown {
 }
 
 pub fn encode(listed: Listing) -> List<u8> {
+  proved require listed.is_valid()
+
   var bytes = List<u8>()
   bytes.extend(letters)
   bytes.push(version)

@@ -52,8 +52,20 @@ pub spec fn position(at: Offset) -> (Int, Int, Int) {
 }
 
 // Returns the offset of a voxel, given its place in a scan from the bottom with x changing fastest.
+// That swaps two fields of the number, so it also turns an offset back into a place.
 pub inline fn scanned(place: Offset) -> Offset {
+  claim result == scan_index(place)
+
   offset(place % size_x, place / (size_x * size_z), place / size_x % size_z)
+}
+
+// The same as `scanned`, in plain arithmetic.
+pub spec fn scan_index(place: Offset) -> Int {
+  opaque
+
+  claim 0 <= result < entry_count
+
+  index(place % 32, place / 1024, place / 32 % 32)
 }
 
 // Visits the positions in the block that starts at a height, from the bottom and with x changing
@@ -163,4 +175,14 @@ proof fn row_is_in_order(bottom: Y, left: X, y: Y, z: Z, k: Size) {
   require bottom % tile_y == 0, y < tile_y, left % tile_x == 0, k < tile_x
   claim index(left, y, z) + k < 4096
   claim index(left + k, bottom + y, z) == bottom * size_x * size_z + index(left, y, z) + k
+}
+
+pub proof fn scan_undoes_itself(place: Offset) { claim scan_index(scan_index(place)) == place }
+
+pub proof fn row_is_scanned_in_order(start: Offset, row: Offset) {
+  require start % 4096 == 0, row < 4096, row % tile_x == 0
+  claim scan_index(row) + tile_x <= 4096
+  claim every place in start + row..start + row + tile_x {
+    scan_index(place) == scan_index(row) + place - row
+  }
 }

@@ -116,6 +116,8 @@ pub spec fn is_item<T: Exact>(item: T, table: [T], entry: u16) -> Bool {
 // For each entry in a block, stores its item in a table.
 pub fn Packed.look_up(self, start: Offset, table: [u32], edit items: [u32; block_size]) {
   require start % block_size == 0, table.size <= 1 << @width
+  proved require every entry in @entries() { entry < table.size }
+  claim never panics
   claim every at in 0..block_size { is_item(items[at], table, @entries()[start + at]) }
 
   if @width > 8 {

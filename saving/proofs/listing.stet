@@ -1,0 +1,40 @@
+// Why a chunk's voxels have just one listing.
+part of listing
+
+proof fn every_material_is_used(listed: Listing, voxels: [Material]) {
+  require listed.indices.size == entry_count, voxels.size == entry_count
+  require is_ascending(listed.materials), listed.materials.size <= entry_count
+  require every material in listed.materials { voxels.has(material) }
+  require every place in 0..entry_count {
+    listed.materials.get(listed.indices[place]) == voxels[scan_index(place)]
+  }
+
+  claim listed.lists(voxels)
+
+  prove listed.indices[0] < listed.materials.size
+  prove every index in 0..listed.materials.size { listed.indices.has(u16(index)) } by {
+    if voxels.find_where(voxel => voxel == listed.materials[index]) is some(at) {
+      layout.scan_undoes_itself(at)
+      prove listed.indices[scan_index(at)] == index
+    }
+  }
+}
+
+pub proof fn Listing.gives_voxels(self, voxels: [Material]) {
+  require @lists(voxels)
+  claim every at in 0..entry_count { voxels[at] == @materials[@indices[scan_index(at)]] } by {
+    layout.scan_undoes_itself(at)
+  }
+
+  claim every material in @materials { voxels.has(material) }
+}
+
+pub proof fn only_one_lists(a: Listing, b: Listing, voxels: [Material]) {
+  require a.lists(voxels), b.lists(voxels)
+  claim a == b
+
+  a.gives_voxels(voxels)
+  b.gives_voxels(voxels)
+  same_members_sorted(a.materials, b.materials, (x, y) => x < y)
+  prove every place in 0..entry_count { a.indices[place] == b.indices[place] }
+}
