@@ -1,9 +1,13 @@
 // The bytes of a save, whose form README.md gives.
+
+part proofs/format
+
 import crc
 import ../storage/layout { size_y }
-import ../storage/packed { entry_count }
+import ../storage/packed { Width, entry_count }
+import ../storage/palette { Material }
 import ../storage/widths
-import ./layers { layer_size }
+import ./layers { four_bytes, layer_size, two_bytes }
 import ./listing { Listing }
 
 const letters: [u8; 4] = ['P', 'V', 'T', 'C']
@@ -22,17 +26,67 @@ pub LoadError is Shown {
   }
 }
 
+// Whether these are a listing's bytes, as README.md gives them.
+pub spec fn encodes(bytes: [u8], listed: Listing) -> Bool {
+  listed.is_valid() and bytes == form(listed)
+}
+
+spec fn form(listed: Listing) -> [u8] {
+  opaque
+
+  require listed.indices.size == entry_count, 1 <= listed.materials.size <= entry_count
+
+  count = listed.materials.size
+  body = "PVTC".bytes
+    + [u8(1)]
+    + two_bytes(u16(count - 1))
+    + list_form(listed.materials)
+    + if count == 1 { [] } else { layers_from(listed.indices, widths.needed(count), 0) }
+  body + four_bytes(crc.crc32_of(0, body))
+}
+
+spec fn list_form(materials: [Material]) -> [u8] {
+  last = materials.last() else return []
+  list_form(materials[..materials.size - 1]) + four_bytes(last)
+}
+
+spec fn layers_from(indices: [u16], width: Width, y: Int) -> [u8] {
+  decreases 64 - y
+  require indices.size == entry_count, 0 <= y <= 64
+
+  if y == 64 { return [] }
+  layers.form(layer_at(indices, y), width) + layers_from(indices, width, y + 1)
+}
+
+spec fn layer_at(indices: [u16], y: Int) -> [u16] {
+  require indices.size == entry_count, 0 <= y < 64
+
+  indices[y * 1024..(y + 1) * 1024]
+}
+
 pub fn encode(listed: Listing) -> List<u8> {
   proved require listed.is_valid()
+  claim never panics
+  claim encodes(result, listed)
 
   var bytes = List<u8>()
   bytes.extend(letters)
   bytes.push(version)
   bytes.put_le16(u16(listed.materials.size - 1))
-  for material in listed.materials { bytes.put_le32(material) }
+  spec header = bytes
+  for done, material in listed.materials {
+    invariant bytes == header + list_form(listed.materials[..done])
+
+    bytes.put_le32(material)
+  }
+
   if listed.materials.size > 1 {
     width = widths.needed(listed.materials.size)
+    spec body = bytes + layers_from(listed.indices, width, 0)
     for y in 0..size_y {
+      invariant bytes + layers_from(listed.indices, width, y) == body
+
+      prove listed.indices.chunk(y, layer_size) == layer_at(listed.indices, y)
       layers.write(listed.indices.chunk(y, layer_size), width, edit bytes)
     }
   }
@@ -43,6 +97,25 @@ pub fn encode(listed: Listing) -> List<u8> {
 
 // This hashes no material, so it takes no longer if they were chosen to collide.
 pub fn decode(bytes: [u8]) -> Listing fails LoadError {
+  spec is_ours = bytes.size >= 4 and bytes[..4] == "PVTC".bytes
+
+  claim never panics
+  claim if succeeds { encodes(bytes, result) }
+  claim every saved: Listing {
+    if encodes(bytes, saved) { succeeds and result == saved }
+  } by {
+    header_reads_back(bytes, saved)
+  }
+
+  // A refusal gives the first reason that applies.
+  claim if not is_ours {
+    fails :not_a_save
+  } else if bytes.size > 4 and bytes[4] != 1 {
+    fails :unknown_version(found) and found == bytes[4]
+  } else {
+    succeeds or fails :damaged
+  }
+
   if not bytes.starts_with(letters) { fail :not_a_save }
   if bytes.get(letters.size) is some(number) and number != version { fail :unknown_version(number) }
   listed = read(bytes) else fail :damaged
@@ -55,6 +128,17 @@ pub fn decode(bytes: [u8]) -> Listing fails LoadError {
 
 // Returns what some bytes say, and checks only as much as it takes to read them.
 fn read(bytes: [u8]) -> Listing? {
+  claim never panics
+  claim if result is some(listed) {
+    listed.indices.size == entry_count and 1 <= listed.materials.size <= entry_count
+  }
+
+  claim every saved: Listing {
+    if encodes(bytes, saved) { result is some(listed) and listed == saved }
+  } by {
+    header_reads_back(bytes, saved)
+  }
+
   count = Int(try bytes.le16(header_size - 2)) + 1
   var at: Size = header_size + 4 * count
   if at > bytes.size { return none }
@@ -62,7 +146,29 @@ fn read(bytes: [u8]) -> Listing? {
   var indices = List.filled(entry_count, u16(0))
   if count > 1 {
     width = widths.needed(count)
+    prove every saved: Listing {
+      if encodes(bytes, saved) {
+        saved.materials.size == count and has_layers(bytes, at, saved, width, 0)
+      }
+    } by {
+      header_reads_back(bytes, saved)
+    }
+
     for y in 0..size_y {
+      invariant indices.size == entry_count
+      invariant every saved: Listing {
+        if encodes(bytes, saved) {
+          has_layers(bytes, at, saved, width, y)
+            and every done in 0..y * layer_size { indices[done] == saved.indices[done] }
+        }
+      }
+
+      prove every saved: Listing {
+        if encodes(bytes, saved) { has_next_layer(bytes, at, saved, width, y) }
+      } by {
+        next_layer_reads_back(bytes, at, saved, width, y)
+      }
+
       at = try layers.read(bytes, at, width, edit indices[y * layer_size..(y + 1) * layer_size])
     }
   }

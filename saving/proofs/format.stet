@@ -1,0 +1,60 @@
+// Where each part of a listing is among its bytes.
+part of format
+
+proof fn list_reads_back(materials: [Material]) {
+  claim list_form(materials).size == 4 * materials.size
+  claim every at in 0..4 * materials.size {
+    list_form(materials)[at] == four_bytes(materials[at / 4])[at % 4]
+  }
+
+  if materials.size > 0 { list_reads_back(materials[..materials.size - 1]) }
+}
+
+// Whether a listing's layers from a height up are at a place in some bytes, with a checksum to
+// come.
+spec fn has_layers(bytes: [u8], at: Int, saved: Listing, width: Width, y: Int) -> Bool {
+  require saved.indices.size == entry_count, 0 <= y <= 64
+
+  rest = layers_from(saved.indices, width, y)
+  appears_at(bytes, rest, at) and at + rest.size + 4 <= bytes.size
+}
+
+proof fn header_reads_back(bytes: [u8], saved: Listing) {
+  require encodes(bytes, saved)
+
+  spec count = saved.materials.size
+  claim 7 + 4 * count <= bytes.size and bytes[..4] == letters and bytes[4] == 1
+  claim bytes.load_le16(5) == count - 1
+  claim every index in 0..count { bytes.load_le32(7 + 4 * index) == saved.materials[index] } by {
+    prove appears_at(bytes, four_bytes(saved.materials[index]), 7 + 4 * index)
+    word_reads_back(bytes, 7 + 4 * index, saved.materials[index])
+  }
+
+  claim if count > 1 {
+    has_layers(bytes, 7 + 4 * count, saved, widths.needed(count), 0)
+  }
+
+  list_reads_back(saved.materials)
+  prove appears_at(bytes, list_form(saved.materials), 7)
+}
+
+proof fn word_reads_back(bytes: [u8], at: Int, word: u32) {
+  require appears_at(bytes, four_bytes(word), at)
+  claim bytes.load_le32(at) == word
+}
+
+// Whether some bytes have the layer at a height, and then those above it.
+spec fn has_next_layer(bytes: [u8], at: Int, saved: Listing, width: Width, y: Int) -> Bool {
+  require saved.indices.size == entry_count, 0 <= y < 64
+
+  layer = layer_at(saved.indices, y)
+  layers.fits(layer, width)
+    and appears_at(bytes, layers.form(layer, width), at)
+    and has_layers(bytes, at + layers.form(layer, width).size, saved, width, y + 1)
+}
+
+proof fn next_layer_reads_back(bytes: [u8], at: Int, saved: Listing, width: Width, y: Int) {
+  require saved.is_valid(), saved.materials.size <= 1 << width, 0 <= y < 64
+  require has_layers(bytes, at, saved, width, y)
+  claim has_next_layer(bytes, at, saved, width, y)
+}
