@@ -1,5 +1,7 @@
 // The rules in NOTES.md, as laws about the calls that a game makes. This file is only here for its
 // proofs, so the package's users can't import it.
+import ./saving/format { is_save_of }
+import ./saving/listing { Listing }
 import ./storage/layout { is_in_box, offset, position }
 import ./storage/widths
 import ./terrain { Chunk, Material, X, Y, Z, volume }
@@ -108,4 +110,64 @@ pub fn visit_any(chunk: Chunk) {
   claim never panics
 
   chunk.each((_, _, _, _) => {})
+}
+
+// A saved chunk loads back with every voxel as it was, and so with the same counts.
+pub fn save_and_load(chunk: Chunk) -> Chunk {
+  claim succeeds and result.voxels() == chunk.voxels()
+
+  Chunk.load(chunk.save())
+}
+
+// Chunks with the same voxels save to the same bytes, whatever lies behind them.
+pub fn save_both(a: Chunk, b: Chunk) -> Bool {
+  proved require a.voxels() == b.voxels()
+  claim result
+
+  (first, second) = (a.save(), b.save())
+  proof format.only_one_save(first, second, a.voxels())
+  first == second
+}
+
+// Any bytes that load are just what saving writes for that chunk.
+pub fn load_and_save(bytes: [u8]) -> List<u8> {
+  claim if succeeds { result == bytes }
+
+  chunk = Chunk.load(bytes)
+  saved = chunk.save()
+  proof format.only_one_save(saved, bytes, chunk.voxels())
+  saved
+}
+
+pub data Dropped { material: Material }
+
+// No bytes make a translated load panic or hang, and it accepts none that a plain one refuses. A
+// table stands for any translation, as claims on `load_translated` would bind every caller's
+// closure.
+pub fn translate_any(bytes: [u8], today: Map<Material, Material>) -> Chunk {
+  claim never panics
+  claim terminates
+  claim if succeeds { result.is_fresh() and Chunk.load(bytes) succeeds }
+
+  Chunk.load_translated(bytes, material => today.get(material) else fail Dropped { material })
+}
+
+// Each voxel is translated once, and a save only fails to load if one of its materials is dropped.
+pub fn save_and_translate(chunk: Chunk, today: Map<Material, Material>) -> Chunk {
+  claim if succeeds {
+    every at in 0..volume { today.get(chunk.voxels()[at]) == result.voxels()[at] }
+  } else {
+    fails Dropped { material } and chunk.voxels().has(material) and not today.has(material)
+  }
+
+  prove every saved: Listing {
+    if saved.lists(chunk.voxels()) {
+      every listed in saved.materials { chunk.voxels().has(listed) }
+    }
+  } by {
+    saved.gives_voxels(chunk.voxels())
+  }
+
+  Chunk.load_translated(chunk.save(), material => today.get(material)
+    else fail Dropped { material })
 }

@@ -6,7 +6,7 @@
 
 pub module
 
-import ./saving/format
+import ./saving/format { is_save_of }
 import ./saving/listing { Listing }
 import ./storage/blocks { block_size }
 import ./storage/builder { Builder }
@@ -68,6 +68,14 @@ pub spec fn Chunk.is_paced(self, earlier: Chunk, voxels: Int) -> Bool {
     and @pacer.credit == earned - (if narrows { narrowing_cost } else { 0 })
     and 1 <= materials <= volume
     and @indices.width == if repacks { widths.after_edit(width, materials) } else { width }
+}
+
+// Whether it has the fewest bits, no repacks counted and fifteen narrowings saved.
+pub spec fn Chunk.is_fresh(self) -> Bool {
+  1 <= @palette.live_count <= volume
+    and @indices.width == widths.needed(@palette.live_count)
+    and @repack_count == 0
+    and @pacer.credit == 15 * narrowing_cost
 }
 
 // Returns a chunk that's all one material.
@@ -269,11 +277,26 @@ pub fn Chunk.compact(edit self) {
 }
 
 // Returns the chunk as bytes, in the form that README.md gives. They depend only on its voxels.
-pub fn Chunk.save(self) -> List<u8> { format.encode(Listing.of(@indices, @palette)) }
+pub fn Chunk.save(self) -> List<u8> {
+  claim never panics
+  claim terminates
+  claim is_save_of(result, @voxels())
+
+  format.encode(Listing.of(@indices, @palette))
+}
 
 // Returns the chunk that was saved to some bytes, as if it were freshly generated. It refuses any
 // bytes that `save` couldn't have written.
 pub fn Chunk.load(bytes: [u8]) -> Chunk fails LoadError {
+  claim never panics
+  claim terminates
+  claim every voxels: List<Material> {
+    if is_save_of(bytes, voxels) { succeeds and result.voxels() == voxels }
+  }
+
+  claim if succeeds { is_save_of(bytes, result.voxels()) and result.is_fresh() }
+  claim if fails reason { reason == format.refusal(bytes) }
+
   Chunk.load_translated(bytes, material => material)
 }
 
@@ -286,7 +309,22 @@ pub fn Chunk.load_translated<E>(bytes: [u8], translate: fn(Material) -> Material
 
   // Only these reach the palette, as a stranger may have chosen the saved ones to collide there.
   materials = saved.materials.map(material => translate(material))
-  (indices, palette) = listing.build(materials, saved.indices).finish()
+  Chunk.from_indices(materials, saved.indices)
+}
+
+// Builds a chunk from a listing's indices, and the material that each stands for.
+fn Chunk.from_indices(materials: [Material], listed: [u16]) -> Chunk {
+  proved require listed.size == volume and every index in listed { index < materials.size }
+  claim never panics
+  claim result.is_fresh()
+  claim every at in 0..volume {
+    result.voxels()[at] == materials[listed[layout.scan_index(at)]]
+  }
+
+  building = listing.build(materials, listed)
+  spec voxels = building.voxels
+  (indices, palette) = building.finish()
+  proof stand_for_one_list(indices, palette, voxels)
   Chunk { indices, palette }
 }
 

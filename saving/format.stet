@@ -26,6 +26,11 @@ pub LoadError is Shown {
   }
 }
 
+// Whether these are the bytes of some voxels, which are in the order that a chunk stores them.
+pub spec fn is_save_of(bytes: [u8], voxels: [Material]) -> Bool {
+  any listed: Listing { listed.lists(voxels) and encodes(bytes, listed) }
+}
+
 // Whether these are a listing's bytes, as README.md gives them.
 pub spec fn encodes(bytes: [u8], listed: Listing) -> Bool {
   listed.is_valid() and bytes == form(listed)
@@ -64,6 +69,12 @@ spec fn layer_at(indices: [u16], y: Int) -> [u16] {
   indices[y * 1024..(y + 1) * 1024]
 }
 
+// Returns the first reason that applies, for bytes that aren't a save of any voxels.
+pub spec fn refusal(bytes: [u8]) -> LoadError {
+  if bytes.size < 4 or bytes[..4] != "PVTC".bytes { return :not_a_save }
+  if bytes.size > 4 and bytes[4] != 1 { :unknown_version(bytes[4]) } else { :damaged }
+}
+
 pub fn encode(listed: Listing) -> List<u8> {
   proved require listed.is_valid()
   claim never panics
@@ -97,23 +108,13 @@ pub fn encode(listed: Listing) -> List<u8> {
 
 // This hashes no material, so it takes no longer if they were chosen to collide.
 pub fn decode(bytes: [u8]) -> Listing fails LoadError {
-  spec is_ours = bytes.size >= 4 and bytes[..4] == "PVTC".bytes
-
   claim never panics
+  claim if fails reason { reason == refusal(bytes) }
   claim if succeeds { encodes(bytes, result) }
   claim every saved: Listing {
     if encodes(bytes, saved) { succeeds and result == saved }
   } by {
     header_reads_back(bytes, saved)
-  }
-
-  // A refusal gives the first reason that applies.
-  claim if not is_ours {
-    fails :not_a_save
-  } else if bytes.size > 4 and bytes[4] != 1 {
-    fails :unknown_version(found) and found == bytes[4]
-  } else {
-    succeeds or fails :damaged
   }
 
   if not bytes.starts_with(letters) { fail :not_a_save }

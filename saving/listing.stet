@@ -27,7 +27,7 @@ pub spec fn Listing.is_valid(self) -> Bool {
 pub spec fn Listing.lists(self, voxels: [Material]) -> Bool {
   @is_valid()
     and voxels.size == entry_count
-    and every place in 0..entry_count { @materials[@indices[place]] == voxels[scan_index(place)] }
+    and every at in 0..entry_count { voxels[at] == @materials[@indices[scan_index(at)]] }
 }
 
 spec fn is_ascending(materials: [Material]) -> Bool { materials.strictly_sorted((a, b) => a < b) }

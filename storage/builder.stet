@@ -69,6 +69,7 @@ pub fn Builder.add(edit self, materials: [Material; block_size]) {
   @low_bytes.grow_by(block_size, 0)
   var tile = 0
   while @palette.live_count <= max_compared {
+    decreases max_compared + 1 - @palette.live_count
     invariant 0 <= tile < block_size / tile_size and @low_bytes.size == @voxels.size
     invariant is_counting(@palette, old @voxels, @voxels)
     invariant has_slots(@palette, @low_bytes, @high_bytes, @voxels, start + tile * tile_size)

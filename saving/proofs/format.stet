@@ -58,3 +58,16 @@ proof fn next_layer_reads_back(bytes: [u8], at: Int, saved: Listing, width: Widt
   require has_layers(bytes, at, saved, width, y)
   claim has_next_layer(bytes, at, saved, width, y)
 }
+
+pub proof fn only_one_save(a: [u8], b: [u8], voxels: [Material]) {
+  require is_save_of(a, voxels), is_save_of(b, voxels)
+  claim a == b
+
+  prove every first: Listing {
+    every second: Listing {
+      if first.lists(voxels) and second.lists(voxels) { first == second }
+    }
+  } by {
+    listing.only_one_lists(first, second, voxels)
+  }
+}
