@@ -1,7 +1,6 @@
 // The rules in NOTES.md, as laws about the calls that a game makes. This file is only here for its
 // proofs, so the package's users can't import it.
 import ./saving/format { is_save_of }
-import ./saving/listing { Listing }
 import ./storage/layout { is_in_box, offset, position }
 import ./storage/widths
 import ./terrain { Chunk, Material, X, Y, Z, volume }
@@ -160,14 +159,6 @@ pub fn save_and_translate(chunk: Chunk, today: Map<Material, Material>) -> Chunk
     fails Dropped { material } and chunk.voxels().has(material) and not today.has(material)
   }
 
-  prove every saved: Listing {
-    if saved.lists(chunk.voxels()) {
-      every listed in saved.materials { chunk.voxels().has(listed) }
-    }
-  } by {
-    saved.gives_voxels(chunk.voxels())
-  }
-
-  Chunk.load_translated(chunk.save(), material => today.get(material)
-    else fail Dropped { material })
+  bytes = chunk.save()
+  Chunk.load_translated(bytes, material => today.get(material) else fail Dropped { material })
 }

@@ -321,10 +321,7 @@ fn Chunk.from_indices(materials: [Material], listed: [u16]) -> Chunk {
     result.voxels()[at] == materials[listed[layout.scan_index(at)]]
   }
 
-  building = listing.build(materials, listed)
-  spec voxels = building.voxels
-  (indices, palette) = building.finish()
-  proof stand_for_one_list(indices, palette, voxels)
+  (indices, palette) = listing.build(materials, listed).finish()
   Chunk { indices, palette }
 }
 

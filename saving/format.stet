@@ -97,7 +97,6 @@ pub fn encode(listed: Listing) -> List<u8> {
     for y in 0..size_y {
       invariant bytes + layers_from(listed.indices, width, y) == body
 
-      prove listed.indices.chunk(y, layer_size) == layer_at(listed.indices, y)
       layers.write(listed.indices.chunk(y, layer_size), width, edit bytes)
     }
   }
@@ -113,8 +112,6 @@ pub fn decode(bytes: [u8]) -> Listing fails LoadError {
   claim if succeeds { encodes(bytes, result) }
   claim every saved: Listing {
     if encodes(bytes, saved) { succeeds and result == saved }
-  } by {
-    header_reads_back(bytes, saved)
   }
 
   if not bytes.starts_with(letters) { fail :not_a_save }
@@ -156,18 +153,11 @@ fn read(bytes: [u8]) -> Listing? {
     }
 
     for y in 0..size_y {
-      invariant indices.size == entry_count
       invariant every saved: Listing {
         if encodes(bytes, saved) {
           has_layers(bytes, at, saved, width, y)
             and every done in 0..y * layer_size { indices[done] == saved.indices[done] }
         }
-      }
-
-      prove every saved: Listing {
-        if encodes(bytes, saved) { has_next_layer(bytes, at, saved, width, y) }
-      } by {
-        next_layer_reads_back(bytes, at, saved, width, y)
       }
 
       at = try layers.read(bytes, at, width, edit indices[y * layer_size..(y + 1) * layer_size])

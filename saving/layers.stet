@@ -35,6 +35,7 @@ spec fn runs_from(layer: [u16], start: Int) -> [u8] {
   two_bytes(layer[start]) + two_bytes(u16((end - start) % 65_536)) + runs_from(layer, end)
 }
 
+// Returns where the run that has a voxel ends, going as far as it can.
 spec fn run_end(layer: [u16], at: Int) -> Int {
   decreases layer.size - at
   require 0 <= at < layer.size
@@ -121,12 +122,6 @@ pub fn read(bytes: [u8], start: Size, width: Width, edit layer: [u16]) -> Size? 
         and start + form(saved, width).size + 4 <= bytes.size {
       result is some(end) and end == start + form(saved, width).size and layer == saved
     }
-  } by {
-    prove if bytes[start] == 0 {
-      appears_at(bytes, runs_from(saved, 0), start + 1)
-    } else {
-      appears_at(bytes, packed_form(saved, width), start + 1)
-    }
   }
 
   match try bytes.get(start) {
@@ -144,12 +139,7 @@ simd fn run_count(layer: [u16]) -> Size {
   claim result == runs_left(layer, 0) and result <= layer_size
 
   var count: u16 = 1
-  for at in 1..layer_size {
-    invariant count <= at and count - 1 + runs_left(layer, at - 1) == runs_left(layer, 0)
-
-    count += u16(layer[at] != layer[at - 1])
-  }
-
+  for at in 1..layer_size { count += u16(layer[at] != layer[at - 1]) }
   count
 }
 
@@ -160,7 +150,6 @@ fn write_runs(layer: [u16], edit bytes: List<u8>) {
 
   var start = 0
   while start < layer_size {
-    invariant 0 <= start <= layer_size
     invariant bytes + runs_from(layer, start) == old bytes + runs_from(layer, 0)
 
     var end = start + 1
@@ -170,7 +159,6 @@ fn write_runs(layer: [u16], edit bytes: List<u8>) {
       end += 1
     }
 
-    prove end == run_end(layer, start)
     bytes.put_le16(layer[start])
     bytes.put_le16(u16(end - start))
     start = end
@@ -190,10 +178,11 @@ fn write_packed(layer: [u16], width: Width, edit bytes: List<u8>) {
       and 32 * words + pending_bits == at * width
       and 0 <= words <= 32 * width
     invariant bytes == old bytes + packed_form(layer, width)[..4 * words]
+
+    // The bits that are pending come straight after those that are written.
     invariant is_pending(pending, pending_bits, layer, width, 32 * words)
 
     proof one_more_index(pending, pending_bits, layer, width, at)
-    prove at * width + width <= 1024 * width
     pending |= u64(index) << pending_bits
     pending_bits += width
     if pending_bits >= 32 {
@@ -217,7 +206,6 @@ fn read_runs(bytes: [u8], start: Size, edit layer: [u16]) -> Size? {
 
   var at = start, filled = 0
   while filled < layer_size {
-    invariant 0 <= filled <= layer_size
     invariant every saved: List<u16> {
       if saved.size == layer_size and appears_at(bytes, runs_from(saved, 0), start) {
         appears_at(bytes, runs_from(saved, filled), at)
@@ -264,8 +252,6 @@ fn read_packed(bytes: [u8], start: Size, width: Width, edit layer: [u16]) -> Siz
   end = start + packed_size(width)
   packed = try bytes.slice(start, end + 3)
   for at in 0..layer_size {
-    invariant every done in 0..at { layer[done] == bits.field(packed, done * width, width) }
-
     bit = at * width
     proof index_is_in_word(packed, bit, width)
     layer[at] = u16(u64(packed.load_le32(bit / 8) >> (bit % 8)) & low_bits(width))

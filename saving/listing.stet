@@ -43,19 +43,11 @@ pub fn Listing.of(slots: Packed, palette: Palette) -> Listing {
   // No voxel has a dead slot, so it doesn't matter what index one gets.
   index_of_slot = palette.materials.map(material => index_of(material, materials))
   indices = scan(slots, index_of_slot)
-  spec voxels = voxels_of(slots, palette)
-  prove every material: Material { materials.has(material) == voxels.has(material) }
-  prove every place in 0..entry_count {
-    materials.get(indices[place]) == voxels[scan_index(place)]
-  } by {
-    prove materials.has(voxels[scan_index(place)])
-    prove palette.materials[slots.entries()[scan_index(place)]] == voxels[scan_index(place)]
-  }
-
-  proof every_material_is_used(Listing { materials, indices }, voxels)
+  proof every_material_is_used(Listing { materials, indices }, voxels_of(slots, palette))
   Listing { materials, indices }
 }
 
+// Tests a listing that was read from outside.
 pub fn Listing.is_sound(self) -> Bool {
   proved require @indices.size == entry_count and 1 <= @materials.size <= entry_count
   claim never panics
@@ -69,8 +61,6 @@ pub fn Listing.is_sound(self) -> Bool {
 
   var is_used = List.filled(@materials.size, false)
   for place, index in @indices {
-    invariant is_used.size == @materials.size
-      and every done in @indices[..place] { done < is_used.size }
     invariant every other in 0..is_used.size { is_used[other] == @indices[..place].has(u16(other)) }
 
     if index >= is_used.size { return false }
@@ -120,7 +110,6 @@ fn ascending_materials(palette: Palette) -> List<Material> {
       materials.has(other) == (palette.slot_of(other) is some(found) and found < slot)
     }
 
-    prove (palette.count_at(u16(slot)) > 0) == palette.is_live(u16(slot))
     if palette.count(u16(slot)) > 0 { materials.push(material) }
   }
 
@@ -149,8 +138,6 @@ fn scan(slots: Packed, index_of_slot: [u32]) -> List<u16> {
 
   var indices = List.filled(entry_count, u16(0)), block = [u32(0); block_size]
   for start in 0..entry_count by block_size {
-    invariant is_scanned(indices, slots, index_of_slot, start)
-
     slots.look_up(start, index_of_slot, edit block)
     for row in 0..block_size by tile_x {
       invariant is_scanned(indices, slots, index_of_slot, start + row)

@@ -177,8 +177,6 @@ proof fn row_is_in_order(bottom: Y, left: X, y: Y, z: Z, k: Size) {
   claim index(left + k, bottom + y, z) == bottom * size_x * size_z + index(left, y, z) + k
 }
 
-pub proof fn scan_undoes_itself(place: Offset) { claim scan_index(scan_index(place)) == place }
-
 pub proof fn row_is_scanned_in_order(start: Offset, row: Offset) {
   require start % 4096 == 0, row < 4096, row % tile_x == 0
   claim scan_index(row) + tile_x <= 4096

@@ -218,6 +218,7 @@ pub fn Packed.from_bytes(width: Width, low: [u8], high: [u8]) -> Packed {
 
   var packed = Packed.zeros(width)
   for group in 0..entry_count / 8 {
+    // Storing a group never spoils those before it.
     invariant every at in 0..8 * group { packed.entries()[at] == 256 * Int(high[at]) + low[at] }
 
     first = joined_quad(8 * group, width, low, high)

@@ -27,7 +27,6 @@ proof fn header_reads_back(bytes: [u8], saved: Listing) {
   claim bytes.load_le16(5) == count - 1
   claim every index in 0..count { bytes.load_le32(7 + 4 * index) == saved.materials[index] } by {
     prove appears_at(bytes, four_bytes(saved.materials[index]), 7 + 4 * index)
-    word_reads_back(bytes, 7 + 4 * index, saved.materials[index])
   }
 
   claim if count > 1 {
@@ -35,28 +34,6 @@ proof fn header_reads_back(bytes: [u8], saved: Listing) {
   }
 
   list_reads_back(saved.materials)
-  prove appears_at(bytes, list_form(saved.materials), 7)
-}
-
-proof fn word_reads_back(bytes: [u8], at: Int, word: u32) {
-  require appears_at(bytes, four_bytes(word), at)
-  claim bytes.load_le32(at) == word
-}
-
-// Whether some bytes have the layer at a height, and then those above it.
-spec fn has_next_layer(bytes: [u8], at: Int, saved: Listing, width: Width, y: Int) -> Bool {
-  require saved.indices.size == entry_count, 0 <= y < 64
-
-  layer = layer_at(saved.indices, y)
-  layers.fits(layer, width)
-    and appears_at(bytes, layers.form(layer, width), at)
-    and has_layers(bytes, at + layers.form(layer, width).size, saved, width, y + 1)
-}
-
-proof fn next_layer_reads_back(bytes: [u8], at: Int, saved: Listing, width: Width, y: Int) {
-  require saved.is_valid(), saved.materials.size <= 1 << width, 0 <= y < 64
-  require has_layers(bytes, at, saved, width, y)
-  claim has_next_layer(bytes, at, saved, width, y)
 }
 
 pub proof fn only_one_save(a: [u8], b: [u8], voxels: [Material]) {

@@ -54,7 +54,6 @@ proof fn one_more_index(word: u64, count: Int, layer: [u16], width: Width, at: I
     at * width - count,
   )
 
-  index_has_bits(layer, width, at)
   joined_word_has_bits(word, count, layer[at], width)
 }
 
@@ -70,8 +69,6 @@ proof fn index_has_bits(layer: [u16], width: Width, at: Int) {
   require 0 <= at < layer.size
   claim every position in at * width..at * width + width {
     packed_bit(layer, width, position) == has_bit(layer[at], position - at * width)
-  } by {
-    prove position / width == at
   }
 }
 
@@ -85,7 +82,6 @@ proof fn one_more_word(word: u64, count: Int, layer: [u16], width: Width, at: In
 
   word_has_bytes(word)
   prove every n in 0..4 { packed[at + n] == four_bytes(u32.wrap(word))[n] } by {
-    prove every k in 0..8 { has_bit(packed[at + n], k) == has_bit(word, 8 * n + k) }
     bits.same_bits(packed[at + n], u8.wrap(u32.wrap(word) >> (8 * n)))
   }
 }
@@ -105,15 +101,7 @@ proof fn index_reads_back(bytes: [u8], layer: [u16], width: Width, at: Int) {
   claim bits.field(bytes, at * width, width) == layer[at]
 
   index_has_bits(layer, width, at)
-  prove at * width + width <= 1024 * width
-  prove every position in 0..1024 * width {
-    bits.bit(bytes, position) == packed_bit(layer, width, position)
-  }
-
   bits.field_is_part(bytes, at * width, layer[at], 0, width)
-  spec index = layer[at]
-  prove index < 1 << width
-  prove bits.part(index, 0, width) == index by bits
 }
 
 proof fn index_is_in_word(bytes: [u8], bit: Int, width: Width) {

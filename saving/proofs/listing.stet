@@ -13,27 +13,12 @@ proof fn every_material_is_used(listed: Listing, voxels: [Material]) {
 
   prove every at in 0..entry_count {
     listed.materials.get(listed.indices[scan_index(at)]) == voxels[at]
-  } by {
-    layout.scan_undoes_itself(at)
-  }
-
-  prove listed.indices[0] < listed.materials.size
-  prove every index in 0..listed.materials.size { listed.indices.has(u16(index)) } by {
-    if voxels.find_where(voxel => voxel == listed.materials[index]) is some(at) {
-      layout.scan_undoes_itself(at)
-      prove listed.indices[scan_index(at)] == index
-    }
   }
 }
 
-pub proof fn Listing.gives_voxels(self, voxels: [Material]) {
+proof fn Listing.gives_voxels(self, voxels: [Material]) {
   require @lists(voxels)
-  claim every place in 0..entry_count {
-    voxels[scan_index(place)] == @materials[@indices[place]]
-  } by {
-    layout.scan_undoes_itself(place)
-  }
-
+  claim every place in 0..entry_count { voxels[scan_index(place)] == @materials[@indices[place]] }
   claim every material in @materials { voxels.has(material) }
 }
 
