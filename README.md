@@ -26,9 +26,12 @@ fn main() {
 | `get(x, y, z)` | Reads a voxel, in constant time. |
 | `set(x, y, z, material)` | Writes a voxel and returns what was there, in constant time unless it repacks or grows the palette. |
 | `fill_box(corner, opposite, material)` | Fills a box, with both corners included. |
-| `each((x, y, z, material) => …)` | Visits every voxel, as for meshing or saving. |
+| `each((x, y, z, material) => …)` | Visits every voxel, as for meshing. |
 | `count(material)`, `counts()`, `material_count()` | Read the palette's counts, without a scan of the voxels. |
 | `compact()` | Narrows to the fewest bits now, as for a chunk that the players have left. |
+| `save()` | Returns the chunk as bytes, which depend only on its voxels. It can't fail, and changes nothing. |
+| `Chunk.load(bytes)` | Loads a saved chunk, or fails with a `LoadError`. |
+| `Chunk.load_translated(bytes, saved => material)` | Loads one with today's identifiers in place of the saved ones. |
 | `bits_per_voxel()`, `byte_size()`, `repack_count` | Say what the chunk costs. |
 
 A position outside the chunk panics. To check one from outside, use `X.of(n)`, `Y.of(n)` and `Z.of(n)`, which return none if it's out of range.
@@ -43,6 +46,63 @@ For a longer example, which digs a mine and draws it, run `stet build demo/main.
 `compact()` only rewrites the indices if that narrows the chunk, or frees over 32 dead palette entries. So it's cheap to call on a chunk that has hardly changed.
 
 A palette costs about 16 bytes a material, so a chunk with over 8,000 or so is larger than a plain array. `byte_size()` leaves out the room that a palette has reserved to grow into, so with thousands of materials a chunk can take half as much again as it reports.
+
+## Saving and loading
+The package gives and takes bytes, and the game handles the files.
+
+```stet
+import game/terrain { Chunk, LoadError, Material }
+
+data Unknown { material: Material }
+
+// Torches were 50 in the last release, and are 64 now.
+fn today(saved: Material) -> Material {
+  match saved {
+    0 | 1 => saved
+    50 => 64
+    else => fail Unknown { material: saved }
+  }
+}
+
+fn main() {
+  var chunk = Chunk.generate((_, y, _) => if y < 40 { 1 } else { 0 })
+  chunk.set(6, 31, 4, 50)
+  bytes = chunk.save()
+  Console.print("{bytes.size} bytes, with {Chunk.load(bytes).get(6, 31, 4)}")  // 351 bytes, with 50
+
+  loaded = Chunk.load_translated(bytes, saved => today(saved)) catch problem {
+    match problem {
+      Unknown { material } => Log.line("there's no material {material}")
+      LoadError.not_a_save => Log.line("that isn't a chunk")
+      LoadError.unknown_version(number) => Log.line("version {number} needs a newer game")
+      LoadError.damaged => Log.line("that chunk is damaged")
+    }
+
+    return
+  }
+
+  Console.print("now {loaded.get(6, 31, 4)}")  // now 64
+}
+```
+
+A loaded chunk is like one freshly generated with those voxels: it has the fewest bits, no repacks counted, and fifteen narrowings saved. Loading accepts exactly the bytes that saving could have written. Otherwise it fails with the first `LoadError` that applies:
+- `:not_a_save`, if they don't begin with all four letters.
+- `:unknown_version(number)`, if there's a fifth byte and it isn't 1.
+- `:damaged` for anything else, even under a correct checksum.
+
+**A translation** is asked once for each saved material, in ascending order, and never if the bytes are refused. If it fails, loading stops there and passes that failure on. Each voxel is translated once, so materials can swap. Those that are given the same identifier become one material.
+
+### The bytes
+Numbers are unsigned and little-endian.
+1. The ASCII letters `PVTC`, and a version byte, 1.
+2. The number of materials that the chunk has, less one, in 2 bytes.
+3. Those materials, ascending, in 4 bytes each. Each is listed once, and only if some voxel has it. A voxel's index is its material's place in this list, from 0.
+4. Unless there's only one material, the 64 layers, from the bottom. Within a layer, x changes fastest, and then z. Each takes the shorter of these forms, and runs on a tie:
+   - Runs: a byte 0, then an index and a length, 2 bytes each, for each run of equal voxels. A run goes as far as it can within its layer.
+   - Packed: a byte 1, then the 1,024 indices, with no gaps, at the fewest bits that the whole list needs. Low bits come first, in both indices and bytes.
+5. The CRC-32, as in gzip, of everything before it, in 4 bytes.
+
+So a chunk that's all 7 is `50 56 54 43 01 00 00 07 00 00 00 be 7c 3f 14`, in hex.
 
 ## Speed
 `stet build bench/play/main.stet -o tmp/play && tmp/play` generates 4,096 chunks, and has 64 players make 200 million reads, 50 million edits, 100,000 box fills and 10,000 visits to a whole chunk. These times are from one core of a shared Intel Xeon with AVX-512, whose speed varies by 2x. They include the caller's own work.
@@ -60,10 +120,18 @@ The chunks take 101 MiB at first and 172 MiB after the play, against 1 GiB unpac
 
 Reads and edits mostly wait for memory, so voxels are stored in small tiles that keep neighbours in one cache line. Bulk work uses vector code in chunks of up to 256 materials, and is slower in wider ones. A fill takes 70 ns or more however small it is, so use `set` for a voxel or two.
 
-**Check identifiers that come from a stranger,** as in a shared save, against your own list of materials. They're looked up by a hash with no secret key, so ones chosen to collide slow `set`, `fill_box`, `count`, `compact` and `generate`, though not `get` or `each`. With 65,536 of them, generating one chunk takes 13 s instead of 2 ms.
+bench/saves/main.stet times saving and loading, on the same machine. A translation adds only its own time.
+
+| | Bytes | Saving | Loading |
+|-|-:|-:|-:|
+| The same world of 4,096 chunks, as generated | 75 MiB, or 19 KiB a chunk | 0.5 s | 1.2 s |
+| 4,096 chunks of empty sky | 15 a chunk | 0.3 s | 0.5 s |
+| The largest save, of 65,536 materials | 393,291 | 4 ms | 4 ms |
+
+**Vet a stranger's save with `load_translated`,** against your own list of materials. Identifiers are looked up by a hash with no secret key, so ones chosen to collide slow `set`, `fill_box`, `count`, `compact` and `generate`, though not `get` or `each`. With 65,536 of them, generating one chunk takes 13 s instead of 2 ms. `load` is just as slow, and so is a translation that keeps them. A load that's refused, or that translates them to ordinary ones, isn't slowed: turning all 65,536 into one material takes under 1 ms.
 
 ## What's proved, and what's tested
-**These are proved,** for every chunk and at every width, through the vector code, the palette's hash table and any repacking. The claims are in terrain.stet, and those about series of calls are in proved.stet.
+**These are proved,** for every chunk and at every width, through the vector code, the palette's hash table and any repacking. The claims are in terrain.stet, and those about series of calls or translations are in proved.stet.
 - After any series of `set`, `fill_box` and `compact`, each voxel reads back as the material last put there. One that they didn't write is unchanged, and `set` returns what was there.
 - `count`, `counts` and `material_count` match a fresh tally of the voxels.
 - Any material can be put anywhere: for positions inside the chunk, `get`, `set`, `fill_box`, `compact`, `count` and `counts` never panic, short of 2^63 repacks. Nor do `generate` and `each`, apart from what your closure does.
@@ -71,13 +139,17 @@ Reads and edits mostly wait for memory, so voxels are stored in small tiles that
 - An edit repacks exactly when its materials don't fit, or when the palette is down to a quarter full and the chunk can pay for narrowing. Widening leaves no bit to spare. Narrowing leaves at most one, and the palette at most half full. `compact` doesn't change what a chunk has saved.
 - However often one voxel is changed and changed back, with no other edit between, the chunk repacks at most twice.
 - A chunk only has more than a bit to spare while it can't pay for a narrowing, and 4,096 writes that change nothing are enough to end that. `byte_size()` reports at most 8 KiB for each bit, 20 bytes for each palette entry that the width allows, and 136 more.
+- `save` writes just the form given above, so chunks with the same voxels save to the same bytes. It never panics or hangs.
+- A saved chunk loads back with every voxel as it was, or as translated. Its counts match a fresh tally, and it has the fewest bits, no repacks counted and fifteen narrowings saved. A translated load of it only fails with the translation's own failure, for one of its materials.
+- No bytes make loading panic or hang. `load` refuses any that saving couldn't have written, with the first reason that applies, and `load_translated` accepts none of those. That rule is checked on every call: loading encodes what it has read, and compares.
 
 **Where the proofs stop.**
 - `generate` is proved to keep each block of materials that it has gathered, and to count them rightly. Gathering them, by asking your closure once for each position, is only tested.
 - `each` is proved to look up the right material for each position. Passing those to your closure, once each and in order, is only tested.
-- The proofs take their constants from the code, so it's a test that holds a chunk to fifteen saved narrowings.
+- The claims about `load_translated` are for a translation that looks each material up in a table, whatever that holds. That yours is asked once for each material, in order, and never for bytes that are refused, is only tested. So is the reason that a translated load gives for refusing bytes.
+- The proofs of edits take their constants from the code, so it's a test that holds a chunk to fifteen saved narrowings.
 - That `byte_size()` counts all the bytes in use is only tested. Constant time, and the memory that the allocator really uses, are only measured.
 
-**These are only tested,** too: that placing and mining several blocks in turn seldom repacks, and when `compact` drops dead entries. The tests also check the proved rules against a plain array: at every width and alignment, from one material to 65,536 and back, with one odd voxel in solid stone, over generated series of edits, and across both benchmarks' whole worlds.
+**These are only tested,** too: that placing and mining several blocks in turn seldom repacks, when `compact` drops dead entries, and that colliding identifiers don't slow a load that refuses or replaces them. The tests also check the proved rules against a plain array: at every width and alignment, from one material to 65,536 and back, with one odd voxel in solid stone, over generated series of edits, and across the benchmarks' whole worlds. They check saves against a plain writer at every width, and load damaged ones with and without a correct checksum.
 
 **At run time,** a position or a corner outside the chunk is refused.
