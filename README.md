@@ -128,7 +128,7 @@ bench/saves/main.stet times saving and loading, on the same machine. A translati
 | 4,096 chunks of empty sky | 15 a chunk | 0.3 s | 0.5 s |
 | The largest save, of 65,536 materials | 393,291 | 4 ms | 4 ms |
 
-**Vet a stranger's save with `load_translated`,** against your own list of materials. Identifiers are looked up by a hash with no secret key, so ones chosen to collide slow `set`, `fill_box`, `count`, `compact` and `generate`, though not `get` or `each`. With 65,536 of them, generating one chunk takes 13 s instead of 2 ms. `load` is just as slow, and so is a translation that keeps them. A load that's refused, or that translates them to ordinary ones, isn't slowed: turning all 65,536 into one material takes under 1 ms.
+**Vet a stranger's save with `load_translated`,** against your own list of materials. Identifiers are looked up by a hash with no secret key, so ones chosen to collide slow `set`, `fill_box`, `count`, `compact` and `generate`, though not `get` or `each`. With 65,536 of them, generating one chunk takes 13 s instead of 2 ms. `load` can be just as slow (8 s, when measured), and so can a translation that keeps them. A load that's refused, or that translates them to ordinary ones, isn't slowed: turning all 65,536 into one material takes under 1 ms.
 
 ## What's proved, and what's tested
 **These are proved,** for every chunk and at every width, through the vector code, the palette's hash table and any repacking. The claims are in terrain.stet, and those about series of calls or translations are in proved.stet.
