@@ -4,10 +4,10 @@ part proofs/format
 
 import crc
 import ../storage/layout { size_y }
-import ../storage/packed { Width, entry_count }
+import ../storage/packed { entry_count }
 import ../storage/palette { Material }
 import ../storage/widths
-import ./layers { four_bytes, layer_size, two_bytes }
+import ./layers { Width, four_bytes, layer_size, two_bytes }
 import ./listing { Listing }
 
 const letters: [u8; 4] = ['P', 'V', 'T', 'C']

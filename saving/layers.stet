@@ -5,9 +5,11 @@ part proofs/layers
 import ../storage/bits
 import ../storage/blocks { low_bits }
 import ../storage/layout { size_x, size_z }
-import ../storage/packed { Width }
 
 pub const layer_size = size_x * size_z
+
+// A save of one material has no layers, so their indices take at least a bit.
+pub type Width = Int where 1 <= it <= 16
 
 const runs_tag: u8 = 0
 const packed_tag: u8 = 1

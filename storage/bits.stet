@@ -39,7 +39,7 @@ pub spec fn field(bytes: [u8], position: Int, size: Int) -> u16 {
 pub spec fn fields(bytes: [u8], width: Int, count: Int) -> List<u16> {
   opaque
 
-  require 1 <= width <= 16, count >= 0
+  require 0 <= width <= 16, count >= 0
   claim result.size == count
   claim every at in 0..count { result[at] == field(bytes, at * width, width) }
 
@@ -123,7 +123,7 @@ pub proof fn store32_holds(before: [u8], after: [u8], at: Int, word: u32) {
 
 // Bytes that are the same have the same fields.
 pub proof fn same_fields(a: [u8], a_start: Int, b: [u8], b_start: Int, width: Int, count: Int) {
-  require 0 <= a_start, 0 <= b_start, 1 <= width <= 16, 0 <= count
+  require 0 <= a_start, 0 <= b_start, 0 <= width <= 16, 0 <= count
   require every at in 0..(count * width + 7) / 8 {
     byte_at(a, a_start + at) == byte_at(b, b_start + at)
   }
@@ -142,7 +142,7 @@ pub proof fn part_of_shifted(word: u64, shift: Int, start: Int, size: Int) {
 
 // A word that's held from the start of a field on has the next few fields.
 pub proof fn held_fields(bytes: [u8], first: Int, word: u64, width: Int, count: Int) {
-  require 0 <= first, 1 <= width <= 16, count * width <= 64
+  require 0 <= first, 0 <= width <= 16, count * width <= 64
   require holds(bytes, first * width, word, count * width)
   claim every n in first..first + count {
     field(bytes, n * width, width) == part(word, (n - first) * width, width)

@@ -14,7 +14,7 @@ const group_count = block_size / 8
 // This many vector passes over a block cost about as much as a scalar one.
 const max_passes = 24
 
-pub type NarrowWidth = Int where 1 <= it <= 8
+pub type NarrowWidth = Int where 0 <= it <= 8
 pub type Block = [u8; block_size]
 
 // Unpacks tiles from the start of `packed`, until `entries` is full. In each tile, the entries
@@ -100,7 +100,7 @@ pub simd fn convert(edit block: Block, width: NarrowWidth, table: [u8; 256]) {
   claim every at in 0..block_size { block[at] == table[(old block)[at]] }
 
   match width {
-    1..=4 => convert_by_first<16>(edit block, table)
+    0..=4 => convert_by_first<16>(edit block, table)
     5 => convert_by_first<32>(edit block, table)
     6 => convert_by_first<64>(edit block, table)
     else => for edit entry in block { entry = table[entry] }

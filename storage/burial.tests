@@ -27,7 +27,7 @@ fn released(packed: Packed, strips: [Strip], edit palette: Palette) -> Map<u16, 
 // Thirteen strips don't fit in one block, and four are few enough to read singly. Short runs make
 // more values than the vector passes count.
 test "what is released adds up to the entries that the strips cover" {
-  width = each(1..=16)
+  width = each(0..=16)
   run_size = each(1, 3, 100)
   packed = packed_by(width, at => sample(at / run_size, width))
   var palette = full_palette(width)

@@ -1,7 +1,8 @@
 // An array of small numbers, packed with no bits wasted.
 //
 // Entry i takes `width` bits from bit i * width on, lowest bit first. A word can be loaded from any
-// byte, so an entry is always inside one, and reading or writing it takes no branch.
+// byte, so an entry is always inside one, and reading or writing it takes no branch. At a width
+// of 0, every entry is 0 and there's only the padding.
 
 part proofs/filling, proofs/packed
 
@@ -11,7 +12,7 @@ import ./blocks { Block, NarrowWidth, bits_between, block_size, low_bits, tile_s
 // Every array has as many entries as sixteen bits can tell apart.
 pub const entry_count = 1 << 16
 
-pub type Width = Int where 1 <= it <= 16
+pub type Width = Int where 0 <= it <= 16
 pub type Offset = Int where 0 <= it < entry_count
 
 // These bytes follow the last entry, so that a whole word can be loaded there too.

@@ -10,9 +10,16 @@ test "an entry straddles two words, worked by hand" {
   expect packed.bytes[..24].load_le64s(word => word) == [0x9000_0000_0000_0000, 0, 0]
 }
 
+test "an array of 0 bits has only its padding, however it was made" {
+  packed = Packed.zeros(0)
+  expect packed.byte_size() == padding and packed.get(0) == 0 and packed.get(entry_count - 1) == 0
+  from = each(0, 1, 8, 16)
+  expect packed_by(from, at => sample(at, from)).repacked(0, List.filled(1 << from, 0)) == packed
+}
+
 // The layout repeats every 64 entries, so this tries every alignment at each end of the array.
 test "a write changes its own bits and no others" {
-  width = each(1..=16)
+  width = each(0..=16)
   ones = u16((1 << width) - 1)
   (background, value) = each((u8(0), ones), (u8.max_value(), u16(0)))
   blank = List.filled(width * 8192 + padding, background)
@@ -39,8 +46,8 @@ test "it agrees with a plain list" (width: Width, writes: List<(u8, u16)>) {
 }
 
 test "repacking to a wider or narrower array converts every entry" {
-  from = each(1..=16)
-  to = each(from % 16 + 1, 17 - from)
+  from = each(0..=16)
+  to = each(from % 16 + 1, min(17 - from, 16), 0)
   packed = packed_by(from, at => sample(at, from))
   repacked = packed.repacked(to, List.filled_by(1 << from, value => u16((value + 1) % (1 << to))))
   for at in 0..entry_count {
@@ -50,14 +57,14 @@ test "repacking to a wider or narrower array converts every entry" {
 }
 
 test "widening with a table that changes nothing keeps every entry" {
-  from = each(1..=8)
+  from = each(0..=8)
   packed = packed_by(from, at => sample(at, from))
   widened = packed.repacked(from + 1, List.filled_by(1 << from, value => u16(value)))
   expect widened == packed_by(from + 1, at => sample(at, from))
 }
 
 test "a fill changes its own entries and no others, at every alignment" {
-  width = each(1..=16)
+  width = each(0..=16)
   (first, tiles) = each((0, 1), (1, 3), (2045, 3), (2047, 1))
   noisy = packed_by(width, at => sample(at, width))
   for number, lanes in sample_lanes {

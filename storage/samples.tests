@@ -7,7 +7,7 @@ pub fn packed_by(width: Width, value_at: fn(Offset) -> u16) -> Packed {
 }
 
 // Scrambles an offset, so that every bit of every entry is tried both ways.
-pub fn sample(at: Offset, width: Width) -> u16 { u16((u32(at) *% 0x9e37_79b9) >> (32 - width)) }
+pub fn sample(at: Offset, width: Width) -> u16 { u16(u64(u32(at) *% 0x9e37_79b9) >> (32 - width)) }
 
 // Every single lane, and then runs of lanes that meet each end of a tile or cross its middle.
 pub const sample_lanes: List<u32> = List.filled_by(32, lane => u32(1) << lane)
