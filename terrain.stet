@@ -1,8 +1,8 @@
 // Chunks of voxel terrain that take only as much memory as their materials need.
 //
 // A chunk keeps a palette of the materials that it has, and stores each voxel as an index into it
-// of one to sixteen bits. Reads take constant time, and so do writes, apart from the few that make
-// the chunk repack its indices.
+// of up to sixteen bits, or of none if it has one material. Reads take constant time, and so do
+// writes, apart from the few that make the chunk repack its indices.
 
 pub module
 
@@ -81,6 +81,7 @@ pub spec fn Chunk.is_fresh(self) -> Bool {
 // Returns a chunk that's all one material.
 pub fn Chunk.new(material: Material) -> Chunk {
   claim never panics
+  claim result.is_fresh() and result.bits_per_voxel() == 0
   claim every x: X {
     every y: Y {
       every z: Z { result.get(x, y, z) == material }
@@ -89,7 +90,7 @@ pub fn Chunk.new(material: Material) -> Chunk {
 
   var palette = Palette.new()
   _ = palette.acquire(material, volume)
-  indices = Packed.zeros(1)
+  indices = Packed.zeros(0)
   spec voxels = voxels_of(indices, palette)
   prove every other: Material {
     voxels.count_of(other) == if other == material { volume } else { 0 }

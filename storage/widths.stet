@@ -7,9 +7,9 @@ pub type MaterialCount = Int where 1 <= it <= entry_count
 // Returns the fewest bits that can tell this many materials apart.
 pub fn needed(materials: MaterialCount) -> Width {
   claim materials <= 1 << result
-  claim result == 1 or materials > 1 << (result - 1)
+  claim result == 0 or materials > 1 << (result - 1)
 
-  max(u64(materials - 1).bit_width(), 1)
+  u64(materials - 1).bit_width()
 }
 
 // Whether a chunk can keep its width, which it can while its palette is over a quarter full.
@@ -32,8 +32,8 @@ pub fn after_edit(width: Width, materials: MaterialCount) -> Width {
   claim (result == width) == suits(width, materials)
   claim (result > width) == (materials > 1 << width)
 
-  // A chunk of one material is as small as it can be.
-  claim if materials == 1 { result == 1 }
+  // A chunk of one material has a bit at most.
+  claim if materials == 1 { result == min(width, 1) }
 
   if suits(width, materials) { return width }
   if materials > 1 << width { needed(materials) } else { needed(2 * materials) }

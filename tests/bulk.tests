@@ -18,7 +18,7 @@ fn striped(materials: Int) -> (Chunk, Model) {
 
 test "a generated chunk has the fewest bits, and hasn't been repacked" {
   (materials, bits) = each(
-    (1, 1),
+    (1, 0),
     (2, 1),
     (3, 2),
     (8, 3),
@@ -93,7 +93,8 @@ test "a fill that buries a material reuses its palette entry" {
   var chunk = Chunk.new(0)
   chunk.set(5, 5, 5, 1)
   chunk.fill_box((4, 4, 4), (6, 6, 6), 2)
-  expect chunk.count(1) == 0 and chunk.count(2) == 27 and chunk.repack_count == 0
+  expect chunk.count(1) == 0 and chunk.count(2) == 27
+  expect chunk.bits_per_voxel() == 1 and chunk.repack_count == 1  // Only the `set` widened it.
 }
 
 type Few = u32 where it < 6

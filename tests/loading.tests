@@ -8,7 +8,7 @@ fn all_sevens() -> List<u8> { hex("50 56 54 43 01 00 00 07 00 00 00 be 7c 3f 14"
 test "15 bytes load as a chunk of one material" {
   chunk = Chunk.load(all_sevens())
   expect_same(chunk, Model.new(7))
-  expect chunk.bits_per_voxel() == 1 and chunk.repack_count == 0
+  expect chunk.bits_per_voxel() == 0 and chunk.repack_count == 0
 }
 
 test "README's chunk loads back, and then widens like any other" {

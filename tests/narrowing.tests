@@ -23,11 +23,11 @@ test "a chunk narrows each time its palette is a quarter full, from sixteen bits
     expect chunk.bits_per_voxel() == bits
   }
 
-  expect bits == 1 and chunk.repack_count == 30
+  expect bits == 1 and chunk.repack_count == 31
 }
 
 test "placing and mining one block repacks once, when the palette was full" {
-  bits = each(1..=15)
+  bits = each(0..=15)
   var (chunk, model) = with_materials(1 << bits)
   before = chunk.repack_count
   for _ in 0..50 {
@@ -86,8 +86,9 @@ test "a chunk's memory goes back to what it was when new" {
     chunk.set(x, y, z, 0)
   }
 
-  expect chunk.byte_size() == Chunk.new(0).byte_size()
   expect volume / 8 <= chunk.byte_size() < volume / 8 + 256
+  chunk.compact()
+  expect chunk.byte_size() == Chunk.new(0).byte_size()
 }
 
 fn place_and_mine(edit chunk: Chunk, blocks: Int) {
@@ -105,7 +106,7 @@ test "placing and mining several blocks can't make repacking common" {
 
   // Each narrowing here takes off a bit or more, and at most five widenings follow it.
   narrowings = 15 + writes / 4096
-  expect chunk.repack_count <= if blocks == 2 { 2 * narrowings + 1 } else { 6 * narrowings + 5 }
+  expect chunk.repack_count <= if blocks == 2 { 2 * narrowings + 2 } else { 6 * narrowings + 5 }
   expect_same(chunk, Model.new(0))
 }
 
@@ -116,13 +117,14 @@ test "a chunk that has to wait narrows within 4,096 writes, or when it's compact
   place_and_mine(edit chunk, 2)
   expect chunk.bits_per_voxel() == 2
 
-  match each("set", "fill", "compact") {
+  way = each("set", "fill", "compact")
+  match way {
     "set" => for _ in 0..4096 { chunk.set(0, 0, 0, 0) }
     "fill" => chunk.fill_box((0, 0, 0), (31, 3, 31), 0)
     else => chunk.compact()
   }
 
-  expect chunk.bits_per_voxel() == 1
+  expect chunk.bits_per_voxel() == if way == "compact" { 0 } else { 1 }
 }
 
 // Counts a chunk's saved narrowings by spending them. These few writes can't earn another.
@@ -149,7 +151,7 @@ test "compacting neither uses up a saved narrowing nor gives one back" {
 
   chunk.compact()
   chunk.set(0, 0, 0, 0)
-  expect chunk.bits_per_voxel() == 1 and saved_narrowings(chunk) == 15 - spent
+  expect chunk.bits_per_voxel() == Int(has_slack) and saved_narrowings(chunk) == 15 - spent
 }
 
 test "each 4,096 voxels written earn a narrowing, and no more than fifteen are saved" {

@@ -57,7 +57,7 @@ test "identifiers that collide can be translated or turned down" {
   bytes = plain_save(Model.from_list(colliding.identifiers(volume)))
   chunk = Chunk.load_translated(bytes, _ => 3)
   expect_same(chunk, Model.new(3))
-  expect chunk.bits_per_voxel() == 1
+  expect chunk.bits_per_voxel() == 0
 
   var asked = 0
   expect Chunk.load_translated(bytes, material => {

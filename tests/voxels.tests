@@ -3,11 +3,11 @@ import tasks
 import terrain { Chunk, Material, X, Y, Z, volume }
 import ./model { Model, expect_same, scattered, set_both }
 
-test "a new chunk is all one material, at one bit a voxel" {
+test "a new chunk is all one material, at 0 bits a voxel" {
   material: Material = each(0, 7, u32.max_value())
   chunk = Chunk.new(material)
   expect_same(chunk, Model.new(material))
-  expect chunk.bits_per_voxel() == 1 and chunk.count(1) == 0
+  expect chunk.bits_per_voxel() == 0 and chunk.count(1) == 0
 }
 
 test "a write returns what was there, and moves the counts" {
@@ -22,13 +22,13 @@ test "replacing the last voxel of a material reuses its palette entry" {
   var chunk = Chunk.new(0)
   for material in 1..100 { chunk.set(3, 4, 5, u32(material)) }
   expect chunk.get(3, 4, 5) == 99 and chunk.material_count() == 2
-  expect chunk.bits_per_voxel() == 1 and chunk.repack_count == 0
+  expect chunk.bits_per_voxel() == 1 and chunk.repack_count == 1  // Only the first widened it.
 }
 
 // Each write adds a material, until there's one for every voxel.
 test "a chunk widens a bit at a time, all the way to sixteen" {
   set_time_limit(120s)
-  var chunk = Chunk.new(0), model = Model.new(0), bits = 1
+  var chunk = Chunk.new(0), model = Model.new(0), bits = 0
   for n in 1..volume {
     set_both(edit chunk, edit model, scattered(n), u32(n * 65_521))
     if n + 1 > 1 << bits {
