@@ -56,39 +56,50 @@ pub fn place_and_mine(edit chunk: Chunk, at: Position, block: Material, rounds: 
     - Int(ground != block and chunk.voxels().count_of(ground) == 1)
   for _ in 0..rounds {
     invariant chunk.voxels() == (old chunk).voxels() and chunk.material_count() == mined
-    invariant chunk.repack_count + repacks_left(chunk.bits_per_voxel(), placed, mined)
+    invariant chunk.repack_count
+        + repacks_left(chunk.bits_per_voxel(), placed, mined, chunk.has_toggled())
       <= old chunk.repack_count + 2
 
-    proof repacking_makes_progress(chunk.bits_per_voxel(), placed, mined)
+    proof repacking_makes_progress(chunk.bits_per_voxel(), placed, mined, chunk.has_toggled())
     previous = chunk.set(x, y, z, block)
     prove chunk.material_count() == placed
-    proof repacking_makes_progress(chunk.bits_per_voxel(), mined, placed)
+    proof repacking_makes_progress(chunk.bits_per_voxel(), mined, placed, chunk.has_toggled())
     chunk.set(x, y, z, previous)
     prove chunk.voxels() == (old chunk).voxels()
   }
 }
 
-spec fn repacks_left(width: Int, a: Int, b: Int) -> Int {
-  require 1 <= width <= 16
+// Returns the most repacks to come, in a chunk that goes to and fro between `next` and `now`
+// materials.
+spec fn repacks_left(width: Int, next: Int, now: Int, has_toggled: Bool) -> Int {
+  require 0 <= width <= 16
 
-  Int(not ((1 << width) / 4 < a <= 1 << width)) + Int(not ((1 << width) / 4 < b <= 1 << width))
+  // A lone block that wasn't just placed can take the chunk to 0 bits and back, once.
+  if (next, now) == (1, 2) and not has_toggled { return 2 }
+  if (next, now) == (1, 1) { return Int(width > 0) }
+  Int(not ((1 << width) / 4 < next <= 1 << width)) + Int(not ((1 << width) / 4 < now <= 1 << width))
 }
 
-proof fn repacking_makes_progress(width: Int, now: Int, other: Int) {
-  require 1 <= width <= 16, -1 <= now - other <= 1
-  claim if 1 <= now <= volume and not widths.suits(width, now) {
-    repacks_left(widths.after_edit(width, now), now, other) < repacks_left(width, now, other)
+proof fn repacking_makes_progress(width: Int, next: Int, now: Int, has_toggled: Bool) {
+  require 0 <= width <= 16, -1 <= next - now <= 1, now >= 1
+
+  spec toggles = next + now == 3
+  claim repacks_left(width, now, next, toggles) <= repacks_left(width, next, now, has_toggled)
+  claim if 1 <= next <= volume and not widths.suits(width, next, toggles and has_toggled) {
+    repacks_left(widths.after_edit(width, next, toggles and has_toggled), now, next, toggles)
+      < repacks_left(width, next, now, has_toggled)
   }
 }
 
 // However a chunk was left, 4,096 writes that change nothing bring it to within a bit of what its
-// materials need.
+// materials need, and to 0 bits if it has just one.
 pub fn wait_for_narrowing(edit chunk: Chunk, at: Position) {
   claim chunk.bits_per_voxel() <= widths.needed(chunk.material_count()) + 1
+  claim if chunk.material_count() == 1 { chunk.bits_per_voxel() == 0 }
 
   (x, y, z) = at
   for writes in 0..4096 {
-    invariant widths.suits(chunk.bits_per_voxel(), chunk.material_count())
+    invariant widths.suits(chunk.bits_per_voxel(), chunk.material_count(), writes == 0)
       or chunk.credit() >= writes
 
     chunk.set(x, y, z, chunk.get(x, y, z))

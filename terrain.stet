@@ -49,8 +49,10 @@ pub type Chunk {
   claim stand_for(@indices, @palette, voxels_of(@indices, @palette))
   // Every palette entry has an index that fits the width.
   claim @palette.materials.size <= 1 << @indices.width
-  // It's only wider than it should be while it can't pay for a narrowing.
-  claim widths.suits(@indices.width, @palette.live_count) or @pacer.credit < narrowing_cost
+  // It's only wider than it should be while it can't pay for a narrowing, or by the one bit that it
+  // keeps when a lone block has just been mined.
+  claim widths.suits(@indices.width, @palette.live_count, @pacer.has_toggled)
+    or @pacer.credit < narrowing_cost
 
 // Returns each voxel's material once, in the order that they're stored.
 pub spec fn Chunk.voxels(self) -> List<Material> { voxels_of(@indices, @palette) }
@@ -58,16 +60,24 @@ pub spec fn Chunk.voxels(self) -> List<Material> { voxels_of(@indices, @palette)
 // Returns how many voxels' worth of writes it has saved up to pay for narrowing.
 pub spec fn Chunk.credit(self) -> Int { @pacer.credit }
 
+// Whether its last edit wrote one voxel, and took it from one material to two or from two to one.
+pub spec fn Chunk.has_toggled(self) -> Bool { @pacer.has_toggled }
+
 // Whether an edit that wrote some voxels has repacked just if it had to, and paid for narrowing.
 pub spec fn Chunk.is_paced(self, earlier: Chunk, voxels: Int) -> Bool {
   (width, materials) = (earlier.indices.width, @palette.live_count)
   earned = min(earlier.pacer.credit + voxels, max_credit)
-  narrows = 4 * materials <= 1 << width and earned >= narrowing_cost
+  toggles = voxels == 1 and (earlier.palette.live_count, materials) is (1, 2) | (2, 1)
+  keeps_bit = toggles and earlier.pacer.has_toggled
+  is_sparse = if materials == 1 { width > Int(keeps_bit) } else { 4 * materials <= 1 << width }
+  narrows = is_sparse and earned >= narrowing_cost
   repacks = materials > 1 << width or narrows
   @repack_count == earlier.repack_count + Int(repacks)
     and @pacer.credit == earned - (if narrows { narrowing_cost } else { 0 })
+    and @pacer.has_toggled == toggles
     and 1 <= materials <= volume
-    and @indices.width == if repacks { widths.after_edit(width, materials) } else { width }
+    and @indices.width
+      == if repacks { widths.after_edit(width, materials, keeps_bit) } else { width }
 }
 
 // Whether it has the fewest bits, no repacks counted and fifteen narrowings saved.
@@ -76,6 +86,7 @@ pub spec fn Chunk.is_fresh(self) -> Bool {
     and @indices.width == widths.needed(@palette.live_count)
     and @repack_count == 0
     and @pacer.credit == 15 * narrowing_cost
+    and not @pacer.has_toggled
 }
 
 // Returns a chunk that's all one material.
@@ -155,8 +166,10 @@ pub inline fn Chunk.set(edit self, x: X, y: Y, z: Z, material: Material) -> igno
   has_vanished = @palette.release(old_slot)
   proof stand_for_one_list(@indices, @palette, voxels)
   if not has_vanished and @pacer.is_idle() { return previous }
-  if @pacer.should_repack(@indices.width, @palette.live_count, 1) {
-    _ = refit(edit @indices, edit @palette, material)
+  earlier = @palette.live_count + Int(has_vanished)
+  width = @pacer.next_width(@indices.width, earlier, @palette.live_count, 1)
+  if width != @indices.width {
+    _ = refit(edit @indices, edit @palette, width, material)
     count_repack(edit @repack_count)
     proof stand_for_one_list(@indices, @palette, voxels)
   }
@@ -176,6 +189,7 @@ pub fn Chunk.fill_box(edit self, corner: (X, Y, Z), opposite: (X, Y, Z), materia
       == if is_in_box(position(at), corner, opposite) { material } else { (old self).voxels()[at] }
   }
 
+  earlier = @palette.live_count
   strips = layout.strips(corner, opposite)
   proof burial.strips_add_up(strips, corner, opposite)
   spec voxels = burial.filled(@voxels(), strips, material)
@@ -197,8 +211,9 @@ pub fn Chunk.fill_box(edit self, corner: (X, Y, Z), opposite: (X, Y, Z), materia
     packed.is_covered(strips, at) or @palette.slot_of(voxels[at]) == @indices.entries()[at]
   }
 
-  if @pacer.should_repack(@indices.width, @palette.live_count, written) {
-    slot = refit(edit @indices, edit @palette, material)
+  width = @pacer.next_width(@indices.width, earlier, @palette.live_count, written)
+  if width != @indices.width {
+    slot = refit(edit @indices, edit @palette, width, material)
     count_repack(edit @repack_count)
   }
 
@@ -347,6 +362,7 @@ fn Chunk.set_new_material(edit self, at: Offset, material: Material) -> Material
 
   spec voxels = @voxels().with_item_at(at, material)
   proof contents.one_voxel_counts(@voxels(), at, material)
+  earlier = @palette.live_count
   old_slot = @indices.get(at)
   previous = @palette.material(old_slot)
 
@@ -356,8 +372,9 @@ fn Chunk.set_new_material(edit self, at: Offset, material: Material) -> Material
   proof @palette.has_room(voxels, material)
   var slot = @palette.acquire(material, 1)
   prove @palette.is_tally_of(voxels)
-  if @pacer.should_repack(@indices.width, @palette.live_count, 1) {
-    slot = refit(edit @indices, edit @palette, material)
+  width = @pacer.next_width(@indices.width, earlier, @palette.live_count, 1)
+  if width != @indices.width {
+    slot = refit(edit @indices, edit @palette, width, material)
     count_repack(edit @repack_count)
   }
 

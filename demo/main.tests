@@ -8,6 +8,6 @@ test "the demo's chunk widens for the mine, and narrows as it's dug away" {
     "Generated                materials: 6, bits a voxel: 3, bytes: 24,784",
     "Dug a mine               materials: 9, bits a voxel: 4, bytes: 33,012",
     "Quarried to the depths   materials: 4, bits a voxel: 3, bytes: 24,760",
-    "Mined the last 168 iron  materials: 1, bits a voxel: 1, bytes: 8,340",
+    "Mined the last 168 iron  materials: 1, bits a voxel: 0, bytes: 148",
   ]
 }

@@ -1,7 +1,6 @@
 // What a chunk's indices and palette stand for together, and the repacking that has to keep that.
 import ./packed { Packed, Width, entry_count }
 import ./palette { Material, Palette, Slot }
-import ./widths
 
 // Returns the material at each offset.
 pub spec fn voxels_of(indices: Packed, palette: Palette) -> List<Material> {
@@ -59,16 +58,21 @@ pub fn repack(edit indices: Packed, edit palette: Palette, width: Width) {
 }
 
 // Widens or narrows the indices, and returns the slot that a material has afterward.
-pub fn refit(edit indices: Packed, edit palette: Palette, material: Material) -> Slot {
+pub fn refit(
+  edit indices: Packed,
+  edit palette: Palette,
+  width: Width,
+  material: Material,
+) -> Slot {
   proved require palette.is_valid() and palette.is_settled()
   proved require every slot in indices.entries() { slot < palette.materials.size }
-  proved require palette.tally(material) > 0 and palette.live_count > 0
+  proved require palette.tally(material) > 0 and palette.live_count <= 1 << width
   claim never panics
-  claim indices.width == widths.after_edit(old indices.width, palette.live_count)
+  claim indices.width == width
   claim is_repacked(indices, palette, old indices, old palette)
     and palette.slot_of(material) == result
 
-  repack(edit indices, edit palette, widths.after_edit(indices.width, palette.live_count))
+  repack(edit indices, edit palette, width)
   palette.find(material) else panic("repacking keeps every live material")
 }
 

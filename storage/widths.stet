@@ -12,38 +12,41 @@ pub fn needed(materials: MaterialCount) -> Width {
   u64(materials - 1).bit_width()
 }
 
-// Whether a chunk can keep its width, which it can while its palette is over a quarter full.
-pub inline fn suits(width: Width, materials: MaterialCount) -> Bool {
+// Whether a chunk can keep its width, which it can while its palette is over a quarter full. With
+// one material it needs no bits, but may be told to keep one.
+pub inline fn suits(width: Width, materials: MaterialCount, keeps_bit: Bool) -> Bool {
+  if materials == 1 { return width <= Int(keeps_bit) }
   (1 << width) / 4 < materials <= 1 << width
 }
 
-// Returns the width for a chunk that an edit has left with this many materials. Narrowing stops
-// where the palette is half full, so that it takes many new materials to widen it again.
-pub fn after_edit(width: Width, materials: MaterialCount) -> Width {
+// Returns the width for a chunk that an edit has left with this many materials. With two or more,
+// narrowing stops where the palette is half full, so that it takes many new ones to widen it again.
+pub fn after_edit(width: Width, materials: MaterialCount, keeps_bit: Bool) -> Width {
   // Every material fits, and at most one bit is spare.
   claim materials <= 1 << result
   claim result <= needed(materials) + 1
 
   // Widening leaves none spare, and narrowing leaves room for as many materials again.
   claim if result > width { result == needed(materials) }
-  claim if result < width { 2 * materials <= 1 << result }
+  claim if result < width and materials > 1 { 2 * materials <= 1 << result }
 
   // The width only changes when it has to.
-  claim (result == width) == suits(width, materials)
+  claim (result == width) == suits(width, materials, keeps_bit)
   claim (result > width) == (materials > 1 << width)
 
-  // A chunk of one material has a bit at most.
-  claim if materials == 1 { result == min(width, 1) }
+  // A chunk of one material is as small as it's allowed to be.
+  claim if materials == 1 { result == min(width, Int(keeps_bit)) }
 
-  if suits(width, materials) { return width }
+  if suits(width, materials, keeps_bit) { return width }
+  if materials == 1 { return Int(keeps_bit) }
   if materials > 1 << width { needed(materials) } else { needed(2 * materials) }
 }
 
 // Placing a block and mining it takes a chunk between two numbers of materials that are at most one
-// apart. Once it has been at both, neither changes its width again.
+// apart. Once it has been at both, neither changes its width again, so long as it keeps a bit.
 pub proof fn one_block_settles(width: Width, placed: MaterialCount, mined: MaterialCount) {
   require -1 <= placed - mined <= 1
 
-  spec settled = after_edit(after_edit(width, placed), mined)
-  claim after_edit(settled, placed) == settled and after_edit(settled, mined) == settled
+  spec settled = after_edit(after_edit(width, placed, false), mined, true)
+  claim after_edit(settled, placed, true) == settled and after_edit(settled, mined, true) == settled
 }

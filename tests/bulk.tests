@@ -81,12 +81,12 @@ test "a box includes both corners, in either order" {
   expect chunk.count(7) == 3 * 5 * 2 and chunk.get(2, 1, 8) == 7 and chunk.get(4, 5, 9) == 7
 }
 
-test "filling a whole chunk takes it from sixteen bits to one, in one repack" {
+test "filling a whole chunk takes it from sixteen bits to none, in one repack" {
   var (chunk, _) = striped(volume)
-  material: Material = each(1, 300)  // The first is new to the chunk, and the second isn't.
+  material: Material = each(1, 3, 300)  // Only the first is new to the chunk.
   chunk.fill_box((0, 0, 0), (31, 63, 31), material)
   expect_same(chunk, Model.new(material))
-  expect chunk.bits_per_voxel() == 1 and chunk.repack_count == 1
+  expect chunk.bits_per_voxel() == 0 and chunk.repack_count == 1 and chunk.byte_size() <= 256
 }
 
 test "a fill that buries a material reuses its palette entry" {

@@ -9,21 +9,21 @@ fn with_materials(count: Int) -> (Chunk, Model) {
 }
 
 // The oldest materials go first, so every repack has to renumber the ones that are left.
-test "a chunk narrows each time its palette is a quarter full, from sixteen bits to one" {
+test "a chunk narrows each time its palette is a quarter full, from sixteen bits to none" {
   set_time_limit(120s)
   var (chunk, model) = with_materials(volume)
   var bits = 16
   for n in 1..volume {
     set_both(edit chunk, edit model, scattered(n), 0)
     if (volume - n) * 4 == 1 << bits {
-      bits -= 1
+      bits = if volume - n == 1 { 0 } else { bits - 1 }
       expect_same(chunk, model)
     }
 
     expect chunk.bits_per_voxel() == bits
   }
 
-  expect bits == 1 and chunk.repack_count == 31
+  expect bits == 0 and chunk.repack_count == 31
 }
 
 test "placing and mining one block repacks once, when the palette was full" {
@@ -39,7 +39,7 @@ test "placing and mining one block repacks once, when the palette was full" {
   expect_same(chunk, model)
 }
 
-test "mining and placing one block repacks once, when the chunk was about to narrow" {
+test "mining and placing one block narrows once, when the chunk was about to narrow" {
   bits = each(2..=12)
   quarter = (1 << bits) / 4
   var (chunk, model) = with_materials(1 << bits)
@@ -50,8 +50,60 @@ test "mining and placing one block repacks once, when the chunk was about to nar
     set_both(edit chunk, edit model, scattered(quarter), 999_999)
   }
 
-  expect chunk.repack_count == before + 1 and chunk.bits_per_voxel() == bits - 1
+  // From 2 bits, the first mining leaves one material, so it gets to 1 bit by way of 0.
+  expect chunk.repack_count == before + (if bits == 2 { 2 } else { 1 })
+  expect chunk.bits_per_voxel() == bits - 1
   expect_same(chunk, model)
+}
+
+test "mining and placing a lone block repacks twice, and then no more" {
+  var chunk = Chunk.generate((x, y, z) => u32((x, y, z) == (3, 4, 5)))
+  for _ in 0..10_000 {
+    expect chunk.set(3, 4, 5, 0) == 1
+    expect chunk.set(3, 4, 5, 1) == 0
+  }
+
+  expect chunk.repack_count == 2 and chunk.bits_per_voxel() == 1
+}
+
+// These writes earn several narrowings, and none may be spent.
+test "placing and mining a lone block repacks once, by any call and wherever it goes" {
+  (places_by_fill, mines_by_fill, moves) = (each(false, true), each(false, true), each(false, true))
+  var chunk = Chunk.new(0)
+  for round in 0..10_000 {
+    at = scattered(if moves { round } else { 0 })
+    if places_by_fill { chunk.fill_box(at, at, 1) } else { chunk.set(at.0, at.1, at.2, 1) }
+    if mines_by_fill { chunk.fill_box(at, at, 0) } else { chunk.set(at.0, at.1, at.2, 0) }
+  }
+
+  expect chunk.repack_count == 1 and chunk.bits_per_voxel() == 1
+  expect_same(chunk, Model.new(0))
+}
+
+test "the bit that's kept for a lone block goes at the next other write, or on compacting" {
+  var chunk = Chunk.new(0)
+  place_and_mine(edit chunk, 1)
+  expect chunk.bits_per_voxel() == 1
+  way = each("set", "fill", "compact")
+  match way {
+    "set" => chunk.set(0, 0, 0, 0)
+    "fill" => chunk.fill_box((9, 9, 9), (9, 9, 9), 0)
+    else => chunk.compact()
+  }
+
+  expect chunk.bits_per_voxel() == 0 and chunk.repack_count == 2
+  expect saved_narrowings(chunk) == if way == "compact" { 15 } else { 14 }
+}
+
+// The extra writes decide whether the block is there when the chunk can first pay for narrowing.
+test "placing and mining a lone block repacks twice at most, in a chunk that's waiting to narrow" {
+  var chunk = Chunk.new(0)
+  for _ in 0..15 { place_and_mine(edit chunk, 2) }
+  place_and_mine(edit chunk, each(2, 8))
+  for _ in 0..each(0, 1, 4018, 4019) { chunk.set(0, 0, 0, 0) }
+  before = chunk.repack_count
+  for _ in 0..10_000 { place_and_mine(edit chunk, 1) }
+  expect chunk.repack_count <= before + 2 and chunk.bits_per_voxel() == 1
 }
 
 test "compacting gives up the slack" {
@@ -86,9 +138,7 @@ test "a chunk's memory goes back to what it was when new" {
     chunk.set(x, y, z, 0)
   }
 
-  expect volume / 8 <= chunk.byte_size() < volume / 8 + 256
-  chunk.compact()
-  expect chunk.byte_size() == Chunk.new(0).byte_size()
+  expect chunk.byte_size() == Chunk.new(0).byte_size() and chunk.byte_size() <= 256
 }
 
 fn place_and_mine(edit chunk: Chunk, blocks: Int) {
@@ -104,34 +154,35 @@ test "placing and mining several blocks can't make repacking common" {
     writes += 2 * blocks
   }
 
-  // Each narrowing here takes off a bit or more, and at most five widenings follow it.
+  // Each narrowing here takes off a bit or more, and at most five widenings follow it. Two blocks
+  // take a chunk from 0 bits to 2.
   narrowings = 15 + writes / 4096
-  expect chunk.repack_count <= if blocks == 2 { 2 * narrowings + 2 } else { 6 * narrowings + 5 }
+  expect chunk.repack_count <= if blocks == 2 { 3 * narrowings + 2 } else { 6 * narrowings + 5 }
   expect_same(chunk, Model.new(0))
 }
 
 test "a chunk that has to wait narrows within 4,096 writes, or when it's compacted" {
   var chunk = Chunk.new(0)
   for _ in 0..15 { place_and_mine(edit chunk, 2) }
-  expect chunk.bits_per_voxel() == 1
+  expect chunk.bits_per_voxel() == 0
   place_and_mine(edit chunk, 2)
   expect chunk.bits_per_voxel() == 2
 
-  way = each("set", "fill", "compact")
-  match way {
+  match each("set", "fill", "compact") {
     "set" => for _ in 0..4096 { chunk.set(0, 0, 0, 0) }
     "fill" => chunk.fill_box((0, 0, 0), (31, 3, 31), 0)
     else => chunk.compact()
   }
 
-  expect chunk.bits_per_voxel() == if way == "compact" { 0 } else { 1 }
+  expect chunk.bits_per_voxel() == 0 and chunk.repack_count == 48
+  expect_same(chunk, Model.new(0))
 }
 
 // Counts a chunk's saved narrowings by spending them. These few writes can't earn another.
 fn saved_narrowings(take chunk: Chunk) -> Int {
   for spent in 0..100 {
     place_and_mine(edit chunk, 2)
-    if chunk.bits_per_voxel() > 1 { return spent }
+    if chunk.bits_per_voxel() > 0 { return spent }
   }
 
   panic("narrowing isn't rationed")
@@ -150,8 +201,10 @@ test "compacting neither uses up a saved narrowing nor gives one back" {
   }
 
   chunk.compact()
-  chunk.set(0, 0, 0, 0)
-  expect chunk.bits_per_voxel() == Int(has_slack) and saved_narrowings(chunk) == 15 - spent
+  expect chunk.bits_per_voxel() == Int(has_slack)
+
+  // Any block that's left is mined as they're counted, since mining it here would use one up.
+  expect saved_narrowings(chunk) == 15 - spent
 }
 
 test "each 4,096 voxels written earn a narrowing, and no more than fifteen are saved" {

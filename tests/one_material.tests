@@ -1,4 +1,5 @@
 // Empty sky and solid rock, which take 0 bits a voxel.
+import random
 import terrain { Chunk, Material, volume }
 import ./model { Model, expect_same, set_both }
 import ./plain_save { hex, readme_chunk }
@@ -61,5 +62,84 @@ test "filling all but a layer with a second material widens it to 1 bit" {
   model.fill_box((0, 0, 0), (31, 62, 31), 1)
   expect chunk.count(1) == 64_512 and chunk.count(7) == 1024
   expect chunk.bits_per_voxel() == 1 and chunk.repack_count == 1
+  expect_same(chunk, model)
+}
+
+test "filling README's chunk with air takes it from 2 bits to 0, in one repack" {
+  var chunk = readme_chunk()
+  expect chunk.bits_per_voxel() == 2 and chunk.repack_count == 1
+  chunk.fill_box((0, 0, 0), (31, 63, 31), 0)
+  expect_only(chunk, 0, 2)
+}
+
+test "digging out the last voxel of a boulder leaves 0 bits" {
+  var chunk = Chunk.generate((x, y, z) => u32(4 <= x <= 6 and 4 <= y <= 6 and 4 <= z <= 6))
+  for n in 0..26 {
+    expect chunk.set(4 + n % 3, 4 + n / 9, 4 + n / 3 % 3, 0) == 1
+  }
+
+  expect chunk.bits_per_voxel() == 1 and chunk.repack_count == 0
+  expect chunk.set(6, 6, 6, 0) == 1
+  expect_only(chunk, 0, 1)
+}
+
+test "filling in a cave leaves 0 bits, though the cave was only just dug" {
+  var chunk = Chunk.new(1)
+  chunk.fill_box((4, 4, 4), each((4, 4, 4), (4, 4, 5), (20, 20, 20)), 0)
+  chunk.fill_box((4, 4, 4), (20, 20, 20), 1)
+  expect_only(chunk, 1, 2)
+}
+
+test "mining a lone block leaves 0 bits, if there's been another write since it was placed" {
+  var chunk = Chunk.new(0)
+  chunk.set(3, 4, 5, 1)
+  (x, material) = each((0, Material(0)), (3, 1), (3, 2))
+  chunk.set(x, 4, 5, material)
+  chunk.set(3, 4, 5, 0)
+  expect_only(chunk, 0, 2)
+}
+
+// The plain version of when a chunk repacks, which follows README.md.
+data Pace { bits: Int = 0, repacks: Int = 0, credit: Int = 61_440, has_just_placed: Bool = false }
+
+fn Pace.follow(edit self, before: Int, after: Int, voxels: Int) {
+  @credit = min(@credit + voxels, 61_440)
+  least = Int(@has_just_placed and voxels == 1)
+  @has_just_placed = (before, after, voxels) == (1, 2, 1)
+  var bits = @bits
+  while 1 << bits < after { bits += 1 }
+  if @credit >= 4096 {
+    while bits > least and (after == 1 or 4 * after <= 1 << bits) { bits -= 1 }
+  }
+
+  if bits < @bits { @credit -= 4096 }
+  if bits != @bits { @repacks += 1 }
+  @bits = bits
+}
+
+// The edits mostly clear a few voxels, so the chunk is often down to one material, and it runs out
+// of narrowings.
+test "going to and from 0 bits agrees with the plain versions" (seed: u16) {
+  set_time_limit(120s)
+  var rng = random.new(seed), chunk = Chunk.new(0), model = Model.new(0), pace = Pace {}
+  spots = 1 + rng.below(6)
+  for _ in 0..600 {
+    before = chunk.material_count()
+    material = u32(if rng.chance(0.7) { 0 } else { rng.below(7) })
+    x = rng.below(spots)
+    var voxels = 1
+    if rng.chance(0.8) {
+      set_both(edit chunk, edit model, (x, 0, 0), material)
+    } else {
+      far = if rng.chance(0.02) { (31, 3, 31) } else { (rng.below(spots), 0, 0) }
+      chunk.fill_box((x, 0, 0), far, material)
+      model.fill_box((x, 0, 0), far, material)
+      voxels = ((far.0 - x).abs() + 1) * (far.1 + 1) * (far.2 + 1)
+    }
+
+    pace.follow(before, chunk.material_count(), voxels)
+    expect (chunk.bits_per_voxel(), chunk.repack_count) == (pace.bits, pace.repacks)
+  }
+
   expect_same(chunk, model)
 }

@@ -11,7 +11,7 @@ test "a chunk of one material saves to 15 bytes, however wide it is" {
   }
 
   expect chunk.save() == Chunk.new(7).save()
-  expect chunk.bits_per_voxel() == 2 and chunk.repack_count == 32
+  expect chunk.bits_per_voxel() == 2 and chunk.repack_count == 47
 }
 
 test "README's chunk saves to 507 bytes" {
