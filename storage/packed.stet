@@ -145,6 +145,8 @@ pub fn Packed.repacked(self, width: Width, table: [u16]) -> Packed {
   claim result.width == width
   claim every at in 0..entry_count { is_item(result.entries()[at], table, @entries()[at]) }
 
+  // Going to or from 0 bits usually leaves every entry 0, and then there's nothing to read.
+  if width == 0 or (@width == 0 and table[0] == 0) { return Packed.zeros(width) }
   if max(width, @width) > 8 { return @repacked_by_quads(width, table) }
 
   var narrow_table = [u8(0); 256], changes_entries = false
