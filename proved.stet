@@ -106,6 +106,43 @@ pub fn wait_for_narrowing(edit chunk: Chunk, at: Position) {
   }
 }
 
+// A chunk at 0 bits is tiny, and has one material, which every voxel reads back as.
+pub proof fn no_bits_means_one_material(chunk: Chunk, x: X, y: Y, z: Z) {
+  require chunk.bits_per_voxel() == 0
+  claim chunk.material_count() == 1 and chunk.byte_size() <= 256
+  claim chunk.get(x, y, z) == chunk.get(0, 0, 0) and chunk.count(chunk.get(0, 0, 0)) == volume
+}
+
+// An edit of several voxels that leaves one material gives back all of a chunk's bits in one
+// repack, if it can pay.
+pub fn fill_to_one_material(
+  edit chunk: Chunk,
+  corner: Position,
+  opposite: Position,
+  material: Material,
+) {
+  proved require layout.box_size(corner, opposite) > 1
+  claim if chunk.material_count() == 1
+      and (old chunk).credit() + layout.box_size(corner, opposite) >= 4096 {
+    chunk.bits_per_voxel() == 0
+      and chunk.repack_count == old chunk.repack_count + Int((old chunk).bits_per_voxel() > 0)
+  }
+
+  chunk.fill_box(corner, opposite, material)
+}
+
+// So does mining its last odd voxel, unless the edit before placed that.
+pub fn dig_to_one_material(edit chunk: Chunk, at: Position, material: Material) {
+  claim if chunk.material_count() == 1
+      and (old chunk).credit() + 1 >= 4096
+      and not (old chunk).has_toggled() {
+    chunk.bits_per_voxel() == 0
+      and chunk.repack_count == old chunk.repack_count + Int((old chunk).bits_per_voxel() > 0)
+  }
+
+  chunk.set(at.0, at.1, at.2, material)
+}
+
 // Any materials can be generated with no panic. The claim isn't on `generate` or `each` itself,
 // since there it would demand the same of every caller's closure.
 pub fn generate_any(materials: [Material]) -> Chunk {

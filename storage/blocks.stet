@@ -35,9 +35,16 @@ pub simd fn unpack(packed: [u8], width: NarrowWidth, lanes: u32, edit entries: [
     packed.prefetch(4 * tile * width + prefetch_distance)
     var row = [u64(0); 4]
     for k in 0..4 { row[k] = packed.load_le64((4 * tile + k) * width) }
-    for k in 0..4 { row[k] = spread(row[k], width) & wanted[k] }
-    prove every k in 0..4 { is_unpacked(row[k], packed, width, lanes, 4 * tile + k) } by {
-      group_unpacks(packed, width, lanes, 4 * tile + k)
+    for k in 0..4 {
+      invariant every done in 0..k {
+        is_unpacked(row[done], packed, width, lanes, 4 * tile + done)
+      }
+
+      invariant every later in k..4 { row[later] == packed.load_le64((4 * tile + later) * width) }
+
+      prove wanted[k] == spread(u64(lanes) >> (8 * ((4 * tile + k) % 4)), 1) *% 0xff
+      proof group_unpacks(packed, width, lanes, 4 * tile + k)
+      row[k] = spread(row[k], width) & wanted[k]
     }
 
     for k in 0..4 {

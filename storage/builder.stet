@@ -119,12 +119,16 @@ pub fn Builder.add(edit self, materials: [Material; block_size]) {
 // Packs the indices, at the fewest bits that they need.
 pub fn Builder.finish(take self) -> (Packed, Palette) {
   require @low_bytes.size == entry_count
+  claim never panics
   claim result.1.is_tally_of(old @voxels) and result.1.has_slots(result.0.entries(), old @voxels)
   claim result.1.materials.size == result.1.live_count
     and result.0.width == widths.needed(result.1.live_count)
 
   width = widths.needed(@palette.live_count)
   if width > 8 {
+    // Some voxel has slot 256, so the high bytes are in use.
+    proof @palette.full_has_no_dead()
+    prove @palette.is_live(256) and @voxels.has(@palette.materials[256])
     return (Packed.from_bytes(width, @low_bytes, @high_bytes), take @palette)
   }
 

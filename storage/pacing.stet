@@ -39,7 +39,8 @@ pub inline fn Pacer.next_width(
   materials: MaterialCount,
   voxels: u32,
 ) -> Width {
-  spec keeps_bit = old @has_toggled and voxels == 1 and earlier + materials == 3
+  spec is_toggle = voxels == 1 and (earlier, materials) is (1, 2) | (2, 1)
+  spec keeps_bit = old @has_toggled and is_toggle
   spec is_overfull = materials > 1 << width
   spec is_sparse = if materials == 1 { width > Int(keeps_bit) } else { 4 * materials <= 1 << width }
   spec earned = min(old @credit + voxels, max_credit)
@@ -54,6 +55,7 @@ pub inline fn Pacer.next_width(
 
   claim @credit == if result < width { earned - narrowing_cost } else { earned }
   claim result == width or result == widths.after_edit(width, materials, keeps_bit)
+  claim @has_toggled == is_toggle
 
   // A chunk that still has to repack is never idle, so its next write asks again.
   claim if @is_idle() and result == width { widths.suits(width, materials, false) }
