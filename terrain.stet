@@ -119,14 +119,11 @@ pub fn Chunk.generate<E>(material_at: fn(X, Y, Z) -> Material fails E) -> Chunk 
 
   var building = Builder.new(), materials = [Material(0); block_size]
   for bottom in 0..size_y by tile_y {
-    invariant building.voxels.size == bottom * size_x * size_z
-
     each_in_block(bottom, (x, y, z, at) => materials[at] = material_at(x, y, z))
     building.add(materials)
   }
 
   spec voxels = building.voxels
-  prove voxels.size == volume
   (indices, palette) = building.finish()
   proof stand_for_one_list(indices, palette, voxels)
   Chunk { indices, palette }

@@ -255,6 +255,8 @@ fn read_packed(bytes: [u8], start: Size, width: Width, edit layer: [u16]) -> Siz
   packed = try bytes.slice(start, end + 3)
   for at in 0..layer_size {
     bit = at * width
+
+    // An index is always inside the word that's loaded from its first byte.
     proof index_is_in_word(packed, bit, width)
     layer[at] = u16(u64(packed.load_le32(bit / 8) >> (bit % 8)) & low_bits(width))
   }

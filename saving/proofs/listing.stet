@@ -29,5 +29,4 @@ pub proof fn only_one_lists(a: Listing, b: Listing, voxels: [Material]) {
   a.gives_voxels(voxels)
   b.gives_voxels(voxels)
   same_members_sorted(a.materials, b.materials, (x, y) => x < y)
-  prove every place in 0..entry_count { a.indices[place] == b.indices[place] }
 }

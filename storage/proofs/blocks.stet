@@ -4,8 +4,6 @@ part of blocks
 proof fn spread_has_parts(word: u64, width: NarrowWidth) {
   claim every k in 0..8 {
     byte_of(spread(word, width), k) == bits.part(word, k * width, width)
-  } by {
-    cases width
   }
 }
 

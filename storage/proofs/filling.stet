@@ -141,6 +141,8 @@ proof fn words_fill_strip(
 
       bit_is_in_tile(before, width, tile, inner)
       bit_is_in_tile(after, width, tile, inner)
+
+      // The mask chooses, bit by bit, between the old word and the filled one.
       blend_has_bits(
         word_of(before, width, tile, inner / 32),
         masks[inner / 32],
