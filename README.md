@@ -1,5 +1,5 @@
 # terrain
-Voxel chunks for a mining game, as a Stet package. A chunk is 32 × 64 × 32 voxels, where y is the height, and a material is any `u32`. Each chunk keeps a palette of its materials and packs an index for each voxel at one to sixteen bits, with none wasted between them. So it takes 8 KiB with two materials and 24 KiB with eight, where whole identifiers would take 256 KiB.
+Voxel chunks for a mining game, as a Stet package. A chunk is 32 × 64 × 32 voxels, where y is the height, and a material is any `u32`. Each chunk keeps a palette of its materials and packs an index for each voxel at up to sixteen bits, with none wasted between them. Empty sky or solid rock has nothing to tell apart, and needs 0 bits. So a chunk takes 148 bytes with one material, 8 KiB with two and 24 KiB with eight, where whole identifiers would take 256 KiB.
 
 Add it to your program with `stet add PATH/TO/THIS/FOLDER game/terrain`.
 
@@ -39,8 +39,9 @@ A position outside the chunk panics. To check one from outside, use `X.of(n)`, `
 For a longer example, which digs a mine and draws it, run `stet build demo/main.stet -o tmp/demo && tmp/demo`.
 
 ## When it repacks
-- **It widens** by a bit when a new material doesn't fit, and no dead palette entry is free.
-- **It narrows** when its palette is down to a quarter full, to a width at which it's at most half full.
+- **It widens** by a bit when a new material doesn't fit, and no dead palette entry is free. So a second material takes it from 0 bits to 1, but filling it whole with another doesn't.
+- **It narrows** when its palette is down to a quarter full, to a width at which it's at most half full. When it's down to one material, it narrows to 0 bits, in one repack from any width.
+- **Mining a lone block straight after placing it leaves 1 bit,** so that doing it over and over doesn't keep repacking. That's two writes in a row, of one voxel each, which take a chunk from one material to two and back. It can narrow to 0 bits at the next write that leaves it one material, or when you call `compact()`.
 - **Narrowing is rationed,** so that repacks stay rare compared with the voxels written. A chunk earns a narrowing for each 4,096 of those, and a fill counts every voxel in its box, so each large fill can pay for one. It starts with fifteen, and can save no more. One that has run out stays wide, even with a single material left, until later writes pay for it or you call `compact()`.
 
 `compact()` only rewrites the indices if that narrows the chunk, or frees over 32 dead palette entries. So it's cheap to call on a chunk that has hardly changed.
@@ -116,7 +117,9 @@ So a chunk that's all 7 is `50 56 54 43 01 00 00 07 00 00 00 be 7c 3f 14`, in he
 | A fill of 3 to 16 voxels a side | 3 µs |
 | Copying out a chunk with `each` | 35 µs |
 
-The chunks take 101 MiB at first and 172 MiB after the play, against 1 GiB unpacked. The program peaks at about 190 MiB. bench/main.stet times each kind of call by itself.
+The chunks take 93 MiB at first and 172 MiB after the play, against 1 GiB unpacked. The program peaks at about 190 MiB. bench/main.stet times each kind of call by itself.
+
+bench/sky/main.stet holds 100,000 chunks of one material each. They report 14 MiB, and the program peaks at 32 MiB. Widening one of them and narrowing it again takes about 1 µs.
 
 Reads and edits mostly wait for memory, so voxels are stored in small tiles that keep neighbours in one cache line. Bulk work uses vector code in chunks of up to 256 materials, and is slower in wider ones. A fill takes 70 ns or more however small it is, so use `set` for a voxel or two.
 
@@ -135,10 +138,11 @@ bench/saves/main.stet times saving and loading, on the same machine. A translati
 - After any series of `set`, `fill_box` and `compact`, each voxel reads back as the material last put there. One that they didn't write is unchanged, and `set` returns what was there.
 - `count`, `counts` and `material_count` match a fresh tally of the voxels.
 - Any material can be put anywhere: for positions inside the chunk, `get`, `set`, `fill_box`, `compact`, `count` and `counts` never panic, short of 2^63 repacks. Nor do `generate` and `each`, apart from what your closure does.
-- A new chunk is all one material. `generate` and `compact` leave a chunk at the fewest bits that its materials need.
-- An edit repacks exactly when its materials don't fit, or when the palette is down to a quarter full and the chunk can pay for narrowing. Widening leaves no bit to spare. Narrowing leaves at most one, and the palette at most half full. `compact` doesn't change what a chunk has saved.
+- A new chunk is all one material. It has the fewest bits that its materials need, which is 0 for one, and so does a chunk after `generate` or `compact`.
+- A chunk at 0 bits has one material, which all 65,536 voxels read back as, and reports 256 bytes at most.
+- An edit repacks exactly when its materials don't fit, or when it's due to narrow, as above, and the chunk can pay. Widening leaves no bit to spare. Narrowing leaves at most one, and a palette of two or more at most half full. With one material it leaves 0 bits, or 1 if a lone block was just placed and mined. `compact` doesn't change what a chunk has saved.
 - However often one voxel is changed and changed back, with no other edit between, the chunk repacks at most twice.
-- A chunk only has more than a bit to spare while it can't pay for a narrowing, and 4,096 writes that change nothing are enough to end that. `byte_size()` reports at most 8 KiB for each bit, 20 bytes for each palette entry that the width allows, and 136 more.
+- A chunk only has more than a bit to spare while it can't pay for a narrowing, and 4,096 writes that change nothing are enough to end that, and to take a chunk of one material to 0 bits. `byte_size()` reports at most 8 KiB for each bit, 20 bytes for each palette entry that the width allows, and 136 more.
 - `save` writes just the form given above, so chunks with the same voxels save to the same bytes. It never panics or hangs.
 - A saved chunk loads back with every voxel as it was, or as translated. Its counts match a fresh tally, and it has the fewest bits, no repacks counted and fifteen narrowings saved. A translated load of it only fails with the translation's own failure, for one of its materials.
 - No bytes make loading panic or hang. `load` refuses any that saving couldn't have written, with the first reason that applies, and `load_translated` accepts none of those. That rule is checked on every call: loading encodes what it has read, and compares.
@@ -148,8 +152,8 @@ bench/saves/main.stet times saving and loading, on the same machine. A translati
 - `each` is proved to look up the right material for each position. Passing those to your closure, once each and in order, is only tested.
 - The claims about `load_translated` are for a translation that looks each material up in a table, whatever that holds. That yours is asked once for each material, in order, and never for bytes that are refused, is only tested. So is the reason that a translated load gives for refusing bytes.
 - The proofs of edits take their constants from the code, so it's a test that holds a chunk to fifteen saved narrowings.
-- That `byte_size()` counts all the bytes in use is only tested. Constant time, and the memory that the allocator really uses, are only measured.
+- That `byte_size()` counts all the bytes in use is only tested. Constant time, and the memory that the allocator really uses, are only measured. test/sky.sh, which needs GNU `time`, fails if 100,000 chunks of one material take 100 MiB.
 
-**These are only tested,** too: that placing and mining several blocks in turn seldom repacks, when `compact` drops dead entries, and that colliding identifiers don't slow a load that refuses or replaces them. The tests also check the proved rules against a plain array: at every width and alignment, from one material to 65,536 and back, with one odd voxel in solid stone, over generated series of edits, and across the benchmarks' whole worlds. They check saves against a plain writer at every width, and load damaged ones with and without a correct checksum.
+**These are only tested,** too: that placing and mining several blocks in turn seldom repacks, that one lone block doesn't keep repacking when it's moved about or written by `fill_box`, when `compact` drops dead entries, and that colliding identifiers don't slow a load that refuses or replaces them. The tests also check the proved rules against a plain array: at every width and alignment, from one material to 65,536 and back, with one odd voxel in solid stone, over generated series of edits, and across the benchmarks' whole worlds. They check saves against a plain writer at every width, and load damaged ones with and without a correct checksum.
 
 **At run time,** a position or a corner outside the chunk is refused.
