@@ -140,18 +140,21 @@ bench/saves/main.stet times saving and loading, on the same machine. A translati
 - Any material can be put anywhere: for positions inside the chunk, `get`, `set`, `fill_box`, `compact`, `count` and `counts` never panic, short of 2^63 repacks. Nor do `generate` and `each`, apart from what your closure does.
 - A new chunk is all one material. It has the fewest bits that its materials need, which is 0 for one, and so does a chunk after `generate` or `compact`.
 - A chunk at 0 bits has one material, which all 65,536 voxels read back as, and reports 256 bytes at most.
-- An edit repacks exactly when its materials don't fit, or when it's due to narrow, as above, and the chunk can pay. Widening leaves no bit to spare. Narrowing leaves at most one, and a palette of two or more at most half full. With one material it leaves 0 bits, or 1 if a lone block was just placed and mined. `compact` doesn't change what a chunk has saved.
-- However often one voxel is changed and changed back, with no other edit between, the chunk repacks at most twice.
-- A chunk only has more than a bit to spare while it can't pay for a narrowing, and 4,096 writes that change nothing are enough to end that, and to take a chunk of one material to 0 bits. `byte_size()` reports at most 8 KiB for each bit, 20 bytes for each palette entry that the width allows, and 136 more.
+- An edit repacks exactly when its materials don't fit, or when it's due to narrow, as above, and has a narrowing saved up. `compact` neither uses one up nor earns one.
+- Widening leaves no bit to spare. Narrowing with two or more materials leaves one, so the palette is at most half full. With one material it leaves 0 bits, or 1 if the last two writes placed and mined a lone block.
+- However often `set` changes one voxel and changes it back, with no other edit or `compact` between, the chunk repacks at most twice.
+- A chunk has at most one bit to spare, unless it has run out of narrowings. Even then, 4,096 writes in a row that change nothing get it there, and take a chunk of one material to 0 bits.
+- `byte_size()` reports at most 8 KiB for each bit, 20 bytes for each palette entry that the width allows, and 136 more.
 - `save` writes just the form given above, so chunks with the same voxels save to the same bytes. It never panics or hangs.
 - A saved chunk loads back with every voxel as it was, or as translated. Its counts match a fresh tally, and it has the fewest bits, no repacks counted and fifteen narrowings saved. A translated load of it only fails with the translation's own failure, for one of its materials.
-- No bytes make loading panic or hang. `load` refuses any that saving couldn't have written, with the first reason that applies, and `load_translated` accepts none of those. That rule is checked on every call: loading encodes what it has read, and compares.
+- No bytes make loading panic or run for ever. It can still take seconds, if a save's identifiers were chosen to collide.
+- `load` refuses any bytes that saving couldn't have written, with the first reason that applies, and `load_translated` accepts none of those. This rule is checked on every call: loading encodes what it has read, and compares.
 
 **Where the proofs stop.**
 - `generate` is proved to keep each block of materials that it has gathered, and to count them rightly. Gathering them, by asking your closure once for each position, is only tested.
 - `each` is proved to look up the right material for each position. Passing those to your closure, once each and in order, is only tested.
 - The claims about `load_translated` are for a translation that looks each material up in a table, whatever that holds. That yours is asked once for each material, in order, and never for bytes that are refused, is only tested. So is the reason that a translated load gives for refusing bytes.
-- The proofs of edits take their constants from the code, so it's a test that holds a chunk to fifteen saved narrowings.
+- The proofs take the ration of narrowings from the code. That one costs a full 4,096 voxels, and that a chunk can save no more than fifteen, is only tested.
 - That `byte_size()` counts all the bytes in use is only tested. Constant time, and the memory that the allocator really uses, are only measured. test/sky.sh, which needs GNU `time`, fails if 100,000 chunks of one material take 100 MiB.
 
 **These are only tested,** too: that placing and mining several blocks in turn seldom repacks, that one lone block doesn't keep repacking when it's moved about or written by `fill_box`, when `compact` drops dead entries, and that colliding identifiers don't slow a load that refuses or replaces them. The tests also check the proved rules against a plain array: at every width and alignment, from one material to 65,536 and back, with one odd voxel in solid stone, over generated series of edits, and across the benchmarks' whole worlds. They check saves against a plain writer at every width, and load damaged ones with and without a correct checksum.
