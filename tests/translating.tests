@@ -67,3 +67,27 @@ test "identifiers that collide can be translated or turned down" {
 
   expect asked == 1
 }
+
+test "identifiers that collide can be kept, and then buried and compacted" {
+  ids = colliding.identifiers(volume).sorted()
+  expect ids.starts_with([28_657, 75_024, 103_683])
+  var model = Model.new(0)
+  for n, id in ids { _ = model.set(n % 32, n / 1024, n / 32 % 32, id) }
+  bytes = plain_save(model)
+  var chunk = if each(false, true) {
+    Chunk.load_translated(bytes, id => id)
+  } else {
+    Chunk.load(bytes)
+  }
+
+  expect (chunk.material_count(), chunk.bits_per_voxel(), chunk.repack_count) == (volume, 16, 0)
+  expect chunk.get(0, 0, 0) == 28_657 and chunk.get(31, 63, 31) == 2_147_477_670
+  expect bytes.size == 393_291 and chunk.save() == bytes
+
+  chunk.fill_box((0, 0, 0), (7, 7, 7), 0)
+  model.fill_box((0, 0, 0), (7, 7, 7), 0)
+  chunk.compact()
+  expect (chunk.material_count(), chunk.bits_per_voxel(), chunk.repack_count) == (65_025, 16, 1)
+  expect chunk.count(0) == 512
+  expect_same(chunk, model)
+}

@@ -1,12 +1,14 @@
 // Times saving and loading a world of 4,096 chunks, and the largest saves. It fails if a chunk
-// comes back changed, or if identifiers that were chosen to collide slow a load that doesn't keep
-// them.
+// comes back changed, or if identifiers that were chosen to collide stall loading or compacting.
 import crc
 import terrain { Chunk, Material, volume }
 import ../play/land { Site }
 import ./colliding
 
 const chunk_count = 4096
+
+// No one chunk may take this long to load or to compact.
+const stall = 250ms
 
 type Problem = changed | turned_down | slowed
 
@@ -21,10 +23,12 @@ fn main() {
   time_world("65,536 materials", List.filled(20, widest))
 
   ordinary = time_vetting("ordinary", widest.save())
-  chosen = time_vetting("colliding", relisted(widest.save(), colliding.identifiers(volume)))
+  hostile = relisted(widest.save(), colliding.identifiers(volume))
+  chosen = time_vetting("colliding", hostile)
 
   // Hashing them would take thousands of times as long, so this leaves room for a busy machine.
   if chosen > ordinary * 10 + 1s { fail Problem.slowed }
+  time_keeping(hostile)
 }
 
 fn time_world(title: Str, chunks: [Chunk]) {
@@ -60,6 +64,19 @@ fn time_vetting(kind: Str, bytes: [u8]) -> Duration {
   Clock.monotonic() - start
 }
 
+// Loads a stranger's save with its own identifiers, and compacts it after a small fill.
+fn time_keeping(bytes: [u8]) {
+  _ = timed_under(stall, "Translating", () => Chunk.load_translated(bytes, id => id))
+  var chunk = timed_under(stall, "Loading", () => Chunk.load(bytes))
+  if chunk.save() != bytes { fail Problem.changed }
+  chunk.fill_box((0, 0, 0), (7, 7, 7), 0)
+  _ = timed_under(stall, "Compacting", () => {
+    var compacted = copy chunk
+    compacted.compact()
+    compacted
+  })
+}
+
 // Returns a save with other materials, since generating a chunk of colliding ones takes seconds.
 fn relisted(take bytes: List<u8>, materials: [Material]) -> List<u8> {
   for index, material in materials.sorted() { bytes.store_le32(7 + 4 * index, material) }
@@ -74,4 +91,15 @@ fn timed<T, E>(title: Str, work: fn() -> T fails E) -> T fails E {
   ms = (Clock.monotonic() - start).float_seconds() * 1000.0
   Console.print("  {title.pad_end(14)}{ms.to_fixed(1).pad_start(8)} ms")
   outcome
+}
+
+// Fails if some work reaches a limit three times running, since once may be a busy machine.
+fn timed_under<T, E>(limit: Duration, title: Str, work: fn() -> T fails E) -> T fails Problem | E {
+  for _ in 0..3 {
+    start = Clock.monotonic()
+    outcome = timed(title, () => work())
+    if Clock.monotonic() - start < limit { return outcome }
+  }
+
+  fail Problem.slowed
 }
