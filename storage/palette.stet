@@ -5,6 +5,8 @@
 
 part proofs/chains
 
+import cost
+
 pub type Material = u32
 pub type Slot = u16
 
@@ -13,6 +15,9 @@ const end: u32 = 0xffff_ffff
 
 // With this many buckets, the few materials of a typical chunk seldom share one.
 const min_buckets = 32
+
+// No walk through the hash table may take more steps than this, whatever the identifiers are.
+pub const max_walk = 33
 
 // A live entry's `next` leads along its bucket's chain, and a dead one's to another dead entry.
 type Entry { count: u32, next: u32 }
@@ -137,6 +142,7 @@ pub inline fn Palette.find(self, material: Material) -> Slot? {
   proved require @is_valid()
   claim result == @slot_of(material)
   claim never panics
+  claim cost.steps() <= max_walk
 
   var link = @buckets[@bucket_of(material)]
   spec home = home_of(material, @buckets.size)
@@ -307,6 +313,7 @@ pub fn Palette.insert(edit self, material: Material, count: u32) -> Slot {
 fn Palette.retire(edit self, slot: Slot) {
   proved require @is_valid() and @is_live(slot) and @count_at(slot) == 0
   claim never panics
+  claim cost.steps() <= 3 * max_walk
   claim @is_valid() and @has_added(old self, slot, 0) and @live_count == old @live_count - 1
   claim @materials == old @materials
     and @chains.slots == (old @chains).slots.without(@materials[slot])
@@ -360,6 +367,7 @@ fn Palette.link(edit self, slot: Slot) {
   proved require is_chained(@entries, @buckets, @chains)
     and slot < @entries.size
     and @chains.homes[slot] == -1
+  claim cost.steps() <= max_walk
   claim is_chained(@entries, @buckets, @chains) and @buckets.size == old @buckets.size
   claim @materials == old @materials
     and @live_count == old @live_count
