@@ -2,25 +2,35 @@
 //
 // A slot dies when its count reaches 0, and dead slots are reused before any new one is made. So
 // every slot's number is below the most materials that there have been since it was compacted.
+//
+// A hash table finds a material's slot. Anyone can choose identifiers that share a bucket, so each
+// bucket is a digital search tree: a search turns by the material's lowest bit, then by the next,
+// and so on. That needs no balancing, and is never deeper than an identifier has bits.
 
-part proofs/chains
+part proofs/trees
 
 import cost
 
 pub type Material = u32
 pub type Slot = u16
 
-// A link is a slot's number, or this at the end of a chain.
-const end: u32 = 0xffff_ffff
+// A bucket holds the slot at the root of its tree, or else this.
+const empty: u32 = 0xffff_ffff
 
 // With this many buckets, the few materials of a typical chunk seldom share one.
 const min_buckets = 32
 
 // No walk through the hash table may take more steps than this, whatever the identifiers are.
-pub const max_walk = 33
+const max_walk = 33
 
-// A live entry's `next` leads along its bucket's chain, and a dead one's to another dead entry.
-type Entry { count: u32, next: u32 }
+// A live entry has its own slot in place of a missing child, since all 65,536 numbers are taken. A
+// dead one's first child is another dead entry.
+type Entry { count: u32, children: [Slot; 2] }
+
+type Side = Int where 0 <= it <= 1
+
+// Where a slot can hang in the table: from a bucket, or from one side of another slot.
+type Link = root(Size) | child(Slot, Side)
 
 pub type Palette {
   // Reads need only these, so they share as few cache lines as they can.
@@ -29,11 +39,11 @@ pub type Palette {
   buckets: List<u32>,  // A hash table of the live entries, with a bucket or more for each entry.
   first_dead: Slot,    // This means nothing while every slot is live.
   pub readonly live_count: u32,
-  chains: ProofOnly<Chains>,
+  trees: ProofOnly<Trees>,
 } where materials.size == entries.size
 
 // Returns the live slot that has a material.
-pub spec fn Palette.slot_of(self, material: Material) -> Slot? { @chains.slots.get(material) }
+pub spec fn Palette.slot_of(self, material: Material) -> Slot? { @trees.slots.get(material) }
 
 pub spec fn Palette.is_live(self, slot: Slot) -> Bool {
   slot < @materials.size and @slot_of(@materials[slot]) == slot
@@ -110,11 +120,16 @@ pub fn Palette.new() -> Palette {
   Palette {
     materials: [],
     entries: [],
-    buckets: List.filled(min_buckets, end),
+    buckets: List.filled(min_buckets, empty),
     first_dead: 0,
     live_count: 0,
-    chains: proof_only(
-      Chains { slots: SpecMap<Material, Slot>(), homes: [], ranks: [], clock: 0, dead: [] }
+    trees: proof_only(
+      Trees {
+        slots: SpecMap<Material, Slot>(),
+        places: [],
+        holders: SpecMap<Int, Slot>(),
+        dead: [],
+      }
     ),
   }
 }
@@ -144,18 +159,7 @@ pub inline fn Palette.find(self, material: Material) -> Slot? {
   claim never panics
   claim cost.steps() <= max_walk
 
-  var link = @buckets[@bucket_of(material)]
-  spec home = home_of(material, @buckets.size)
-  while link != end {
-    decreases @chains.distance_left(link)
-    invariant link == end or @chains.is_in(link, home)
-    invariant if @slot_of(material) is some(slot) { @chains.leads_to(link, slot) }
-
-    if @materials[link] == material { return u16(link) }
-    link = @entries[link].next
-  }
-
-  none
+  @search(material).1
 }
 
 // Counts more voxels of a material, and returns its slot, which it's given if it had none.
@@ -220,7 +224,7 @@ pub fn Palette.counts(self) -> Map<Material, Size> {
   var counts = Map<Material, Size>()
   counts.reserve(@live_count)
   for slot, entry in @entries {
-    invariant counts.size == @chains.homes[..slot].count(home => home >= 0)
+    invariant counts.size == @trees.places[..slot].count(place => place >= 0)
     invariant every material: Material {
       if @slot_of(material) is some(found) and found < slot {
         counts.has(material) and counts[material] == @count_at(found)
@@ -261,7 +265,7 @@ pub fn Palette.compact(edit self) -> List<Slot> {
   for slot, entry in previous.entries {
     invariant @materials.size
       == @live_count
-      == previous.chains.homes[..slot].count(home => home >= 0)
+      == previous.trees.places[..slot].count(place => place >= 0)
     invariant every material: Material {
       if previous.slot_of(material) is some(was) and was < slot {
         @slot_of(material) == renumbered[was] and @tally(material) == previous.tally(material)
@@ -287,56 +291,43 @@ pub fn Palette.insert(edit self, material: Material, count: u32) -> Slot {
     and @is_extension(old self, material, result)
     and @has_added(old self, result, count)
 
-  entry = Entry { count, next: end }
+  entry = Entry { count, children: [0, 0] }
   var slot = @first_dead
   if @live_count == @entries.size {
     if @entries.size == @buckets.size { @double_buckets() }
     slot = u16(@entries.size)
     @entries.push(entry)
     @materials.push(material)
-    @chains =
-      proof_only(Chains { ..@chains, homes: @chains.homes + [-1], ranks: @chains.ranks + [0] })
+    @trees = proof_only(Trees { ..@trees, places: @trees.places + [-1] })
   } else {
-    @first_dead = u16(@entries[slot].next)
+    @first_dead = @entries[slot].children[0]
     @entries[slot] = entry
     @materials[slot] = material
-    @chains = proof_only(Chains { ..@chains, dead: @chains.dead[..@chains.dead.size - 1] })
+    @trees = proof_only(Trees { ..@trees, dead: @trees.dead[..@trees.dead.size - 1] })
   }
 
+  @trees = proof_only(Trees { ..@trees, slots: @trees.slots.with_entry(material, slot) })
   @link(slot)
   @live_count += 1
-  @chains = proof_only(Chains { ..@chains, slots: @chains.slots.with_entry(material, slot) })
   slot
 }
 
-// Moves a slot from its bucket's chain to the chain of dead slots.
+// Moves a slot from its bucket's tree to the chain of dead slots.
 fn Palette.retire(edit self, slot: Slot) {
   proved require @is_valid() and @is_live(slot) and @count_at(slot) == 0
   claim never panics
   claim cost.steps() <= 3 * max_walk
   claim @is_valid() and @has_added(old self, slot, 0) and @live_count == old @live_count - 1
   claim @materials == old @materials
-    and @chains.slots == (old @chains).slots.without(@materials[slot])
+    and @trees.slots == (old @trees).slots.without(@materials[slot])
 
-  @redirect(@bucket_of(@materials[slot]), slot, @entries[slot].next)
-  @entries[slot].next = replace(edit @first_dead, slot)
+  leaf = @leaf_under(slot)
+  @unlink_leaf(leaf)
+  if leaf != slot { @hand_over(slot, leaf) }
+  @entries[slot].children[0] = replace(edit @first_dead, slot)
   @live_count -= 1
-  @chains = proof_only(
-    Chains {
-      ..@chains,
-      slots: @chains.slots.without(@materials[slot]),
-      homes: @chains.homes.with_item_at(slot, -1),
-      dead: @chains.dead + [slot],
-    }
-  )
-  proof unlinking_keeps_order(
-    old @entries,
-    old @buckets,
-    old @chains,
-    @entries,
-    @buckets,
-    @chains,
-    slot,
+  @trees = proof_only(
+    Trees { ..@trees, slots: @trees.slots.without(@materials[slot]), dead: @trees.dead + [slot] }
   )
 }
 
@@ -346,71 +337,138 @@ fn Palette.double_buckets(edit self) {
   claim @is_valid() and @has_same_slots(old self) and @has_added(old self, 0, 0)
   claim @buckets.size == 2 * old @buckets.size
 
-  prove every home in @chains.homes { home >= 0 }
-  @buckets = List.filled(2 * @buckets.size, end)
-  @chains = proof_only(Chains { ..@chains, homes: @chains.homes.map(_ => -1) })
+  prove every place in @trees.places { place >= 0 }
+  @buckets = List.filled(2 * @buckets.size, empty)
+  @trees = proof_only(
+    Trees { ..@trees, places: @trees.places.map(_ => -1), holders: SpecMap<Int, Slot>() }
+  )
   for slot in 0..@entries.size {
-    invariant is_chained(@entries, @buckets, @chains) and @buckets.size == 2 * old @buckets.size
-    invariant @has_same_slots(old self) and @has_added(old self, 0, 0) and @chains.dead == []
-    invariant every other, home in @chains.homes {
-      home == if other < slot { home_of(@materials[other], @buckets.size) } else { -1 }
-    }
+    invariant @is_forest() and @buckets.size == 2 * old @buckets.size
+    invariant @has_same_slots(old self) and @has_added(old self, 0, 0) and @trees.dead == []
+    invariant every other, place in @trees.places { (place >= 0) == (other < slot) }
 
     @link(u16(slot))
   }
 
-  prove every home in @chains.homes { home >= 0 }
+  prove every place in @trees.places { place >= 0 }
 }
 
-// A slot goes at the end of its chain, so that a chunk's long-lived materials are found first.
+// A slot goes in as a leaf, so that a chunk's long-lived materials are found first.
 fn Palette.link(edit self, slot: Slot) {
-  proved require is_chained(@entries, @buckets, @chains)
-    and slot < @entries.size
-    and @chains.homes[slot] == -1
+  proved require @is_forest() and @is_live(slot) and not @trees.has(slot)
+  claim never panics
   claim cost.steps() <= max_walk
-  claim is_chained(@entries, @buckets, @chains) and @buckets.size == old @buckets.size
-  claim @materials == old @materials
-    and @live_count == old @live_count
-    and @first_dead == old @first_dead
-  claim @chains == (old @chains).with_last(slot, home_of(@materials[slot], @buckets.size))
-  claim every other, entry in @entries {
-    entry.count == (old @entries)[other].count
-      and (@chains.homes[other] >= 0 or entry.next == (old @entries)[other].next)
+  claim @is_forest() and @is_relinked(old self) and @trees.has(slot)
+  claim @trees == (old @trees).with_slot(slot, @trees.places[slot])
+
+  (link, _) = @search(@materials[slot])
+  proof place_is_small(@place_of(link), @buckets.size)
+  @trees = proof_only(@trees.with_slot(slot, @place_of(link)))
+  @entries[slot].children = [slot, slot]
+  @point(link, slot)
+}
+
+fn Palette.unlink_leaf(edit self, leaf: Slot) {
+  proved require @is_forest() and @is_leaf(leaf)
+  claim never panics
+  claim cost.steps() <= max_walk
+  claim @is_forest() and @is_relinked(old self) and @trees == (old @trees).without(leaf)
+
+  @point(@search(@materials[leaf]).0, none)
+  @trees = proof_only(@trees.without(leaf))
+}
+
+// Gives a slot's place in its tree to an heir, which was somewhere under it.
+fn Palette.hand_over(edit self, slot: Slot, heir: Slot) {
+  proved require @is_forest() and @trees.has(slot) and @is_live(heir) and not @trees.has(heir)
+  proved require is_on_path(@trees.places[slot], @materials[heir], @buckets.size)
+  claim never panics
+  claim cost.steps() <= max_walk
+  claim @is_forest() and @is_relinked(old self)
+  claim @trees == (old @trees).without(slot).with_slot(heir, (old @trees).places[slot])
+
+  (link, _) = @search(@materials[slot])
+  @entries[heir].children = [@child(slot, 0) else heir, @child(slot, 1) else heir]
+  @point(link, heir)
+  @trees = proof_only(@trees.without(slot).with_slot(heir, @trees.places[slot]))
+}
+
+// Returns the link that leads to a material, with its slot, or else the free link where it belongs.
+inline fn Palette.search(self, material: Material) -> (Link, Slot?) {
+  proved require @is_forest()
+  claim never panics
+  claim cost.steps() <= max_walk
+  claim @leads_toward(result.0, material) and result.1 == @trees.holders.get(@place_of(result.0))
+  claim result.1
+    == if @slot_of(material) is some(slot) and @trees.has(slot) { some(slot) } else { none }
+
+  var link = Link.root(@bucket_of(material)), depth = 0
+  while @follow(link) is some(slot) {
+    decreases 32 - depth
+    invariant @leads_toward(link, material)
+    invariant depth == depth_of(@place_of(link), @buckets.size) and 0 <= depth <= 32
+    invariant cost.steps() <= depth
+    invariant @is_still_ahead(material, depth)
+
+    if @materials[slot] == material { return (link, slot) }
+    proof @search_misses_nothing(@place_of(link), material)
+    proof paths_part(@place_of(link), material, @materials[slot], @buckets.size)
+    proof path_goes_on(@place_of(link), material, @buckets.size)
+    link = :child(slot, side_of(material, depth))
+    depth += 1
   }
 
-  @entries[slot].next = end
-  spec unlinked = @entries
-  @redirect(@bucket_of(@materials[slot]), end, slot)
-  spec home = home_of(@materials[slot], @buckets.size)
-  proof linking_keeps_order(unlinked, old @buckets, @chains, @entries, @buckets, slot, home)
-  @chains = proof_only(@chains.with_last(slot, home))
+  proof @search_misses_nothing(@place_of(link), material)
+  (link, none)
 }
 
-// Changes the link in a bucket's chain that leads to `from`.
-fn Palette.redirect(edit self, bucket: Int, from: u32, to: u32) {
-  proved require is_chained(@entries, @buckets, @chains) and 0 <= bucket < @buckets.size
-  proved require from == end or @chains.is_in(from, bucket)
+// Returns a leaf of the tree under a slot, which is that slot if it has no children.
+fn Palette.leaf_under(self, slot: Slot) -> Slot {
+  proved require @is_forest() and @trees.has(slot)
   claim never panics
-  claim is_redirected(old @entries, old @buckets, @chains, @entries, @buckets, bucket, from, to)
-  claim @materials == old @materials
-    and @live_count == old @live_count
-    and @first_dead == old @first_dead
-    and @chains == old @chains
+  claim cost.steps() <= max_walk
+  claim @is_leaf(result) and is_on_path(@trees.places[slot], @materials[result], @buckets.size)
 
-  var link = @buckets[bucket]
-  if link == from {
-    @buckets[bucket] = to
-  } else {
-    while @entries[link].next != from {
-      decreases @chains.distance_left(link)
-      invariant @chains.is_in(link, bucket)
-        and (from == end or @chains.rank(link) < @chains.rank(from))
-
-      link = @entries[link].next
+  var leaf = slot
+  while (@child(leaf, 0) else @child(leaf, 1)) is some(child) {
+    decreases 32 - depth_of(@trees.places[leaf], @buckets.size)
+    invariant @trees.has(leaf) and cost.steps() <= depth_of(@trees.places[leaf], @buckets.size)
+    invariant every material: Material {
+      if is_on_path(@trees.places[leaf], material, @buckets.size) {
+        is_on_path(@trees.places[slot], material, @buckets.size)
+      }
     }
 
-    @entries[link].next = to
+    leaf = child
   }
+
+  leaf
+}
+
+inline fn Palette.follow(self, link: Link) -> Slot? {
+  match link {
+    :root(bucket) => Slot.of(@buckets[bucket])
+    :child(parent, side) => @child(parent, side)
+  }
+}
+
+inline fn Palette.point(edit self, link: Link, to: Slot?) {
+  match link {
+    :root(bucket) => @buckets[bucket] = if to is some(slot) { slot } else { empty }
+    :child(parent, side) => @entries[parent].children[side] = to else parent
+  }
+}
+
+inline fn Palette.child(self, parent: Slot, side: Side) -> Slot? {
+  child = @entries[parent].children[side]
+  if child == parent { none } else { child }
+}
+
+inline fn side_of(material: Material, depth: Int) -> Side {
+  require 0 <= depth < 32
+  claim result == Int(has_bit(material, depth)) by bits
+
+  (material >> depth) & 1
 }
 
 // Fibonacci hashing, which spreads consecutive identifiers evenly. Without the fold, those that

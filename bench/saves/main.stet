@@ -77,7 +77,7 @@ fn time_keeping(bytes: [u8]) {
   })
 }
 
-// Returns a save with other materials, since generating a chunk of colliding ones takes seconds.
+// Returns a save with other materials in its list.
 fn relisted(take bytes: List<u8>, materials: [Material]) -> List<u8> {
   for index, material in materials.sorted() { bytes.store_le32(7 + 4 * index, material) }
   bytes.truncate(bytes.size - 4)
