@@ -1,5 +1,6 @@
 // Times saving and loading a world of 4,096 chunks, and the largest saves. It fails if a chunk
-// comes back changed, or if identifiers that were chosen to collide stall loading or compacting.
+// comes back changed, if empty sky is slow, or if identifiers that were chosen to collide stall
+// loading or compacting.
 import crc
 import terrain { Chunk, Material, volume }
 import ../play/land { Site }
@@ -18,7 +19,7 @@ fn main() {
     Chunk.generate((x, y, z) => site.material_at(x, y, z))
   }))
 
-  time_world("Empty sky", List.filled(chunk_count, Chunk.new(0)))
+  time_sky()
   widest = Chunk.generate((x, y, z) => u32(1024 * y + 32 * z + x) *% 0x9e37_79b9)
   time_world("65,536 materials", List.filled(20, widest))
 
@@ -45,6 +46,17 @@ fn time_world(title: Str, chunks: [Chunk]) {
       if halved[number].get(x, y, z) != material / 2 { fail Problem.changed }
     })
   }
+}
+
+fn time_sky() {
+  Console.print("Empty sky, 100,000 chunks")
+  chunks = List.filled(100_000, Chunk.new(7))
+  saves = timed_under(1s, "Saving", () => chunks.map(chunk => chunk.save()))
+  loaded = timed_under(1s, "Loading", () => saves.map(bytes => Chunk.load(bytes)))
+  translated =
+    timed_under(1s, "Translating", () => saves.map(bytes => Chunk.load_translated(bytes, _ => 3)))
+  if loaded.any(chunk => chunk.count(7) != volume) { fail Problem.changed }
+  if translated.any(chunk => chunk.count(3) != volume) { fail Problem.changed }
 }
 
 // Loads a stranger's save in each of the ways that keep none of its identifiers.
