@@ -1,8 +1,9 @@
 // Empty sky and solid rock, which take 0 bits a voxel.
 import random
+import sim
 import terrain { Chunk, Material, volume }
 import ./model { Model, expect_same, set_both }
-import ./plain_save { hex, readme_chunk }
+import ./plain_save { header, hex, readme_chunk, sealed }
 
 fn expect_only(chunk: Chunk, material: Material, repacks: Int) {
   expect chunk.bits_per_voxel() == 0 and chunk.repack_count == repacks and chunk.byte_size() <= 256
@@ -26,6 +27,34 @@ test "a new, loaded or generated chunk of one material has 0 bits" {
   })
 
   expect visited == volume
+}
+
+// Time is simulated here, but listing the voxels in any form takes at least 8 KiB.
+test "one material is saved and loaded without listing its voxels" (
+  material: Material,
+  today: Material,
+) {
+  var chunk = Chunk.new(material)
+  (blocks, bits) = each((0, 0), (1, 1), (2, 2), (300, 9))
+  for round in 0..16 {
+    placed = if round < 15 { min(blocks, 2) } else { blocks }
+    for n in 0..placed { chunk.set(n % 32, n / 32, 0, material ^ u32(n + 1)) }
+    for n in 0..placed { chunk.set(n % 32, n / 32, 0, material) }
+  }
+
+  expect chunk.bits_per_voxel() == bits
+  bytes = sealed(header([material]))
+  var asked = 0
+  expect sim.bytes_allocated(() => {
+    expect chunk.save() == bytes and Chunk.load(bytes).count(material) == volume
+    translated = Chunk.load_translated(bytes, _ => {
+      asked += 1
+      today
+    })
+
+    expect translated.count(today) == volume and asked == 1
+    expect translated.bits_per_voxel() == 0 and translated.repack_count == 0
+  }) < 2048
 }
 
 test "a translation that leaves one material gives 0 bits" {
