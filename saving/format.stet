@@ -8,7 +8,7 @@ import ../storage/packed { entry_count }
 import ../storage/palette { Material }
 import ../storage/widths
 import ./layers { Width, four_bytes, layer_size, two_bytes }
-import ./listing { Listing }
+import ./listing { Listing, index_count }
 
 const letters: [u8; 4] = ['P', 'V', 'T', 'C']
 const version: u8 = 1
@@ -39,7 +39,8 @@ pub spec fn encodes(bytes: [u8], listed: Listing) -> Bool {
 spec fn form(listed: Listing) -> [u8] {
   opaque
 
-  require listed.indices.size == entry_count, 1 <= listed.materials.size <= entry_count
+  require listed.indices.size == index_count(listed.materials.size),
+    1 <= listed.materials.size <= entry_count
 
   count = listed.materials.size
   body = "PVTC".bytes
@@ -128,7 +129,8 @@ pub fn decode(bytes: [u8]) -> Listing fails LoadError {
 fn read(bytes: [u8]) -> Listing? {
   claim never panics
   claim if result is some(listed) {
-    listed.indices.size == entry_count and 1 <= listed.materials.size <= entry_count
+    listed.indices.size == index_count(listed.materials.size)
+      and 1 <= listed.materials.size <= entry_count
   }
 
   claim every saved: Listing {
@@ -141,8 +143,9 @@ fn read(bytes: [u8]) -> Listing? {
   var at: Size = header_size + 4 * count
   if at > bytes.size { return none }
   materials = List.filled_by(count, index => bytes.load_le32(header_size + 4 * index))
-  var indices = List.filled(entry_count, u16(0))
+  var indices = List<u16>()
   if count > 1 {
+    indices = List.filled(entry_count, u16(0))
     width = widths.needed(count)
     prove every saved: Listing {
       if encodes(bytes, saved) {

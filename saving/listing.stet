@@ -6,28 +6,38 @@ import ../storage/blocks { block_size }
 import ../storage/builder { Builder }
 import ../storage/contents { stand_for, voxels_of }
 import ../storage/layout { scan_index, scanned, tile_x }
-import ../storage/packed { Packed, entry_count }
+import ../storage/packed { Offset, Packed, entry_count }
 import ../storage/palette { Material, Palette }
 
 pub data Listing {
   materials: List<Material>,  // Those that some voxel has, ascending.
-  indices: List<u16>,  // Each voxel's place in that list, from the bottom with x changing fastest.
+
+  // Each voxel's place in that list, from the bottom with x changing fastest. With one material
+  // there's nothing to tell apart, so this is empty.
+  indices: List<u16>,
 }
+
+pub spec fn index_count(materials: Int) -> Int {
+  if materials == 1 { 0 } else { entry_count }
+}
+
+// Returns the index of the voxel that a chunk stores at an offset.
+pub spec fn index_at(indices: [u16], at: Offset) -> u16 { indices.get(scan_index(at)) else 0 }
 
 // Whether the materials ascend, every index has one of them, and each of them has a voxel.
 pub spec fn Listing.is_valid(self) -> Bool {
-  @indices.size == entry_count
+  @indices.size == index_count(@materials.size)
     and 1 <= @materials.size <= entry_count
     and is_ascending(@materials)
     and every index in @indices { index < @materials.size }
-    and every index in 0..@materials.size { @indices.has(u16(index)) }
+    and (@materials.size == 1 or every index in 0..@materials.size { @indices.has(u16(index)) })
 }
 
 // Whether this is the listing of some voxels, which are in the order that a chunk stores them.
 pub spec fn Listing.lists(self, voxels: [Material]) -> Bool {
   @is_valid()
     and voxels.size == entry_count
-    and every at in 0..entry_count { voxels[at] == @materials[@indices[scan_index(at)]] }
+    and every at in 0..entry_count { voxels[at] == @materials[index_at(@indices, at)] }
 }
 
 spec fn is_ascending(materials: [Material]) -> Bool { materials.strictly_sorted((a, b) => a < b) }
@@ -39,6 +49,7 @@ pub fn Listing.of(slots: Packed, palette: Palette) -> Listing {
   claim result.lists(voxels_of(slots, palette))
 
   materials = ascending_materials(palette)
+  if materials.size == 1 { return Listing { materials, indices: [] } }
 
   // No voxel has a dead slot, so it doesn't matter what index one gets.
   index_of_slot = palette.materials.map(material => index_of(material, materials))
@@ -49,10 +60,12 @@ pub fn Listing.of(slots: Packed, palette: Palette) -> Listing {
 
 // Tests a listing that was read from outside.
 pub fn Listing.is_sound(self) -> Bool {
-  proved require @indices.size == entry_count and 1 <= @materials.size <= entry_count
+  proved require @indices.size == index_count(@materials.size)
+    and 1 <= @materials.size <= entry_count
   claim never panics
   claim result == @is_valid()
 
+  if @materials.size == 1 { return true }
   for at in 1..@materials.size {
     invariant is_ascending(@materials[..at])
 
