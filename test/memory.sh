@@ -14,3 +14,11 @@ check() {
 }
 
 for materials in 32769 4097 1025; do check $materials 1000; done
+
+# Both ends of every width, and its middle. There are enough chunks to dwarf the program itself.
+for bits in $(seq 16); do
+  most=$((1 << bits))
+  for materials in $(printf '%s\n' $((most / 2 + 1)) $((3 * most / 4 + 1)) $most | uniq); do
+    check $materials $((100000000 / (8192 * bits + 16 * materials)))
+  done
+done
