@@ -188,15 +188,25 @@ pub fn load_and_save(bytes: [u8]) -> List<u8> {
 
 pub data Dropped { material: Material }
 
-// No bytes make a translated load panic or hang, and it accepts none that a plain one refuses. A
-// table stands for any translation, as claims on `load_translated` would bind every caller's
-// closure.
+// No bytes make a translated load panic or hang. A table stands for any translation, as claims on
+// `load_translated` would bind every caller's closure.
 pub fn translate_any(bytes: [u8], today: Map<Material, Material>) -> Chunk {
   claim never panics
   claim terminates
-  claim if succeeds { result.is_fresh() and Chunk.load(bytes) succeeds }
+  claim if succeeds { result.is_fresh() }
 
   Chunk.load_translated(bytes, material => today.get(material) else fail Dropped { material })
+}
+
+// A translated load accepts no bytes that a plain one refuses.
+pub fn translate_and_load(bytes: [u8], today: Map<Material, Material>) {
+  claim succeeds
+
+  _ = Chunk.load_translated(bytes, id => today.get(id) else fail Dropped { material: id }) catch _ {
+    return
+  }
+
+  _ = Chunk.load(bytes)
 }
 
 // Each voxel is translated once, and a save only fails to load if one of its materials is dropped.

@@ -93,6 +93,7 @@ pub spec fn Chunk.is_fresh(self) -> Bool {
 pub fn Chunk.new(material: Material) -> Chunk {
   claim never panics
   claim result.is_fresh() and result.bits_per_voxel() == 0
+  claim every voxel in result.voxels() { voxel == material }
   claim every x: X {
     every y: Y {
       every z: Z { result.get(x, y, z) == material }
@@ -119,6 +120,8 @@ pub fn Chunk.generate<E>(material_at: fn(X, Y, Z) -> Material fails E) -> Chunk 
 
   var building = Builder.new(), materials = [Material(0); block_size]
   for bottom in 0..size_y by tile_y {
+    invariant building.voxels.size == bottom * size_x * size_z
+
     each_in_block(bottom, (x, y, z, at) => materials[at] = material_at(x, y, z))
     building.add(materials)
   }
@@ -322,21 +325,21 @@ pub fn Chunk.load(bytes: [u8]) -> Chunk fails LoadError {
 pub fn Chunk.load_translated<E>(bytes: [u8], translate: fn(Material) -> Material fails E) -> Chunk
     fails LoadError | E {
   saved = format.decode(bytes)
-
-  // Only these reach the palette, as a stranger may have chosen the saved ones to collide there.
   materials = saved.materials.map(material => translate(material))
   Chunk.from_indices(materials, saved.indices)
 }
 
 // Builds a chunk from a listing's indices, and the material that each stands for.
 fn Chunk.from_indices(materials: [Material], listed: [u16]) -> Chunk {
-  proved require listed.size == volume and every index in listed { index < materials.size }
+  proved require listed.size == listing.index_count(materials.size)
+  proved require every index in listed { index < materials.size }
   claim never panics
   claim result.is_fresh()
   claim every at in 0..volume {
-    result.voxels()[at] == materials[listed[layout.scan_index(at)]]
+    result.voxels()[at] == materials[listing.index_at(listed, at)]
   }
 
+  if materials.size == 1 { return Chunk.new(materials[0]) }
   (indices, palette) = listing.build(materials, listed).finish()
   Chunk { indices, palette }
 }

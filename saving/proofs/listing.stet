@@ -4,6 +4,7 @@ part of listing
 proof fn every_material_is_used(listed: Listing, voxels: [Material]) {
   require listed.indices.size == entry_count, voxels.size == entry_count
   require is_ascending(listed.materials), listed.materials.size <= entry_count
+  require listed.materials.size != 1
   require every material in listed.materials { voxels.has(material) }
   require every place in 0..entry_count {
     listed.materials.get(listed.indices[place]) == voxels[scan_index(place)]
