@@ -100,6 +100,9 @@ pub fn Builder.add(edit self, materials: [Material; block_size]) {
     tile = unknown / tile_size
   }
 
+  // A palette that grew bit by bit would leave gaps in the heap between one chunk and the next.
+  // This room is freed in one piece, and the next builder uses it again.
+  @palette.reserve_all()
   @high_bytes.grow_to(entry_count, 0)
   for at, material in materials {
     invariant @low_bytes.size == @voxels.size and @high_bytes.size == entry_count
@@ -116,7 +119,8 @@ pub fn Builder.add(edit self, materials: [Material; block_size]) {
   }
 }
 
-// Packs the indices, at the fewest bits that they need.
+// Packs the indices, at the fewest bits that they need. The palette is a copy, since that has no
+// spare room, which `byte_size` wouldn't count.
 pub fn Builder.finish(take self) -> (Packed, Palette) {
   require @low_bytes.size == entry_count
   claim never panics
@@ -129,7 +133,7 @@ pub fn Builder.finish(take self) -> (Packed, Palette) {
     // Some voxel has slot 256, so the high bytes are in use.
     proof @palette.full_has_no_dead()
     prove @palette.is_live(256) and @voxels.has(@palette.materials[256])
-    return (Packed.from_bytes(width, @low_bytes, @high_bytes), take @palette)
+    return (Packed.from_bytes(width, @low_bytes, @high_bytes), copy @palette)
   }
 
   var packer = Packer.new(width), block: Block = [0; block_size]
@@ -141,7 +145,7 @@ pub fn Builder.finish(take self) -> (Packed, Palette) {
     packer.add(edit block)
   }
 
-  (packer.finish(), take @palette)
+  (packer.finish(), copy @palette)
 }
 
 inline fn count_slots(slots: [u8], edit palette: Palette, voxels: ProofOnly<List<Material>>) {

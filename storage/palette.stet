@@ -246,6 +246,16 @@ pub fn Palette.byte_size(self) -> Size {
   12 * @entries.size + 4 * @buckets.size
 }
 
+// Makes room for the most materials that there can be, so that its lists never have to move.
+pub fn Palette.reserve_all(edit self) {
+  claim never panics
+  claim identical(self, old self)
+
+  @materials.reserve_exact((1 << 16) - @materials.size)
+  @entries.reserve_exact((1 << 16) - @entries.size)
+  @buckets.reserve_exact((1 << 16) - @buckets.size)
+}
+
 // Drops the dead slots, and returns the new number of each old slot. A dead one's is 0.
 pub fn Palette.compact(edit self) -> List<Slot> {
   proved require @is_valid() and @is_settled()
@@ -338,7 +348,8 @@ fn Palette.double_buckets(edit self) {
   claim @buckets.size == 2 * old @buckets.size
 
   prove every place in @trees.places { place >= 0 }
-  @buckets = List.filled(2 * @buckets.size, empty)
+  @buckets.fill(empty)
+  @buckets.grow_by(@buckets.size, empty)
   @trees = proof_only(
     Trees { ..@trees, places: @trees.places.map(_ => -1), holders: SpecMap<Int, Slot>() }
   )

@@ -3,7 +3,7 @@
 import terrain { Chunk }
 
 type Way = generated | loaded
-type BadArguments {}
+data BadArguments {}
 
 fn main() {
   [way_name, materials_text, count_text] = Env.args() else fail BadArguments {}
