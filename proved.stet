@@ -91,6 +91,39 @@ proof fn repacking_makes_progress(width: Int, next: Int, now: Int, has_toggled: 
   }
 }
 
+// Whether an edit writes the ground's material everywhere but at one position.
+spec fn keeps_ground(change: Edit, at: Position, ground: Material) -> Bool {
+  match change {
+    :set(target, material) => material == ground or target == at
+    :fill(corner, opposite, material) => material == ground or corner == opposite == at
+    :compact => false
+  }
+}
+
+spec fn voxels_written(edits: [Edit]) -> Int {
+  edits.sum(change => if change is :fill(a, b, _) { layout.box_size(a, b) } else { 1 })
+}
+
+// Once a lone block is placed, nothing that leaves it alone in its chunk repacks for 4,095 voxels:
+// not changing it, mining it, putting it back or clearing around it. That ends at 1 bit, where
+// placing the next one doesn't repack either.
+pub fn tend_lone_block(edit chunk: Chunk, at: Position, block: Material, edits: [Edit]) {
+  proved require chunk.material_count() == 1 and chunk.bits_per_voxel() <= 1
+  proved require block != chunk.get(at.0, at.1, at.2) and voxels_written(edits) < 4096
+  proved require every change in edits { keeps_ground(change, at, chunk.get(at.0, at.1, at.2)) }
+  claim chunk.bits_per_voxel() == 1
+  claim chunk.repack_count == old chunk.repack_count + Int((old chunk).bits_per_voxel() == 0)
+
+  chunk.set(at.0, at.1, at.2, block)
+  for change in edits {
+    match change {
+      :set((x, y, z), material) => _ = chunk.set(x, y, z, material)
+      :fill(corner, opposite, material) => chunk.fill_box(corner, opposite, material)
+      :compact => chunk.compact()
+    }
+  }
+}
+
 // However a chunk was left, 4,096 writes that change nothing bring it to within a bit of what its
 // materials need, and to 0 bits if it has just one.
 pub fn wait_for_narrowing(edit chunk: Chunk, at: Position) {

@@ -1,4 +1,5 @@
 // A lone block is the only voxel that differs from the rest of its chunk, like a torch in the sky.
+import random
 import terrain { Chunk }
 
 fn bits_and_repacks(chunk: Chunk) -> (Int, Int) { (chunk.bits_per_voxel(), chunk.repack_count) }
@@ -84,4 +85,52 @@ test "a torch uses up no narrowings, so a boulder that's dug out afterward leave
   chunk.fill_box((4, 4, 4), (6, 6, 6), 1)
   chunk.fill_box((4, 4, 4), (6, 6, 6), 0)
   expect bits_and_repacks(chunk) == (0, 2)
+}
+
+// Leaves a chunk of air at the width that some blocks took it to, with no narrowings saved.
+fn out_of_narrowings(blocks: Int) -> Chunk {
+  var chunk = Chunk.new(0)
+  for round in 0..16 {
+    placed = if round < 15 { 2 } else { blocks }
+    for x in 0..placed { chunk.set(x, 0, 0, u32(x + 1)) }
+    for x in 0..placed { chunk.set(x, 0, 0, 0) }
+  }
+
+  chunk
+}
+
+// Places a block, writes under 4,096 voxels in all that leave it alone, and ends with it mined.
+fn tend_block(edit chunk: Chunk, edit rng: random.Rng) {
+  at = (rng.below(32), rng.below(64), rng.below(32))
+  write(edit chunk, at, 50, rng.chance(0.5))
+  var left = [0, 3, 40, 4094][rng.below(4)]
+  while left > 0 {
+    if rng.chance(0.4) {
+      write(edit chunk, at, [u32(0), 50, 51][rng.below(3)], rng.chance(0.5))
+      left -= 1
+    } else {
+      (width, height) = (1 + rng.below(min(left, 32)), 1 + rng.below((left / 32).clamp(1, 64)))
+      chunk.fill_box((0, 0, at.2), (width - 1, height - 1, at.2), 0)
+      left -= width * height
+    }
+  }
+
+  write(edit chunk, at, 0, rng.chance(0.5))
+}
+
+fn write(edit chunk: Chunk, at: (Int, Int, Int), material: u32, by_fill: Bool) {
+  if by_fill { chunk.fill_box(at, at, material) } else { chunk.set(at.0, at.1, at.2, material) }
+}
+
+test "whatever is done to a lone block, the repacking stops, and 0 bits stay in reach" (seed: u16) {
+  var rng = random.new(seed)
+  blocks = each(0, 2, 8)
+  var chunk = if blocks == 0 { Chunk.new(0) } else { out_of_narrowings(blocks) }
+  before = chunk.repack_count
+  for _ in 0..1 + rng.below(40) { tend_block(edit chunk, edit rng) }
+
+  // A wide chunk may narrow for two materials, and then for one, before it settles at 1 bit.
+  expect chunk.repack_count - before <= if blocks == 0 { 1 } else { 3 }
+  write_air(edit chunk, 4096)
+  expect chunk.bits_per_voxel() == 0
 }
