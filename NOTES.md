@@ -1,15 +1,15 @@
 # Notes
 
 ## Open questions
-- **Should mining a block that was just placed take a chunk back to 0 bits?** The ticket on empty sky says that digging down to one material does. But placing the block again would widen it again, without end, which breaks rule 5. So rule 5 wins for just that edit: the chunk keeps 1 bit until a write that doesn't place a lone block, or `compact()`. Narrowing the first time, and only keeping the bit after that, would raise README.md's limit of two repacks to three.
+- **What should a chunk of 2 or more bits do while it waits for a lone block?** The ticket only holds back narrowing from 1 bit to 0, and a chunk that ran out of narrowings can be wider. If the edit that mines the block can pay, it narrows to 1 bit, or changing a voxel to and fro could repack three times. If a later write pays, it goes straight to 0 bits, or reaching 0 could take over 4,096 writes. The next block then widens it once more, so such a chunk can repack three times before it settles.
 
 ## Rules that must always hold
 1. Every voxel reads back as the material last put there, through any amount of widening and narrowing.
 2. A write never disturbs another voxel, even at a word boundary.
 3. The palette's counts match a fresh tally of the chunk.
 4. Any material can be put anywhere: a chunk never runs out of palette, and never needs more than sixteen bits a voxel.
-5. Placing and mining one block, over and over, doesn't keep repacking the chunk.
-6. A chunk gives its memory back as materials vanish, within 4,096 more writes or at `compact()`.
+5. Placing and mining one block, over and over, doesn't keep repacking the chunk. For a lone block, that holds whatever else is done to it, with fewer than 4,096 voxels written between placings. Changing one voxel to and fro repacks at most twice.
+6. A chunk gives its memory back as materials vanish, within 4,096 more writes or at `compact()`. A chunk of one material reaches 0 bits within 4,096 writes that change nothing.
 7. A saved chunk loads back with every voxel as it was, or as translated, and with counts that match a fresh tally.
 8. Chunks with the same voxels save to the same bytes, whatever edits, widths and dead palette entries lie behind them.
 9. No bytes can make loading panic or hang, and any that saving couldn't have written are refused.
@@ -21,7 +21,8 @@
 - The game chooses the identifiers that go into a chunk, and vets a stranger's save by its translation. So the palette's hash has no secret key.
 - A chunk that nobody edits may stay wide for good.
 - For rule 5, a fill of one voxel places or mines a block just as `set` does, and the block may go somewhere else each time.
-- A write that puts back the same material still counts toward the next narrowing.
-- `compact()` always counts as a repack, even if it finds nothing to rewrite, and neither uses up a saved narrowing nor gives one back.
+- A write that puts back the same material still counts toward the next narrowing, and toward the wait for a lone block.
+- Only placing a lone block in a chunk of one material starts that wait. One that was generated, loaded or left over from digging doesn't, and nor does changing its material.
+- `compact()` always counts as a repack, even if it finds nothing to rewrite, and neither uses up a saved narrowing nor gives one back. It doesn't end the wait for a lone block that's still there.
 - `byte_size()` includes the few dead palette entries that `compact()` may leave.
 - If the closure given to `generate` or `each` fails, the call stops there and passes the failure on.

@@ -41,7 +41,7 @@ For a longer example, which digs a mine and draws it, run `stet build demo/main.
 ## When it repacks
 - **It widens** by a bit when a new material doesn't fit, and no dead palette entry is free. So a second material takes it from 0 bits to 1, but filling it whole with another doesn't.
 - **It narrows** when its palette is down to a quarter full, to a width at which it's at most half full. When it's down to one material, it narrows to 0 bits, in one repack from any width.
-- **Mining a lone block straight after placing it leaves 1 bit,** so that doing it over and over doesn't keep repacking. That's two writes in a row, of one voxel each, which take a chunk from one material to two and back. It can narrow to 0 bits at the next write that leaves it one material, or when you call `compact()`.
+- **A lone block makes it wait,** so that placing and mining one doesn't keep repacking. A lone block is the only voxel that differs from the rest of its chunk. After one is placed in a chunk of one material, edits don't narrow it from 1 bit to 0 until 4,096 more voxels have been written, counted as below. Each such placing starts the count again, and the wait ends if a second voxel comes to differ. So mining it sooner leaves 1 bit, and a block that comes back less often than that can repack twice each time. `compact()` doesn't wait.
 - **Narrowing is rationed,** so that repacks stay rare compared with the voxels written. A chunk earns a narrowing for each 4,096 of those, and a fill counts every voxel in its box, so each large fill can pay for one. It starts with fifteen, and can save no more. One that has run out stays wide, even with a single material left, until later writes pay for it or you call `compact()`.
 
 `compact()` only rewrites the indices if that narrows the chunk, or frees over 32 dead palette entries. So it's cheap to call on a chunk that has hardly changed.

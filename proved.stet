@@ -57,13 +57,13 @@ pub fn place_and_mine(edit chunk: Chunk, at: Position, block: Material, rounds: 
   for _ in 0..rounds {
     invariant chunk.voxels() == (old chunk).voxels() and chunk.material_count() == mined
     invariant chunk.repack_count
-        + repacks_left(chunk.bits_per_voxel(), placed, mined, chunk.has_toggled())
+        + repacks_left(chunk.bits_per_voxel(), placed, mined, chunk.wait() > 1)
       <= old chunk.repack_count + 2
 
-    proof repacking_makes_progress(chunk.bits_per_voxel(), placed, mined, chunk.has_toggled())
+    proof repacking_makes_progress(chunk.bits_per_voxel(), placed, mined, chunk.wait() > 1)
     previous = chunk.set(x, y, z, block)
     prove chunk.material_count() == placed
-    proof repacking_makes_progress(chunk.bits_per_voxel(), mined, placed, chunk.has_toggled())
+    proof repacking_makes_progress(chunk.bits_per_voxel(), mined, placed, chunk.wait() > 1)
     chunk.set(x, y, z, previous)
     prove chunk.voxels() == (old chunk).voxels()
   }
@@ -146,17 +146,17 @@ pub proof fn no_bits_means_one_material(chunk: Chunk, x: X, y: Y, z: Z) {
   claim chunk.get(x, y, z) == chunk.get(0, 0, 0) and chunk.count(chunk.get(0, 0, 0)) == volume
 }
 
-// An edit of several voxels that leaves one material gives back all of a chunk's bits in one
-// repack, if it can pay.
+// A fill that leaves one material gives back all of a chunk's bits in one repack, if it can pay and
+// any wait for a lone block is over.
 pub fn fill_to_one_material(
   edit chunk: Chunk,
   corner: Position,
   opposite: Position,
   material: Material,
 ) {
-  proved require layout.box_size(corner, opposite) > 1
   claim if chunk.material_count() == 1
-      and (old chunk).credit() + layout.box_size(corner, opposite) >= 4096 {
+      and (old chunk).credit() + layout.box_size(corner, opposite) >= 4096
+      and (old chunk).wait() <= layout.box_size(corner, opposite) {
     chunk.bits_per_voxel() == 0
       and chunk.repack_count == old chunk.repack_count + Int((old chunk).bits_per_voxel() > 0)
   }
@@ -164,11 +164,11 @@ pub fn fill_to_one_material(
   chunk.fill_box(corner, opposite, material)
 }
 
-// So does mining its last odd voxel, unless the edit before placed that.
+// So does mining its last odd voxel.
 pub fn dig_to_one_material(edit chunk: Chunk, at: Position, material: Material) {
   claim if chunk.material_count() == 1
       and (old chunk).credit() + 1 >= 4096
-      and not (old chunk).has_toggled() {
+      and (old chunk).wait() <= 1 {
     chunk.bits_per_voxel() == 0
       and chunk.repack_count == old chunk.repack_count + Int((old chunk).bits_per_voxel() > 0)
   }

@@ -11,7 +11,9 @@ import ./saving/listing { Listing }
 import ./storage/blocks { block_size }
 import ./storage/builder { Builder }
 import ./storage/burial
-import ./storage/contents { refit, repack, stand_for, stand_for_one_list, voxels_of }
+import ./storage/contents {
+  differ_by_one_at_most, refit, repack, stand_for, stand_for_one_list, voxels_of,
+}
 import ./storage/layout { each_in_block, is_in_box, offset, position, tile_y }
 import ./storage/pacing { Pacer, max_credit, narrowing_cost }
 import ./storage/packed { Offset, Packed }
@@ -50,8 +52,8 @@ pub type Chunk {
   // Every palette entry has an index that fits the width.
   claim @palette.materials.size <= 1 << @indices.width
   // It's only wider than it should be while it can't pay for a narrowing, or by the one bit that it
-  // keeps when a lone block has just been mined.
-  claim widths.suits(@indices.width, @palette.live_count, @pacer.has_toggled)
+  // keeps while it waits for a lone block.
+  claim widths.suits(@indices.width, @palette.live_count, @pacer.wait > 0)
     or @pacer.credit < narrowing_cost
 
 // Returns each voxel's material once, in the order that they're stored.
@@ -60,21 +62,23 @@ pub spec fn Chunk.voxels(self) -> List<Material> { voxels_of(@indices, @palette)
 // Returns how many voxels' worth of writes it has saved up to pay for narrowing.
 pub spec fn Chunk.credit(self) -> Int { @pacer.credit }
 
-// Whether its last edit wrote one voxel, and took it from one material to two or from two to one.
-pub spec fn Chunk.has_toggled(self) -> Bool { @pacer.has_toggled }
+// Returns how many more voxels have to be written before it may narrow from 1 bit to 0.
+pub spec fn Chunk.wait(self) -> Int { @pacer.wait }
 
 // Whether an edit that wrote some voxels has repacked just if it had to, and paid for narrowing.
 pub spec fn Chunk.is_paced(self, earlier: Chunk, voxels: Int) -> Bool {
   (width, materials) = (earlier.indices.width, @palette.live_count)
   earned = min(earlier.pacer.credit + voxels, max_credit)
-  toggles = voxels == 1 and (earlier.palette.live_count, materials) is (1, 2) | (2, 1)
-  keeps_bit = toggles and earlier.pacer.has_toggled
+  was_uniform = earlier.palette.live_count == 1
+  waited = if was_uniform and materials > 1 { 4096 } else { max(earlier.pacer.wait - voxels, 0) }
+  wait = if differ_by_one_at_most(@voxels()) { waited } else { 0 }
+  keeps_bit = wait > 0 and (width == 1 or not was_uniform)
   is_sparse = if materials == 1 { width > Int(keeps_bit) } else { 4 * materials <= 1 << width }
   narrows = is_sparse and earned >= narrowing_cost
   repacks = materials > 1 << width or narrows
   @repack_count == earlier.repack_count + Int(repacks)
     and @pacer.credit == earned - (if narrows { narrowing_cost } else { 0 })
-    and @pacer.has_toggled == toggles
+    and @pacer.wait == wait
     and 1 <= materials <= volume
     and @indices.width
       == if repacks { widths.after_edit(width, materials, keeps_bit) } else { width }
@@ -86,7 +90,7 @@ pub spec fn Chunk.is_fresh(self) -> Bool {
     and @indices.width == widths.needed(@palette.live_count)
     and @repack_count == 0
     and @pacer.credit == 15 * narrowing_cost
-    and not @pacer.has_toggled
+    and @pacer.wait == 0
 }
 
 // Returns a chunk that's all one material.
@@ -170,7 +174,7 @@ pub inline fn Chunk.set(edit self, x: X, y: Y, z: Z, material: Material) -> igno
   proof stand_for_one_list(@indices, @palette, voxels)
   if not has_vanished and @pacer.is_idle() { return previous }
   earlier = @palette.live_count + Int(has_vanished)
-  width = @pacer.next_width(@indices.width, earlier, @palette.live_count, 1)
+  width = @pacer.next_width(@indices.width, earlier, @palette.live_count, @palette.count(slot), 1)
   if width != @indices.width {
     _ = refit(edit @indices, edit @palette, width, material)
     count_repack(edit @repack_count)
@@ -214,7 +218,8 @@ pub fn Chunk.fill_box(edit self, corner: (X, Y, Z), opposite: (X, Y, Z), materia
     packed.is_covered(strips, at) or @palette.slot_of(voxels[at]) == @indices.entries()[at]
   }
 
-  width = @pacer.next_width(@indices.width, earlier, @palette.live_count, written)
+  width =
+    @pacer.next_width(@indices.width, earlier, @palette.live_count, @palette.count(slot), written)
   if width != @indices.width {
     slot = refit(edit @indices, edit @palette, width, material)
     count_repack(edit @repack_count)
@@ -375,7 +380,7 @@ fn Chunk.set_new_material(edit self, at: Offset, material: Material) -> Material
   proof @palette.has_room(voxels, material)
   var slot = @palette.acquire(material, 1)
   prove @palette.is_tally_of(voxels)
-  width = @pacer.next_width(@indices.width, earlier, @palette.live_count, 1)
+  width = @pacer.next_width(@indices.width, earlier, @palette.live_count, @palette.count(slot), 1)
   if width != @indices.width {
     slot = refit(edit @indices, edit @palette, width, material)
     count_repack(edit @repack_count)

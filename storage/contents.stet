@@ -19,6 +19,11 @@ pub spec fn stand_for(indices: Packed, palette: Palette, voxels: [Material]) -> 
   palette.has_slots(indices.entries(), voxels) and palette.is_tally_of(voxels)
 }
 
+// Whether all the voxels have one material, or all but a lone block do.
+pub spec fn differ_by_one_at_most(voxels: [Material]) -> Bool {
+  any ground: Material { voxels.count_of(ground) >= entry_count - 1 }
+}
+
 pub proof fn stand_for_one_list(indices: Packed, palette: Palette, voxels: [Material]) {
   require stand_for(indices, palette, voxels)
   claim voxels_of(indices, palette) == voxels and palette.live_count > 0

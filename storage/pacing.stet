@@ -6,8 +6,9 @@
 // limits widening too.
 //
 // At 0 bits there's no slack at all, so even one block would repack a chunk as often as it could
-// pay. So mining a lone block straight after it was placed leaves the chunk a bit.
-import ./packed { Width }
+// pay. So once a lone block has been placed, the chunk waits a while before it gives up its last
+// bit. A lone block is the only voxel that differs from the rest of its chunk.
+import ./packed { Width, entry_count }
 import ./widths { MaterialCount }
 
 // The voxels that have to be written to pay for one narrowing.
@@ -16,31 +17,40 @@ pub const narrowing_cost = 4096
 // A chunk starts with this, and can save no more. It pays for narrowing from sixteen bits to none.
 pub const max_credit = 15 * narrowing_cost
 
+// The voxels that have to be written after a lone block is placed, to go from 1 bit to 0.
+pub const max_wait = 4096
+
 pub type Pacer {
   pub readonly credit: Int where 0 <= it <= max_credit,
 
-  // Whether the last edit placed or mined a lone block. That's a write of one voxel, which takes
-  // the chunk from one material to two, or from two to one.
-  pub readonly has_toggled: Bool,
+  // What's left of the wait for a lone block.
+  pub readonly wait: Int where 0 <= it <= max_wait,
 }
 
-pub fn Pacer.new() -> Pacer { Pacer { credit: max_credit, has_toggled: false } }
+pub fn Pacer.new() -> Pacer { Pacer { credit: max_credit, wait: 0 } }
 
 // Whether a write can only matter by changing the number of materials. It couldn't earn any credit,
-// no narrowing is waiting, and there's no lone block to forget.
-pub inline fn Pacer.is_idle(self) -> Bool { @credit == max_credit and not @has_toggled }
+// no narrowing is waiting, and there's no wait for a lone block to count down.
+pub inline fn Pacer.is_idle(self) -> Bool { @credit == max_credit and @wait == 0 }
+
+// Whether at most one voxel differs from the rest, given the count of any one of the materials.
+pub inline fn is_almost_uniform(materials: MaterialCount, count: Size) -> Bool {
+  materials == 1 or (materials == 2 and (count == 1 or count == entry_count - 1))
+}
 
 // Records an edit that wrote some voxels, in a chunk that had `earlier` materials before it, and
-// returns the width that the chunk is to have now.
+// returns the width that the chunk is to have now. `count` is that of the material it wrote.
 pub inline fn Pacer.next_width(
   edit self,
   width: Width,
   earlier: MaterialCount,
   materials: MaterialCount,
+  count: Size,
   voxels: u32,
 ) -> Width {
-  spec is_toggle = voxels == 1 and (earlier, materials) is (1, 2) | (2, 1)
-  spec keeps_bit = old @has_toggled and is_toggle
+  spec waited = if (earlier, materials) == (1, 2) { max_wait } else { max(old @wait - voxels, 0) }
+  spec wait = if is_almost_uniform(materials, count) { waited } else { 0 }
+  spec keeps_bit = wait > 0 and (width == 1 or earlier > 1)
   spec is_overfull = materials > 1 << width
   spec is_sparse = if materials == 1 { width > Int(keeps_bit) } else { 4 * materials <= 1 << width }
   spec earned = min(old @credit + voxels, max_credit)
@@ -55,19 +65,28 @@ pub inline fn Pacer.next_width(
 
   claim @credit == if result < width { earned - narrowing_cost } else { earned }
   claim result == width or result == widths.after_edit(width, materials, keeps_bit)
-  claim @has_toggled == is_toggle
+  claim @wait == wait
 
   // A chunk that still has to repack is never idle, so its next write asks again.
   claim if @is_idle() and result == width { widths.suits(width, materials, false) }
 
-  toggles = voxels == 1 and earlier + materials == 3
-  toggles_back = replace(edit @has_toggled, toggles) and toggles
   @credit = min(@credit + voxels, max_credit)
-  if widths.suits(width, materials, toggles_back) { return width }
+  if not is_almost_uniform(materials, count) {
+    @wait = 0
+  } else if materials > earlier {
+    @wait = max_wait
+  } else {
+    @wait = max(@wait - voxels, 0)
+  }
+
+  // A wider chunk that's already down to one material has been waiting for credit. It goes straight
+  // to 0 bits, since stopping at 1 would make it wait for a second narrowing.
+  spares_bit = @wait > 0 and (width == 1 or earlier > 1)
+  if widths.suits(width, materials, spares_bit) { return width }
   if materials <= 1 << width {
     if @credit < narrowing_cost { return width }
     @credit -= narrowing_cost
   }
 
-  widths.after_edit(width, materials, toggles_back)
+  widths.after_edit(width, materials, spares_bit)
 }

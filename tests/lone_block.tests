@@ -134,3 +134,18 @@ test "whatever is done to a lone block, the repacking stops, and 0 bits stay in 
   write_air(edit chunk, 4096)
   expect chunk.bits_per_voxel() == 0
 }
+
+// The chunk earns its narrowing with the last write of the round, or with an idle one after it.
+test "a wide chunk stops at 1 bit if mining narrows it, and otherwise goes straight to 0" {
+  (idle_writes, bits) = each((0, 1), (1, 0))
+  var chunk = out_of_narrowings(2)
+  write_air(edit chunk, 4096 - 60 - 3 - idle_writes)
+  before = chunk.repack_count
+  for material in [u32(50), 51] { chunk.set(3, 4, 5, material) }
+  expect chunk.bits_per_voxel() == 2
+  chunk.set(3, 4, 5, 0)
+  write_air(edit chunk, idle_writes)
+  expect bits_and_repacks(chunk) == (bits, before + 1)
+  write_air(edit chunk, 4096)
+  expect chunk.bits_per_voxel() == 0
+}

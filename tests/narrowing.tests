@@ -80,14 +80,14 @@ test "placing and mining a lone block repacks once, by any call and wherever it 
   expect_same(chunk, Model.new(0))
 }
 
-test "the bit that's kept for a lone block goes at the next other write, or on compacting" {
+test "giving up the bit that's kept for a lone block costs a narrowing, unless it's compacted" {
   var chunk = Chunk.new(0)
   place_and_mine(edit chunk, 1)
   expect chunk.bits_per_voxel() == 1
   way = each("set", "fill", "compact")
   match way {
-    "set" => chunk.set(0, 0, 0, 0)
-    "fill" => chunk.fill_box((9, 9, 9), (9, 9, 9), 0)
+    "set" => for _ in 0..4095 { chunk.set(0, 0, 0, 0) }
+    "fill" => chunk.fill_box((0, 0, 0), (31, 3, 31), 0)
     else => chunk.compact()
   }
 

@@ -119,22 +119,26 @@ test "filling in a cave leaves 0 bits, though the cave was only just dug" {
   expect_only(chunk, 1, 2)
 }
 
-test "mining a lone block leaves 0 bits, if there's been another write since it was placed" {
+test "mining a lone block leaves 1 bit, though there's been another write since it was placed" {
   var chunk = Chunk.new(0)
   chunk.set(3, 4, 5, 1)
   (x, material) = each((0, Material(0)), (3, 1), (3, 2))
   chunk.set(x, 4, 5, material)
   chunk.set(3, 4, 5, 0)
-  expect_only(chunk, 0, 2)
+  expect chunk.bits_per_voxel() == 1 and chunk.repack_count == 1
+  expect_same(chunk, Model.new(0))
 }
 
 // The plain version of when a chunk repacks, which follows README.md.
-data Pace { bits: Int = 0, repacks: Int = 0, credit: Int = 61_440, has_just_placed: Bool = false }
+data Pace { bits: Int = 0, repacks: Int = 0, credit: Int = 61_440, wait: Int = 0 }
 
-fn Pace.follow(edit self, before: Int, after: Int, voxels: Int) {
+fn Pace.follow(edit self, before: Int, counts: [Size], voxels: Int) {
+  (after, differing) = (counts.size, volume - (counts.max() else panic("a chunk has a material")))
   @credit = min(@credit + voxels, 61_440)
-  least = Int(@has_just_placed and voxels == 1)
-  @has_just_placed = (before, after, voxels) == (1, 2, 1)
+  @wait = if before == 1 and differing == 1 { 4096 } else { @wait - voxels }
+  if differing > 1 { @wait = 0 }
+  is_mined = before > 1 and after == 1
+  least = Int(@wait > 0 and (@bits == 1 or is_mined))
   var bits = @bits
   while 1 << bits < after { bits += 1 }
   if @credit >= 4096 {
@@ -166,7 +170,7 @@ test "going to and from 0 bits agrees with the plain versions" (seed: u16) {
       voxels = ((far.0 - x).abs() + 1) * (far.1 + 1) * (far.2 + 1)
     }
 
-    pace.follow(before, chunk.material_count(), voxels)
+    pace.follow(before, chunk.counts().values(), voxels)
     expect (chunk.bits_per_voxel(), chunk.repack_count) == (pace.bits, pace.repacks)
   }
 

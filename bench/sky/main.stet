@@ -24,6 +24,7 @@ fn all_of(material: Material, way: Way) -> Chunk {
   var chunk = Chunk.new(material)
   chunk.set(4, 4, 4, ~material)
   if way is :filled {
+    chunk.set(4, 5, 4, ~material)  // A lone block would leave it a bit.
     chunk.fill_box((3, 3, 3), (5, 5, 5), material)
   } else {
     chunk.set(4, 4, 4, material)
