@@ -1,6 +1,8 @@
 // The rules in NOTES.md, as laws about the calls that a game makes. This file is only here for its
 // proofs, so the package's users can't import it.
 import ./saving/format { is_save_of }
+import ./storage/builder
+import ./storage/contents
 import ./storage/layout { is_in_box, offset, position }
 import ./storage/widths
 import ./terrain { Chunk, Material, X, Y, Z, volume }
@@ -71,23 +73,24 @@ pub fn place_and_mine(edit chunk: Chunk, at: Position, block: Material, rounds: 
 
 // Returns the most repacks to come, in a chunk that goes to and fro between `next` and `now`
 // materials.
-spec fn repacks_left(width: Int, next: Int, now: Int, has_toggled: Bool) -> Int {
+spec fn repacks_left(width: Int, next: Int, now: Int, is_waiting: Bool) -> Int {
   require 0 <= width <= 16
 
-  // A lone block that wasn't just placed can take the chunk to 0 bits and back, once.
-  if (next, now) == (1, 2) and not has_toggled { return 2 }
+  // A lone block that isn't being waited for can take the chunk to 0 bits and back, once.
+  if (next, now) == (1, 2) and not is_waiting { return 2 }
   if (next, now) == (1, 1) { return Int(width > 0) }
   Int(not ((1 << width) / 4 < next <= 1 << width)) + Int(not ((1 << width) / 4 < now <= 1 << width))
 }
 
-proof fn repacking_makes_progress(width: Int, next: Int, now: Int, has_toggled: Bool) {
+proof fn repacking_makes_progress(width: Int, next: Int, now: Int, is_waiting: Bool) {
   require 0 <= width <= 16, -1 <= next - now <= 1, now >= 1
 
-  spec toggles = next + now == 3
-  claim repacks_left(width, now, next, toggles) <= repacks_left(width, next, now, has_toggled)
-  claim if 1 <= next <= volume and not widths.suits(width, next, toggles and has_toggled) {
-    repacks_left(widths.after_edit(width, next, toggles and has_toggled), now, next, toggles)
-      < repacks_left(width, next, now, has_toggled)
+  spec places = (next, now) == (2, 1)
+  spec keeps_bit = is_waiting and (width == 1 or now > 1)
+  claim repacks_left(width, now, next, places) <= repacks_left(width, next, now, is_waiting)
+  claim if 1 <= next <= volume and not widths.suits(width, next, keeps_bit) {
+    repacks_left(widths.after_edit(width, next, keeps_bit), now, next, places)
+      < repacks_left(width, next, now, is_waiting)
   }
 }
 
@@ -114,14 +117,51 @@ pub fn tend_lone_block(edit chunk: Chunk, at: Position, block: Material, edits: 
   claim chunk.bits_per_voxel() == 1
   claim chunk.repack_count == old chunk.repack_count + Int((old chunk).bits_per_voxel() == 0)
 
+  spec (index, ground) = (offset(at.0, at.1, at.2), chunk.get(at.0, at.1, at.2))
+  proof one_material_is_everywhere(chunk, ground)
+  prove chunk.voxels().count_of(block) == 0
+  prove every other in 0..volume { position(other) != at or other == index } by {
+    voxels_are_what_get_reads(chunk, other)
+  }
+
   chunk.set(at.0, at.1, at.2, block)
-  for change in edits {
+  proof ground_makes_almost_uniform(chunk, index, ground)
+  prove chunk.material_count() == 2
+  prove chunk.wait() == 4096
+  for done, change in edits {
+    invariant is_ground_but_at(chunk.voxels(), index, ground)
+    invariant chunk.wait() >= 4096 - voxels_written(edits[..done]) and chunk.bits_per_voxel() == 1
+    invariant chunk.repack_count == old chunk.repack_count + Int((old chunk).bits_per_voxel() == 0)
+
+    prove voxels_written(edits[..done + 1]) <= voxels_written(edits)
     match change {
       :set((x, y, z), material) => _ = chunk.set(x, y, z, material)
       :fill(corner, opposite, material) => chunk.fill_box(corner, opposite, material)
       :compact => chunk.compact()
     }
+
+    proof ground_makes_almost_uniform(chunk, index, ground)
   }
+}
+
+spec fn is_ground_but_at(voxels: [Material], index: Int, ground: Material) -> Bool {
+  every other in 0..voxels.size { other == index or voxels[other] == ground }
+}
+
+proof fn one_material_is_everywhere(chunk: Chunk, ground: Material) {
+  require chunk.material_count() == 1, chunk.voxels().has(ground)
+  claim every voxel in chunk.voxels() { voxel == ground }
+
+  prove chunk.counts().size == 1 and every voxel in chunk.voxels() { chunk.counts().has(voxel) }
+}
+
+proof fn ground_makes_almost_uniform(chunk: Chunk, index: Int, ground: Material) {
+  require 0 <= index < volume, is_ground_but_at(chunk.voxels(), index, ground)
+  claim chunk.is_almost_uniform() and chunk.material_count() <= 2
+  claim chunk.voxels().count_of(ground) >= volume - 1
+
+  builder.uniform_counts(chunk.voxels().with_item_at(index, ground), ground, ground)
+  contents.one_voxel_counts(chunk.voxels(), index, ground)
 }
 
 // However a chunk was left, 4,096 writes that change nothing bring it to within a bit of what its
@@ -132,8 +172,9 @@ pub fn wait_for_narrowing(edit chunk: Chunk, at: Position) {
 
   (x, y, z) = at
   for writes in 0..4096 {
-    invariant widths.suits(chunk.bits_per_voxel(), chunk.material_count(), writes == 0)
+    invariant widths.suits(chunk.bits_per_voxel(), chunk.material_count(), false)
       or chunk.credit() >= writes
+    invariant chunk.wait() <= 4096 - writes
 
     chunk.set(x, y, z, chunk.get(x, y, z))
   }

@@ -65,13 +65,27 @@ pub spec fn Chunk.credit(self) -> Int { @pacer.credit }
 // Returns how many more voxels have to be written before it may narrow from 1 bit to 0.
 pub spec fn Chunk.wait(self) -> Int { @pacer.wait }
 
+// Whether it's all one material, apart from a lone block at most.
+pub spec fn Chunk.is_almost_uniform(self) -> Bool {
+  claim every material: Material {
+    count = @voxels().count_of(material)
+    if count > 0 {
+      result == (@material_count() == 1 or (@material_count() == 2 and count is 1 | 65_535))
+    }
+  } by {
+    if @voxels().count_of(material) > 0 { contents.one_count_tells(@palette, @voxels(), material) }
+  }
+
+  differ_by_one_at_most(@voxels())
+}
+
 // Whether an edit that wrote some voxels has repacked just if it had to, and paid for narrowing.
 pub spec fn Chunk.is_paced(self, earlier: Chunk, voxels: Int) -> Bool {
   (width, materials) = (earlier.indices.width, @palette.live_count)
   earned = min(earlier.pacer.credit + voxels, max_credit)
   was_uniform = earlier.palette.live_count == 1
   waited = if was_uniform and materials > 1 { 4096 } else { max(earlier.pacer.wait - voxels, 0) }
-  wait = if differ_by_one_at_most(@voxels()) { waited } else { 0 }
+  wait = if @is_almost_uniform() { waited } else { 0 }
   keeps_bit = wait > 0 and (width == 1 or not was_uniform)
   is_sparse = if materials == 1 { width > Int(keeps_bit) } else { 4 * materials <= 1 << width }
   narrows = is_sparse and earned >= narrowing_cost

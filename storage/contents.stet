@@ -92,3 +92,43 @@ pub proof fn one_voxel_counts(voxels: [Material], at: Size, material: Material) 
 
   claim every voxel in edited { edited.count_of(voxel) > 0 }
 }
+
+// The number of materials, and the count of any one, show whether more than one voxel differs.
+pub proof fn one_count_tells(palette: Palette, voxels: [Material], material: Material) {
+  require palette.is_tally_of(voxels), voxels.size == entry_count, voxels.count_of(material) > 0
+
+  spec (materials, count) = (palette.live_count, voxels.count_of(material))
+  claim differ_by_one_at_most(voxels)
+    == (materials == 1 or (materials == 2 and (count == 1 or count == entry_count - 1)))
+
+  kinds = palette.counts().keys()
+  prove kinds.size == materials and kinds.all_distinct(kind => kind)
+  prove every other: Material { kinds.has(other) == (voxels.count_of(other) > 0) }
+  prove every voxel in voxels { kinds.has(voxel) }
+  prove kinds.has(material)
+  if materials <= 2 {
+    (first, last) = (kinds[0], kinds[kinds.size - 1])
+    prove every voxel in voxels { voxel == first or voxel == last }
+    two_make_up_all(voxels, first, last)
+    prove voxels.count_of(first) > 0 and voxels.count_of(last) > 0
+  } else {
+    prove voxels.count_of(kinds[0]) > 0
+      and voxels.count_of(kinds[1]) > 0
+      and voxels.count_of(kinds[2]) > 0
+    three_fit(voxels, kinds[0], kinds[1], kinds[2])
+    prove every ground: Material { voxels.count_of(ground) < entry_count - 1 } by {
+      three_fit(voxels, ground, kinds[0], kinds[1])
+    }
+  }
+}
+
+proof fn two_make_up_all(voxels: [Material], a: Material, b: Material) {
+  require every voxel in voxels { voxel == a or voxel == b }
+  claim voxels.count_of(a) + (if a == b { 0 } else { voxels.count_of(b) }) == voxels.size
+}
+
+proof fn three_fit(voxels: [Material], a: Material, b: Material, c: Material) {
+  claim if a != b and b != c and a != c {
+    voxels.count_of(a) + voxels.count_of(b) + voxels.count_of(c) <= voxels.size
+  }
+}

@@ -34,7 +34,7 @@ pub fn Pacer.new() -> Pacer { Pacer { credit: max_credit, wait: 0 } }
 pub inline fn Pacer.is_idle(self) -> Bool { @credit == max_credit and @wait == 0 }
 
 // Whether at most one voxel differs from the rest, given the count of any one of the materials.
-pub inline fn is_almost_uniform(materials: MaterialCount, count: Size) -> Bool {
+inline fn is_almost_uniform(materials: MaterialCount, count: Size) -> Bool {
   materials == 1 or (materials == 2 and (count == 1 or count == entry_count - 1))
 }
 
