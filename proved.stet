@@ -2,7 +2,6 @@
 // proofs, so the package's users can't import it.
 import ./saving/format { is_save_of }
 import ./storage/builder
-import ./storage/contents
 import ./storage/layout { is_in_box, offset, position }
 import ./storage/widths
 import ./terrain { Chunk, Material, X, Y, Z, volume }
@@ -119,7 +118,6 @@ pub fn tend_lone_block(edit chunk: Chunk, at: Position, block: Material, edits: 
 
   spec (index, ground) = (offset(at.0, at.1, at.2), chunk.get(at.0, at.1, at.2))
   proof one_material_is_everywhere(chunk, ground)
-  prove chunk.voxels().count_of(block) == 0
   prove every other in 0..volume { position(other) != at or other == index } by {
     voxels_are_what_get_reads(chunk, other)
   }
@@ -127,7 +125,6 @@ pub fn tend_lone_block(edit chunk: Chunk, at: Position, block: Material, edits: 
   chunk.set(at.0, at.1, at.2, block)
   proof ground_makes_almost_uniform(chunk, index, ground)
   prove chunk.material_count() == 2
-  prove chunk.wait() == 4096
   for done, change in edits {
     invariant is_ground_but_at(chunk.voxels(), index, ground)
     invariant chunk.wait() >= 4096 - voxels_written(edits[..done]) and chunk.bits_per_voxel() == 1
@@ -151,8 +148,6 @@ spec fn is_ground_but_at(voxels: [Material], index: Int, ground: Material) -> Bo
 proof fn one_material_is_everywhere(chunk: Chunk, ground: Material) {
   require chunk.material_count() == 1, chunk.voxels().has(ground)
   claim every voxel in chunk.voxels() { voxel == ground }
-
-  prove chunk.counts().size == 1 and every voxel in chunk.voxels() { chunk.counts().has(voxel) }
 }
 
 proof fn ground_makes_almost_uniform(chunk: Chunk, index: Int, ground: Material) {
@@ -161,7 +156,6 @@ proof fn ground_makes_almost_uniform(chunk: Chunk, index: Int, ground: Material)
   claim chunk.voxels().count_of(ground) >= volume - 1
 
   builder.uniform_counts(chunk.voxels().with_item_at(index, ground), ground, ground)
-  contents.one_voxel_counts(chunk.voxels(), index, ground)
 }
 
 // However a chunk was left, 4,096 writes that change nothing bring it to within a bit of what its

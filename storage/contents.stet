@@ -102,19 +102,12 @@ pub proof fn one_count_tells(palette: Palette, voxels: [Material], material: Mat
     == (materials == 1 or (materials == 2 and (count == 1 or count == entry_count - 1)))
 
   kinds = palette.counts().keys()
-  prove kinds.size == materials and kinds.all_distinct(kind => kind)
   prove every other: Material { kinds.has(other) == (voxels.count_of(other) > 0) }
-  prove every voxel in voxels { kinds.has(voxel) }
   prove kinds.has(material)
   if materials <= 2 {
     (first, last) = (kinds[0], kinds[kinds.size - 1])
-    prove every voxel in voxels { voxel == first or voxel == last }
     two_make_up_all(voxels, first, last)
-    prove voxels.count_of(first) > 0 and voxels.count_of(last) > 0
   } else {
-    prove voxels.count_of(kinds[0]) > 0
-      and voxels.count_of(kinds[1]) > 0
-      and voxels.count_of(kinds[2]) > 0
     three_fit(voxels, kinds[0], kinds[1], kinds[2])
     prove every ground: Material { voxels.count_of(ground) < entry_count - 1 } by {
       three_fit(voxels, ground, kinds[0], kinds[1])

@@ -347,21 +347,17 @@ fn Palette.double_buckets(edit self) {
   claim @is_valid() and @has_same_slots(old self) and @has_added(old self, 0, 0)
   claim @buckets.size == 2 * old @buckets.size
 
-  prove every place in @trees.places { place >= 0 }
   @buckets.fill(empty)
   @buckets.grow_by(@buckets.size, empty)
   @trees = proof_only(
     Trees { ..@trees, places: @trees.places.map(_ => -1), holders: SpecMap<Int, Slot>() }
   )
   for slot in 0..@entries.size {
-    invariant @is_forest() and @buckets.size == 2 * old @buckets.size
     invariant @has_same_slots(old self) and @has_added(old self, 0, 0) and @trees.dead == []
     invariant every other, place in @trees.places { (place >= 0) == (other < slot) }
 
     @link(u16(slot))
   }
-
-  prove every place in @trees.places { place >= 0 }
 }
 
 // A slot goes in as a leaf, so that a chunk's long-lived materials are found first.
@@ -429,6 +425,7 @@ inline fn Palette.search(self, material: Material) -> (Link, Slot?) {
     depth += 1
   }
 
+  // A path has no gaps, so the material can't be further on.
   proof @search_misses_nothing(@place_of(link), material)
   (link, none)
 }

@@ -21,8 +21,6 @@ proof fn Listing.gives_voxels(self, voxels: [Material]) {
   require @lists(voxels)
   claim every place in 0..@indices.size { voxels[scan_index(place)] == @materials[@indices[place]] }
   claim every material in @materials { voxels.has(material) }
-
-  prove @materials.size > 1 or voxels[0] == @materials[0]
 }
 
 pub proof fn only_one_lists(a: Listing, b: Listing, voxels: [Material]) {

@@ -163,12 +163,6 @@ proof fn paths_part(place: Int, a: Material, b: Material, buckets: Size) {
   claim depth_of(place, buckets) < 32
 
   paths_share_bits(place, a, b, buckets)
-  if depth_of(place, buckets) == 32 { same_bits(a, b) }
-}
-
-proof fn same_bits(a: Material, b: Material) {
-  require every k in 0..32 { has_bit(a, k) == has_bit(b, k) }
-  claim a == b by bits
 }
 
 proof fn paths_share_bits(place: Int, a: Material, b: Material, buckets: Size) {
