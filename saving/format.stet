@@ -81,7 +81,11 @@ pub fn encode(listed: Listing) -> List<u8> {
   claim never panics
   claim encodes(result, listed)
 
+  // A list that grew bit by bit would leave gaps in the heap between the chunks that are loaded.
+  width = widths.needed(listed.materials.size)
+  longest_layer = 1 + layer_size / 8 * width
   var bytes = List<u8>()
+  bytes.reserve_exact(header_size + 4 * listed.materials.size + size_y * longest_layer + 4)
   bytes.extend(letters)
   bytes.push(version)
   bytes.put_le16(u16(listed.materials.size - 1))
@@ -93,7 +97,6 @@ pub fn encode(listed: Listing) -> List<u8> {
   }
 
   if listed.materials.size > 1 {
-    width = widths.needed(listed.materials.size)
     spec body = bytes + layers_from(listed.indices, width, 0)
     for y in 0..size_y {
       invariant bytes + layers_from(listed.indices, width, y) == body
@@ -103,6 +106,7 @@ pub fn encode(listed: Listing) -> List<u8> {
   }
 
   bytes.put_le32(crc.crc32(0, bytes))
+  bytes.shrink_to_fit()
   bytes
 }
 

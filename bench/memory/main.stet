@@ -2,7 +2,7 @@
 // its peak. It's given a way to make them, and the numbers of materials and of chunks.
 import terrain { Chunk }
 
-type Way = generated | loaded
+type Way = generated | loaded | each_saved
 data BadArguments {}
 
 fn main() {
@@ -14,6 +14,7 @@ fn main() {
   chunks = List.filled_by(count, _ => match way {
     :generated => striped(materials)
     :loaded => Chunk.load(bytes)
+    :each_saved => Chunk.load(striped(materials).save())
   })
 
   Console.print("{chunks.sum(chunk => chunk.byte_size())}")
