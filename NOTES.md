@@ -12,13 +12,14 @@
 6. A chunk gives its memory back as materials vanish, within 4,096 more writes or at `compact()`. A chunk of one material reaches 0 bits within 4,096 writes that change nothing.
 7. A saved chunk loads back with every voxel as it was, or as translated, and with counts that match a fresh tally.
 8. Chunks with the same voxels save to the same bytes, whatever edits, widths and dead palette entries lie behind them.
-9. No bytes can make loading panic or hang, and any that saving couldn't have written are refused.
-10. Saved identifiers that were chosen to collide don't slow a load that's refused, or that translates them to ordinary ones.
+9. No bytes can make loading panic or stall, and any that saving couldn't have written are refused.
+10. Whatever the identifiers are, a load takes under a quarter of a second apart from its translation, and so does compacting. Ones that were chosen to collide don't slow a load that's refused, or that translates them to ordinary ones.
 11. A chunk at 0 bits has one material, which all 65,536 voxels read back as. It reports 256 bytes at most, and holds no room for indices.
 12. Going to or from 0 bits changes no voxel but those written, and the counts still match a fresh tally.
+13. Saving 100,000 chunks of one material takes under a second, and so does loading them, translated or not.
+14. Freshly generated or loaded chunks of two or more materials take at most a tenth more memory than they report.
 
 ## Other rules
-- The game chooses the identifiers that go into a chunk, and vets a stranger's save by its translation. So the palette's hash has no secret key.
 - A chunk that nobody edits may stay wide for good.
 - For rule 5, a fill of one voxel places or mines a block just as `set` does, and the block may go somewhere else each time.
 - A write that puts back the same material still counts toward the next narrowing, and toward the wait for a lone block.

@@ -41,12 +41,14 @@ For a longer example, which digs a mine and draws it, run `stet build demo/main.
 ## When it repacks
 - **It widens** by a bit when a new material doesn't fit, and no dead palette entry is free. So a second material takes it from 0 bits to 1, but filling it whole with another doesn't.
 - **It narrows** when its palette is down to a quarter full, to a width at which it's at most half full. When it's down to one material, it narrows to 0 bits, in one repack from any width.
-- **A lone block makes it wait,** so that placing and mining one doesn't keep repacking. A lone block is the only voxel that differs from the rest of its chunk. After one is placed in a chunk of one material, edits don't narrow it from 1 bit to 0 until 4,096 more voxels have been written, counted as below. Each such placing starts the count again, and the wait ends if a second voxel comes to differ. So mining it sooner leaves 1 bit, and a block that comes back less often than that can repack twice each time. `compact()` doesn't wait.
+- **A lone block makes it wait,** so that placing and mining one doesn't keep repacking. A lone block is the only voxel that differs from the rest of its chunk. After one is placed in a chunk of one material, edits don't narrow it from 1 bit to 0 until 4,096 more voxels have been written, counted as below. Each such placing starts the count again, and the wait ends if a second voxel comes to differ. So mining it sooner leaves 1 bit, and a block that comes back less often than that can repack twice each time. `compact()` doesn't wait. A wider chunk that narrows during the wait stops at 1 bit if that edit mined the block, and otherwise goes to 0.
 - **Narrowing is rationed,** so that repacks stay rare compared with the voxels written. A chunk earns a narrowing for each 4,096 of those, and a fill counts every voxel in its box, so each large fill can pay for one. It starts with fifteen, and can save no more. One that has run out stays wide, even with a single material left, until later writes pay for it or you call `compact()`.
 
 `compact()` only rewrites the indices if that narrows the chunk, or frees over 32 dead palette entries. So it's cheap to call on a chunk that has hardly changed.
 
-A palette costs about 16 bytes a material, so a chunk with over 8,000 or so is larger than a plain array. `byte_size()` leaves out the room that a palette has reserved to grow into, so with thousands of materials a chunk can take half as much again as it reports.
+A palette costs about 16 bytes a material, so a chunk with over 8,000 or so is larger than a plain array. Freshly generated or loaded chunks of two or more materials really take at most a tenth more than `byte_size()` reports, and usually about 3% more. Making and freeing other large values between one chunk and the next can leave gaps in the heap, which took that to 13% at worst.
+
+**After edits, a chunk can take about twice what it reports.** One new material can double the room for its palette, and `byte_size()` doesn't count room that isn't in use. The worst that was measured was 7% more with up to 256 materials, 18% with about 1,000, 42% with about 4,000 and 90% with 65,536. Saving and loading a chunk makes it fresh again.
 
 ## Saving and loading
 The package gives and takes bytes, and the game handles the files.
@@ -127,11 +129,21 @@ bench/saves/main.stet times saving and loading, on the same machine. A translati
 
 | | Bytes | Saving | Loading |
 |-|-:|-:|-:|
-| The same world of 4,096 chunks, as generated | 75 MiB, or 19 KiB a chunk | 0.5 s | 1.2 s |
-| 4,096 chunks of empty sky | 15 a chunk | 0.3 s | 0.5 s |
+| The same world of 4,096 chunks, as generated | 75 MiB, or 19 KiB a chunk | 0.4 s | 1 s |
+| 100,000 chunks of empty sky | 15 a chunk | 0.01 s | 0.02 s |
 | The largest save, of 65,536 materials | 393,291 | 4 ms | 4 ms |
+| The same, with identifiers that were chosen to collide | 393,291 | 4 ms | 12 ms |
 
-**Vet a stranger's save with `load_translated`,** against your own list of materials. Identifiers are looked up by a hash with no secret key, so ones chosen to collide slow `set`, `fill_box`, `count`, `compact` and `generate`, though not `get` or `each`. With 65,536 of them, generating one chunk takes 13 s instead of 2 ms. `load` can be just as slow (8 s, when measured), and so can a translation that keeps them. A load that's refused, or that translates them to ordinary ones, isn't slowed: turning all 65,536 into one material takes under 1 ms.
+**No save can stall a load,** so `load` is safe for a stranger's. Identifiers are looked up by a hash with no secret key, but those that collide share a tree, which is never deeper than an identifier has bits. They still slow the calls that look materials up. These are the worst times that were measured, with identifiers chosen to collide and to make deep trees. `get`, `each`, `counts` and `save` aren't slowed, and nor is a load that's refused or that translates them to ordinary ones.
+
+| | 256 ordinary | 256 chosen | 65,536 ordinary | 65,536 chosen |
+|-|-:|-:|-:|-:|
+| `set` | 16 ns | 60 ns | 50 ns | 220 ns |
+| `count` | 10 ns | 50 ns | 16 ns | 60 ns |
+| `fill_box`, of the whole chunk | 0.09 ms | 0.15 ms | 2 ms | 9 ms |
+| `compact`, with a small fill before it | 0.08 ms | 0.15 ms | 2 ms | 9 ms |
+| `generate` | 0.2 ms | 2.6 ms | 2 ms | 8 ms |
+| `load` | 0.4 ms | 2.7 ms | 2 to 4 ms | 12 ms |
 
 ## What's proved, and what's tested
 **These are proved,** for every chunk and at every width, through the vector code, the palette's hash table and any repacking. The claims are in terrain.stet, and those about series of calls or translations are in proved.stet.
@@ -141,13 +153,14 @@ bench/saves/main.stet times saving and loading, on the same machine. A translati
 - A new chunk is all one material. It has the fewest bits that its materials need, which is 0 for one, and so does a chunk after `generate` or `compact`.
 - A chunk at 0 bits has one material, which all 65,536 voxels read back as, and reports 256 bytes at most.
 - An edit repacks exactly when its materials don't fit, or when it's due to narrow, as above, and has a narrowing saved up. `compact` neither uses one up nor earns one.
-- Widening leaves no bit to spare. Narrowing with two or more materials leaves one, so the palette is at most half full. With one material it leaves 0 bits, or 1 if the last two writes placed and mined a lone block.
+- Widening leaves no bit to spare. Narrowing with two or more materials leaves one, so the palette is at most half full. With one material it leaves 0 bits, or 1 if it mined a lone block during the wait.
+- Once `set` has placed a lone block in a chunk of one material at 0 or 1 bits, the chunk stays at 1 bit with no repack for the next 4,095 voxels written, if they only change that voxel or write the chunk's own material.
 - However often `set` changes one voxel and changes it back, with no other edit or `compact` between, the chunk repacks at most twice.
 - A chunk has at most one bit to spare, unless it has run out of narrowings. Even then, 4,096 writes in a row that change nothing get it there, and take a chunk of one material to 0 bits.
 - `byte_size()` reports at most 8 KiB for each bit, 20 bytes for each palette entry that the width allows, and 136 more.
 - `save` writes just the form given above, so chunks with the same voxels save to the same bytes. It never panics or hangs.
 - A saved chunk loads back with every voxel as it was, or as translated. Its counts match a fresh tally, and it has the fewest bits, no repacks counted and fifteen narrowings saved. A translated load of it only fails with the translation's own failure, for one of its materials.
-- No bytes make loading panic or run for ever. It can still take seconds, if a save's identifiers were chosen to collide.
+- No bytes make loading panic or run for ever. Whatever the identifiers are, finding one in the palette takes at most 33 steps.
 - `load` refuses any bytes that saving couldn't have written, with the first reason that applies, and `load_translated` accepts none of those. This rule is checked on every call: loading encodes what it has read, and compares.
 
 **Where the proofs stop.**
@@ -155,8 +168,9 @@ bench/saves/main.stet times saving and loading, on the same machine. A translati
 - `each` is proved to look up the right material for each position. Passing those to your closure, once each and in order, is only tested.
 - The claims about `load_translated` are for a translation that looks each material up in a table, whatever that holds. That yours is asked once for each material, in order, and never for bytes that are refused, is only tested. So is the reason that a translated load gives for refusing bytes.
 - The proofs take the ration of narrowings from the code. That one costs a full 4,096 voxels, and that a chunk can save no more than fifteen, is only tested.
-- That `byte_size()` counts all the bytes in use is only tested. Constant time, and the memory that the allocator really uses, are only measured. test/sky.sh, which needs GNU `time`, fails if 100,000 chunks of one material take 100 MiB.
+- Times are only measured. test/saves.sh fails if loading or compacting a chunk of colliding identifiers takes a quarter of a second, or if saving or loading 100,000 chunks of sky takes a second.
+- That `byte_size()` counts all the bytes in use is only tested, and the memory that the allocator really uses is only measured. test/sky.sh fails if 100,000 chunks of one material take 100 MiB, and test/memory.sh if fresh chunks of any width take over a tenth more than they report. Both need GNU `time`.
 
-**These are only tested,** too: that placing and mining several blocks in turn seldom repacks, that one lone block doesn't keep repacking when it's moved about or written by `fill_box`, when `compact` drops dead entries, and that colliding identifiers don't slow a load that refuses or replaces them. The tests also check the proved rules against a plain array: at every width and alignment, from one material to 65,536 and back, with one odd voxel in solid stone, over generated series of edits, and across the benchmarks' whole worlds. They check saves against a plain writer at every width, and load damaged ones with and without a correct checksum.
+**These are only tested,** too: that placing and mining several blocks in turn seldom repacks, that a lone block doesn't keep repacking when it's placed by `fill_box` or in a wider chunk, when `compact` drops dead entries, and that colliding identifiers don't slow a load that refuses or replaces them. The tests also check the proved rules against a plain array: at every width and alignment, from one material to 65,536 and back, with one odd voxel in solid stone, over generated series of edits, and across the benchmarks' whole worlds. They check saves against a plain writer at every width, and load damaged ones with and without a correct checksum.
 
 **At run time,** a position or a corner outside the chunk is refused.

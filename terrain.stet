@@ -288,7 +288,7 @@ pub fn Chunk.material_count(self) -> Size { @palette.live_count }
 pub fn Chunk.bits_per_voxel(self) -> Int { @indices.width }
 
 // Returns the bytes in use by the indices and the palette. It leaves out the allocator's overhead,
-// and any room that the palette has reserved to grow into.
+// and any room that edits have made the palette reserve. A fresh chunk has none of that.
 pub fn Chunk.byte_size(self) -> Size {
   claim result <= 8192 * @bits_per_voxel() + 20 * (1 << @bits_per_voxel()) + 136
 
