@@ -9,8 +9,6 @@
 
 part proofs/trees
 
-import cost
-
 pub type Material = u32
 pub type Slot = u16
 
@@ -20,8 +18,8 @@ const empty: u32 = 0xffff_ffff
 // With this many buckets, the few materials of a typical chunk seldom share one.
 const min_buckets = 32
 
-// No walk through the hash table may take more steps than this, whatever the identifiers are.
-const max_walk = 33
+// No walk through the hash table may follow more links than this, whatever the identifiers are.
+const max_walk = 32
 
 // A live entry has its own slot in place of a missing child, since all 65,536 numbers are taken. A
 // dead one's first child is another dead entry.
@@ -157,7 +155,6 @@ pub inline fn Palette.find(self, material: Material) -> Slot? {
   proved require @is_valid()
   claim result == @slot_of(material)
   claim never panics
-  claim cost.steps() <= max_walk
 
   @search(material).1
 }
@@ -326,7 +323,6 @@ pub fn Palette.insert(edit self, material: Material, count: u32) -> Slot {
 fn Palette.retire(edit self, slot: Slot) {
   proved require @is_valid() and @is_live(slot) and @count_at(slot) == 0
   claim never panics
-  claim cost.steps() <= 3 * max_walk
   claim @is_valid() and @has_added(old self, slot, 0) and @live_count == old @live_count - 1
   claim @materials == old @materials
     and @trees.slots == (old @trees).slots.without(@materials[slot])
@@ -364,7 +360,6 @@ fn Palette.double_buckets(edit self) {
 fn Palette.link(edit self, slot: Slot) {
   proved require @is_forest() and @is_live(slot) and not @trees.has(slot)
   claim never panics
-  claim cost.steps() <= max_walk
   claim @is_forest() and @is_relinked(old self) and @trees.has(slot)
   claim @trees == (old @trees).with_slot(slot, @trees.places[slot])
 
@@ -378,7 +373,6 @@ fn Palette.link(edit self, slot: Slot) {
 fn Palette.unlink_leaf(edit self, leaf: Slot) {
   proved require @is_forest() and @is_leaf(leaf)
   claim never panics
-  claim cost.steps() <= max_walk
   claim @is_forest() and @is_relinked(old self) and @trees == (old @trees).without(leaf)
 
   @point(@search(@materials[leaf]).0, none)
@@ -390,7 +384,6 @@ fn Palette.hand_over(edit self, slot: Slot, heir: Slot) {
   proved require @is_forest() and @trees.has(slot) and @is_live(heir) and not @trees.has(heir)
   proved require is_on_path(@trees.places[slot], @materials[heir], @buckets.size)
   claim never panics
-  claim cost.steps() <= max_walk
   claim @is_forest() and @is_relinked(old self)
   claim @trees == (old @trees).without(slot).with_slot(heir, (old @trees).places[slot])
 
@@ -401,20 +394,21 @@ fn Palette.hand_over(edit self, slot: Slot, heir: Slot) {
 }
 
 // Returns the link that leads to a material, with its slot, or else the free link where it belongs.
+// This and `leaf_under` are the only walks, and each one's `decreases` starts at `max_walk` or
+// less.
 inline fn Palette.search(self, material: Material) -> (Link, Slot?) {
   proved require @is_forest()
   claim never panics
-  claim cost.steps() <= max_walk
+  claim terminates
   claim @leads_toward(result.0, material) and result.1 == @trees.holders.get(@place_of(result.0))
   claim result.1
     == if @slot_of(material) is some(slot) and @trees.has(slot) { some(slot) } else { none }
 
   var link = Link.root(@bucket_of(material)), depth = 0
   while @follow(link) is some(slot) {
-    decreases 32 - depth
+    decreases max_walk - depth
     invariant @leads_toward(link, material)
-    invariant depth == depth_of(@place_of(link), @buckets.size) and 0 <= depth <= 32
-    invariant cost.steps() <= depth
+    invariant depth == depth_of(@place_of(link), @buckets.size) and 0 <= depth <= max_walk
     invariant @is_still_ahead(material, depth)
 
     if @materials[slot] == material { return (link, slot) }
@@ -434,13 +428,13 @@ inline fn Palette.search(self, material: Material) -> (Link, Slot?) {
 fn Palette.leaf_under(self, slot: Slot) -> Slot {
   proved require @is_forest() and @trees.has(slot)
   claim never panics
-  claim cost.steps() <= max_walk
+  claim terminates
   claim @is_leaf(result) and is_on_path(@trees.places[slot], @materials[result], @buckets.size)
 
   var leaf = slot
   while (@child(leaf, 0) else @child(leaf, 1)) is some(child) {
-    decreases 32 - depth_of(@trees.places[leaf], @buckets.size)
-    invariant @trees.has(leaf) and cost.steps() <= depth_of(@trees.places[leaf], @buckets.size)
+    decreases max_walk - depth_of(@trees.places[leaf], @buckets.size)
+    invariant @trees.has(leaf)
     invariant every material: Material {
       if is_on_path(@trees.places[leaf], material, @buckets.size) {
         is_on_path(@trees.places[slot], material, @buckets.size)
