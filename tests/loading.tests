@@ -56,6 +56,7 @@ test "a refusal gives the first reason that applies" {
   for size in 0..4 { expect_refused(bytes[..size], :not_a_save) }
   for size in 4..15 { expect_refused(bytes[..size]) }
   expect_refused(concat([bytes, [0]]))
+  expect_refused(concat([bytes[..14], [0x15]]))
   for version in [u8(0), 2, 255] {
     expect_refused(concat(["PVTC", [version], bytes[5..]]), :unknown_version(version))
     expect_refused(concat(["PVTC", [version]]), :unknown_version(version))
