@@ -160,7 +160,7 @@ bench/saves/main.stet times saving and loading, on the same machine. A translati
 - `byte_size()` reports at most 8 KiB for each bit, 20 bytes for each palette entry that the width allows, and 136 more.
 - `save` writes just the form given above, so chunks with the same voxels save to the same bytes. It never panics or hangs.
 - A saved chunk loads back with every voxel as it was, or as translated. Its counts match a fresh tally, and it has the fewest bits, no repacks counted and fifteen narrowings saved. A translated load of it only fails with the translation's own failure, for one of its materials.
-- No bytes make loading panic or run for ever. Whatever the identifiers are, a search of the palette looks at 33 entries at most.
+- No bytes make loading panic or run for ever. Whatever the identifiers are, a search of the palette looks at 33 entries at most, as storage/palette.stet shows.
 - `load` refuses any bytes that saving couldn't have written, with the first reason that applies, and `load_translated` accepts none of those. This rule is checked on every call: loading encodes what it has read, and compares.
 
 **Where the proofs stop.**
