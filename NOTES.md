@@ -1,8 +1,5 @@
 # Notes
 
-## Open questions
-- **What should a chunk of 2 or more bits do while it waits for a lone block?** The ticket only holds back narrowing from 1 bit to 0, and a chunk that ran out of narrowings can be wider. If the edit that mines the block can pay, it narrows to 1 bit, or changing a voxel to and fro could repack three times. If a later write pays, it goes straight to 0 bits, or reaching 0 could take over 4,096 writes. The next block then widens it once more, so such a chunk can repack three times before it settles.
-
 ## Rules that must always hold
 1. Every voxel reads back as the material last put there, through any amount of widening and narrowing.
 2. A write never disturbs another voxel, even at a word boundary.
@@ -18,10 +15,12 @@
 12. Going to or from 0 bits changes no voxel but those written, and the counts still match a fresh tally.
 13. Saving 100,000 chunks of one material takes under a second, and so does loading them, translated or not.
 14. Freshly generated or loaded chunks of two or more materials take at most a tenth more memory than they report.
+15. A game that adds the package, and has no false claim of its own, isn't kept from release by the package's claims. It needs no extra step or option, and can rely on them in its own.
 
 ## Other rules
 - A chunk that nobody edits may stay wide for good.
 - For rule 5, a fill of one voxel places or mines a block just as `set` does, and the block may go somewhere else each time.
+- A chunk of 2 or more bits that narrows during the wait for a lone block may repack three times before it settles.
 - A write that puts back the same material still counts toward the next narrowing, and toward the wait for a lone block.
 - Only placing a lone block in a chunk of one material starts that wait. One that was generated, loaded or left over from digging doesn't, and nor does changing its material.
 - `compact()` always counts as a repack, even if it finds nothing to rewrite, and neither uses up a saved narrowing nor gives one back. It doesn't end the wait for a lone block that's still there.
