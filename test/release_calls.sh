@@ -26,3 +26,10 @@ fn main() {
   Console.print("{Chunk.load(bytes).get(3, 4, 5)} {translated.get(3, 4, 5)}")
 }
 END
+
+# A game only proves what it reaches, so this one has to keep up with the package.
+calls=$(sed -En 's/^pub (inline )?fn Chunk\.([a-z_0-9]+).*/\2/p' "$package/terrain.stet")
+test -n "$calls"
+for call in $calls; do
+  grep -q "\.$call(" src/main.stet || { echo "the game never calls $call"; exit 1; }
+done
