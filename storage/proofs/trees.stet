@@ -13,8 +13,10 @@ spec data Trees {
 
 spec fn Trees.has(self, slot: Int) -> Bool { 0 <= slot < @places.size and @places[slot] >= 0 }
 
+// A SpecMap's key has to fit in 64 bits. The package's own proofs would pass without that limit,
+// but those of a game that adds it wouldn't.
 spec fn Trees.with_slot(self, slot: Slot, place: Int) -> Trees {
-  require slot < @places.size
+  require slot < @places.size, 0 <= place <= Int.max_value()
 
   Trees {
     ..self,
