@@ -462,6 +462,9 @@ inline fn Palette.point(edit self, link: Link, to: Slot?) {
 }
 
 inline fn Palette.child(self, parent: Slot, side: Side) -> Slot? {
+  proved require parent < @entries.size
+  claim never panics
+
   child = @entries[parent].children[side]
   if child == parent { none } else { child }
 }
