@@ -9,7 +9,9 @@ refuses() {
   cat report.txt
   test $code -ne 0
   test "$(grep ': not proved' report.txt | cut -d: -f1,2)" = src/main.stet:4
-  if grep -e deps/ -e 'held up' report.txt; then exit 1; fi
+
+  # A line of progress, such as "15 s: proving claims", may name the package without blaming it.
+  if grep -v '^[0-9]* s: ' report.txt | grep -e deps/ -e 'held up'; then exit 1; fi
 }
 
 placing_game 0 > "$games/source.txt"
