@@ -163,7 +163,7 @@ bench/saves/main.stet times saving and loading, on the same machine. A translati
 - No bytes make loading panic or run for ever. Whatever the identifiers are, a search of the palette looks at 33 entries at most, as storage/palette.stet shows.
 - `load` refuses any bytes that saving couldn't have written, with the first reason that applies, and `load_translated` accepts none of those. This rule is checked on every call: loading encodes what it has read, and compares.
 
-**In your game,** `stet prove` and `stet release` need no extra step, and your own claims can rely on those in terrain.stet. They prove again the part of the package that your game needs, which takes about a minute the first time. To rule out a panic in a call of the package, put `claim never panics` on your function that makes it, since `must not panic` refuses the package's guards.
+**In your game,** `stet prove` and `stet release` need no extra step, and your own claims can rely on those in terrain.stet. They prove again the part of the package that your game needs, which takes about a minute the first time. `must not panic` refuses the package's guards, but your function can `claim never panics` if it only makes, reads, saves or loads chunks. One that edits them can't, as the count of repacks could overflow after 2^63.
 
 **Where the proofs stop.**
 - `generate` is proved to keep each block of materials that it has gathered, and to count them rightly. Gathering them, by asking your closure once for each position, is only tested.
