@@ -139,3 +139,12 @@ test "a changed save with the right checksum loads only if saving would write it
   chunk = Chunk.load(sealed(bytes)) catch :damaged { return }
   expect plain_save(Model.of(chunk)) == sealed(bytes)
 }
+
+test "a refusal can be shown as text" {
+  (bytes, text) = each(
+    ("", "not a saved chunk"),
+    ("50 56 54 43 02", "a saved chunk of unknown version 2"),
+    ("50 56 54 43 01", "a damaged saved chunk"),
+  )
+  expect Chunk.load(hex(bytes)) fails reason and "{reason}" == text
+}

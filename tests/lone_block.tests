@@ -149,3 +149,30 @@ test "a wide chunk stops at 1 bit if mining narrows it, and otherwise goes strai
   write_air(edit chunk, 4096)
   expect chunk.bits_per_voxel() == 0
 }
+
+test "compacting doesn't end the wait" {
+  var chunk = with_torch()
+  chunk.compact()
+  chunk.set(3, 4, 5, 0)
+  expect chunk.material_count() == 1 and bits_and_repacks(chunk) == (1, 2)
+  write_air(edit chunk, 4094)
+  expect chunk.material_count() == 1 and bits_and_repacks(chunk) == (1, 2)
+  write_air(edit chunk, 1)
+  expect bits_and_repacks(chunk) == (0, 3)
+}
+
+test "a copy is waiting as its original was, and a loaded chunk isn't" {
+  original = with_torch()
+  var copied = copy original, loaded = Chunk.load(original.save())
+  copied.set(3, 4, 5, 0)
+  loaded.set(3, 4, 5, 0)
+  expect bits_and_repacks(copied) == (1, 1) and bits_and_repacks(loaded) == (0, 1)
+}
+
+test "a generated lone block starts no wait, even if it's changed" {
+  var chunk = Chunk.generate((x, y, z) => if (x, y, z) == (3, 4, 5) { 50 } else { 0 })
+  chunk.set(3, 4, 5, 51)
+  expect bits_and_repacks(chunk) == (1, 0)
+  chunk.set(3, 4, 5, 0)
+  expect bits_and_repacks(chunk) == (0, 1)
+}

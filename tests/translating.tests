@@ -91,3 +91,13 @@ test "identifiers that collide can be kept, and then buried and compacted" {
   expect chunk.count(0) == 512
   expect_same(chunk, model)
 }
+
+test "a block that a translation leaves alone in its chunk starts no wait" {
+  var chunk =
+    Chunk.load_translated(readme_chunk().save(), saved => if saved == 0 { 1 } else { saved })
+  expect chunk.material_count() == 2 and chunk.count(1) == 65_535
+  expect chunk.bits_per_voxel() == 1 and chunk.repack_count == 0
+  expect chunk.set(6, 31, 4, 1) == 50
+  expect chunk.bits_per_voxel() == 0 and chunk.repack_count == 1
+  expect chunk.save().size == 15 and chunk.save() == Chunk.new(1).save()
+}

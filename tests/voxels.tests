@@ -2,6 +2,7 @@ import sim
 import tasks
 import terrain { Chunk, Material, X, Y, Z, volume }
 import ./model { Model, expect_same, scattered, set_both }
+import ./plain_save { readme_chunk }
 
 test "a new chunk is all one material, at 0 bits a voxel" {
   material: Material = each(0, 7, u32.max_value())
@@ -70,4 +71,14 @@ test "a box with either corner outside the chunk is refused" {
     var chunk = Chunk.new(0)
     chunk.fill_box(corner, opposite, 1)
   }) fails tasks.StopReport { .. }
+}
+
+test "filling a copy of the mine leaves the mine as it was" {
+  mine = readme_chunk()
+  var flooded = copy mine
+  flooded.fill_box((0, 0, 0), (31, 63, 31), 9)
+  expect flooded.material_count() == 1 and flooded.byte_size() == 148
+  expect flooded.bits_per_voxel() == 0 and flooded.repack_count == 2
+  expect mine.get(6, 31, 4) == 50 and mine.count(1) == 40_919 and mine.count(9) == 0
+  expect mine.bits_per_voxel() == 2 and mine.repack_count == 1
 }
