@@ -11,13 +11,11 @@ import ./saving/listing { Listing }
 import ./storage/blocks { block_size }
 import ./storage/builder { Builder }
 import ./storage/burial
-import ./storage/contents {
-  differ_by_one_at_most, refit, repack, stand_for, stand_for_one_list, voxels_of,
-}
+import ./storage/contents { refit, repack, stand_for, stand_for_one_list, voxels_of }
 import ./storage/layout { each_in_block, is_in_box, offset, position, tile_y }
-import ./storage/pacing { Pacer, max_credit, narrowing_cost }
+import ./storage/pacing { Change, Pacer, max_credit, narrowing_cost }
 import ./storage/packed { Offset, Packed }
-import ./storage/palette { Palette }
+import ./storage/palette { Palette, Slot }
 import ./storage/widths
 
 pub const size_x = layout.size_x  // 32
@@ -76,7 +74,7 @@ pub spec fn Chunk.is_almost_uniform(self) -> Bool {
     if @voxels().count_of(material) > 0 { contents.one_count_tells(@palette, @voxels(), material) }
   }
 
-  differ_by_one_at_most(@voxels())
+  contents.is_almost_uniform(@voxels())
 }
 
 // Whether an edit that wrote some voxels has repacked just if it had to, and paid for narrowing.
@@ -187,14 +185,9 @@ pub inline fn Chunk.set(edit self, x: X, y: Y, z: Z, material: Material) -> igno
   has_vanished = @palette.release(old_slot)
   proof stand_for_one_list(@indices, @palette, voxels)
   if not has_vanished and @pacer.is_idle() { return previous }
-  earlier = @palette.live_count + Int(has_vanished)
-  width = @pacer.next_width(@indices.width, earlier, @palette.live_count, @palette.count(slot), 1)
-  if width != @indices.width {
-    _ = refit(edit @indices, edit @palette, width, material)
-    count_repack(edit @repack_count)
-    proof stand_for_one_list(@indices, @palette, voxels)
-  }
-
+  change = Change { voxels_written: 1, materials_before: @palette.live_count + Int(has_vanished) }
+  _ = repack_if_due(edit @indices, edit @palette, edit @pacer, edit @repack_count, change, slot)
+  proof stand_for_one_list(@indices, @palette, voxels)
   previous
 }
 
@@ -210,7 +203,7 @@ pub fn Chunk.fill_box(edit self, corner: (X, Y, Z), opposite: (X, Y, Z), materia
       == if is_in_box(position(at), corner, opposite) { material } else { (old self).voxels()[at] }
   }
 
-  earlier = @palette.live_count
+  materials_before = @palette.live_count
   strips = layout.strips(corner, opposite)
   proof burial.strips_add_up(strips, corner, opposite)
   spec voxels = burial.filled(@voxels(), strips, material)
@@ -224,21 +217,16 @@ pub fn Chunk.fill_box(edit self, corner: (X, Y, Z), opposite: (X, Y, Z), materia
     (old self).voxels(),
     material,
   )
-  written = u32(strips.sum(strip => strip.entry_count()))
+  voxels_written = u32(strips.sum(strip => strip.entry_count()))
   proof @palette.has_room(voxels, material)
-  var slot = @palette.acquire(material, written)
+  var slot = @palette.acquire(material, voxels_written)
   prove @palette.is_tally_of(voxels)
   prove every at in 0..volume {
     packed.is_covered(strips, at) or @palette.slot_of(voxels[at]) == @indices.entries()[at]
   }
 
-  width =
-    @pacer.next_width(@indices.width, earlier, @palette.live_count, @palette.count(slot), written)
-  if width != @indices.width {
-    slot = refit(edit @indices, edit @palette, width, material)
-    count_repack(edit @repack_count)
-  }
-
+  change = Change { voxels_written, materials_before }
+  slot = repack_if_due(edit @indices, edit @palette, edit @pacer, edit @repack_count, change, slot)
   prove slot < 1 << @indices.width
   @indices.fill(strips, slot)
   proof stand_for_one_list(@indices, @palette, voxels)
@@ -384,7 +372,7 @@ fn Chunk.set_new_material(edit self, at: Offset, material: Material) -> Material
 
   spec voxels = @voxels().with_item_at(at, material)
   proof contents.one_voxel_counts(@voxels(), at, material)
-  earlier = @palette.live_count
+  change = Change { voxels_written: 1, materials_before: @palette.live_count }
   old_slot = @indices.get(at)
   previous = @palette.material(old_slot)
 
@@ -394,15 +382,29 @@ fn Chunk.set_new_material(edit self, at: Offset, material: Material) -> Material
   proof @palette.has_room(voxels, material)
   var slot = @palette.acquire(material, 1)
   prove @palette.is_tally_of(voxels)
-  width = @pacer.next_width(@indices.width, earlier, @palette.live_count, @palette.count(slot), 1)
-  if width != @indices.width {
-    slot = refit(edit @indices, edit @palette, width, material)
-    count_repack(edit @repack_count)
-  }
-
+  slot = repack_if_due(edit @indices, edit @palette, edit @pacer, edit @repack_count, change, slot)
   _ = @indices.swap(at, slot)
   proof stand_for_one_list(@indices, @palette, voxels)
   previous
+}
+
+// Repacks if the pacer says so, once the palette has counted an edit. It's given the slot of the
+// material that was written, and returns that material's slot afterward. It can't be a method,
+// since a chunk's claims don't hold partway through an edit.
+inline fn repack_if_due(
+  edit indices: Packed,
+  edit palette: Palette,
+  edit pacer: Pacer,
+  edit repack_count: Int,
+  change: Change,
+  slot: Slot,
+) -> Slot {
+  is_almost_uniform = contents.check_is_almost_uniform(palette, slot)
+  width = pacer.next_width(change, indices.width, palette.live_count, is_almost_uniform)
+  if width == indices.width { return slot }
+  new_slot = refit(edit indices, edit palette, width, palette.material(slot))
+  count_repack(edit repack_count)
+  new_slot
 }
 
 // This is all that can panic in an edit, and only after 2^63 repacks.

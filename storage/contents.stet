@@ -20,8 +20,15 @@ pub spec fn stand_for(indices: Packed, palette: Palette, voxels: [Material]) -> 
 }
 
 // Whether all the voxels have one material, or all but a lone block do.
-pub spec fn differ_by_one_at_most(voxels: [Material]) -> Bool {
+pub spec fn is_almost_uniform(voxels: [Material]) -> Bool {
   any ground: Material { voxels.count_of(ground) >= entry_count - 1 }
+}
+
+// Tests that at run time, from any live slot's count. `one_count_tells` shows that it's enough.
+pub inline fn check_is_almost_uniform(palette: Palette, slot: Slot) -> Bool {
+  if palette.live_count != 2 { return palette.live_count == 1 }
+  count = palette.count(slot)
+  count == 1 or count == entry_count - 1
 }
 
 pub proof fn stand_for_one_list(indices: Packed, palette: Palette, voxels: [Material]) {
@@ -98,7 +105,7 @@ pub proof fn one_count_tells(palette: Palette, voxels: [Material], material: Mat
   require palette.is_tally_of(voxels), voxels.size == entry_count, voxels.count_of(material) > 0
 
   spec (materials, count) = (palette.live_count, voxels.count_of(material))
-  claim differ_by_one_at_most(voxels)
+  claim is_almost_uniform(voxels)
     == (materials == 1 or (materials == 2 and (count == 1 or count == entry_count - 1)))
 
   kinds = palette.counts().keys()
