@@ -169,7 +169,6 @@ bench/saves/main.stet times saving and loading, on the same machine. A translati
 - `generate` is proved to keep each block of materials that it has gathered, and to count them rightly. Gathering them, by asking your closure once for each position, is only tested.
 - `each` is proved to look up the right material for each position. Passing those to your closure, once each and in order, is only tested.
 - The claims about `load_translated` are for a translation that looks each material up in a table, whatever that holds. That yours is asked once for each material, in order, and never for bytes that are refused, is only tested. So is the reason that a translated load gives for refusing bytes.
-- The proofs take the ration of narrowings from the code. That one costs a full 4,096 voxels, and that a chunk can save no more than fifteen, is only tested.
 - That a game can be released is only tested. The scripts test/release_*.sh prove, release and run separate games: the examples above, one that makes every call, and ones with a claim on top of each call. slow/false_claim.sh checks that a game's false claim is all that's blamed. test/assumptions.sh fails if the package's own proofs come to assume that some of its code returns.
 - Times are only measured. test/saves.sh fails if loading or compacting a chunk of colliding identifiers takes a quarter of a second, or if saving or loading 100,000 chunks of sky takes a second.
 - That `byte_size()` counts all the bytes in use is only tested, and the memory that the allocator really uses is only measured. test/sky.sh fails if 100,000 chunks of one material take 100 MiB, and test/memory.sh if fresh chunks of any width take over a tenth more than they report. Both need GNU `time`.

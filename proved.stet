@@ -3,6 +3,7 @@
 import ./saving/format { is_save_of }
 import ./storage/builder
 import ./storage/layout { is_in_box, offset, position }
+import ./storage/promised
 import ./storage/widths
 import ./terrain { Chunk, Material, X, Y, Z, volume }
 
@@ -111,7 +112,8 @@ spec fn voxels_written(edits: [Edit]) -> Int {
 // placing the next one doesn't repack either.
 pub fn tend_lone_block(edit chunk: Chunk, at: Position, block: Material, edits: [Edit]) {
   proved require chunk.material_count() == 1 and chunk.bits_per_voxel() <= 1
-  proved require block != chunk.get(at.0, at.1, at.2) and voxels_written(edits) < 4096
+  proved require block != chunk.get(at.0, at.1, at.2)
+  proved require voxels_written(edits) < promised.lone_block_wait
   proved require every change in edits { keeps_ground(change, at, chunk.get(at.0, at.1, at.2)) }
   claim chunk.bits_per_voxel() == 1
   claim chunk.repack_count == old chunk.repack_count + Int((old chunk).bits_per_voxel() == 0)
@@ -127,7 +129,8 @@ pub fn tend_lone_block(edit chunk: Chunk, at: Position, block: Material, edits: 
   prove chunk.material_count() == 2
   for done, change in edits {
     invariant is_ground_but_at(chunk.voxels(), index, ground)
-    invariant chunk.wait() >= 4096 - voxels_written(edits[..done]) and chunk.bits_per_voxel() == 1
+    invariant chunk.wait() >= promised.lone_block_wait - voxels_written(edits[..done])
+    invariant chunk.bits_per_voxel() == 1
     invariant chunk.repack_count == old chunk.repack_count + Int((old chunk).bits_per_voxel() == 0)
 
     prove voxels_written(edits[..done + 1]) <= voxels_written(edits)
@@ -165,10 +168,10 @@ pub fn wait_for_narrowing(edit chunk: Chunk, at: Position) {
   claim if chunk.material_count() == 1 { chunk.bits_per_voxel() == 0 }
 
   (x, y, z) = at
-  for writes in 0..4096 {
+  for writes in 0..promised.writes_to_settle {
     invariant widths.suits(chunk.bits_per_voxel(), chunk.material_count(), false)
       or chunk.credit() >= writes
-    invariant chunk.wait() <= 4096 - writes
+    invariant chunk.wait() <= promised.lone_block_wait - writes
 
     chunk.set(x, y, z, chunk.get(x, y, z))
   }
@@ -190,7 +193,7 @@ pub fn fill_to_one_material(
   material: Material,
 ) {
   claim if chunk.material_count() == 1
-      and (old chunk).credit() + layout.box_size(corner, opposite) >= 4096
+      and (old chunk).credit() + layout.box_size(corner, opposite) >= promised.narrowing_cost
       and (old chunk).wait() <= layout.box_size(corner, opposite) {
     chunk.bits_per_voxel() == 0
       and chunk.repack_count == old chunk.repack_count + Int((old chunk).bits_per_voxel() > 0)
@@ -202,7 +205,7 @@ pub fn fill_to_one_material(
 // So does mining its last odd voxel.
 pub fn dig_to_one_material(edit chunk: Chunk, at: Position, material: Material) {
   claim if chunk.material_count() == 1
-      and (old chunk).credit() + 1 >= 4096
+      and (old chunk).credit() + 1 >= promised.narrowing_cost
       and (old chunk).wait() <= 1 {
     chunk.bits_per_voxel() == 0
       and chunk.repack_count == old chunk.repack_count + Int((old chunk).bits_per_voxel() > 0)

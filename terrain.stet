@@ -13,9 +13,10 @@ import ./storage/builder { Builder }
 import ./storage/burial
 import ./storage/contents { refit, repack, stand_for, stand_for_one_list, voxels_of }
 import ./storage/layout { each_in_block, is_in_box, offset, position, tile_y }
-import ./storage/pacing { Change, Pacer, max_credit, narrowing_cost }
+import ./storage/pacing { Change, Pacer }
 import ./storage/packed { Offset, Packed }
 import ./storage/palette { Palette, Slot }
+import ./storage/promised
 import ./storage/widths
 
 pub const size_x = layout.size_x  // 32
@@ -52,7 +53,7 @@ pub type Chunk {
   // It's only wider than it should be while it can't pay for a narrowing, or by the one bit that it
   // keeps while it waits for a lone block.
   claim widths.suits(@indices.width, @palette.live_count, @pacer.wait > 0)
-    or @pacer.credit < narrowing_cost
+    or @pacer.credit < promised.narrowing_cost
 
 // Returns each voxel's material once, in the order that they're stored.
 pub spec fn Chunk.voxels(self) -> List<Material> { voxels_of(@indices, @palette) }
@@ -78,18 +79,24 @@ pub spec fn Chunk.is_almost_uniform(self) -> Bool {
 }
 
 // Whether an edit that wrote some voxels has repacked just if it had to, and paid for narrowing.
+// This is what checks the pacer, so it restates README.md and mustn't call the pacer's code.
 pub spec fn Chunk.is_paced(self, earlier: Chunk, voxels: Int) -> Bool {
   (width, materials) = (earlier.indices.width, @palette.live_count)
-  earned = min(earlier.pacer.credit + voxels, max_credit)
+  earned = min(earlier.pacer.credit + voxels, promised.max_credit)
   was_uniform = earlier.palette.live_count == 1
-  waited = if was_uniform and materials > 1 { 4096 } else { max(earlier.pacer.wait - voxels, 0) }
+  waited = if was_uniform and materials > 1 {
+    promised.lone_block_wait
+  } else {
+    max(earlier.pacer.wait - voxels, 0)
+  }
+
   wait = if @is_almost_uniform() { waited } else { 0 }
   keeps_bit = wait > 0 and (width == 1 or not was_uniform)
   is_sparse = if materials == 1 { width > Int(keeps_bit) } else { 4 * materials <= 1 << width }
-  narrows = is_sparse and earned >= narrowing_cost
+  narrows = is_sparse and earned >= promised.narrowing_cost
   repacks = materials > 1 << width or narrows
   @repack_count == earlier.repack_count + Int(repacks)
-    and @pacer.credit == earned - (if narrows { narrowing_cost } else { 0 })
+    and @pacer.credit == earned - (if narrows { promised.narrowing_cost } else { 0 })
     and @pacer.wait == wait
     and 1 <= materials <= volume
     and @indices.width
@@ -101,7 +108,7 @@ pub spec fn Chunk.is_fresh(self) -> Bool {
   1 <= @palette.live_count <= volume
     and @indices.width == widths.needed(@palette.live_count)
     and @repack_count == 0
-    and @pacer.credit == 15 * narrowing_cost
+    and @pacer.credit == promised.max_credit
     and @pacer.wait == 0
 }
 

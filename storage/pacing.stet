@@ -8,17 +8,19 @@
 // At 0 bits there's no slack at all, so even one block would repack a chunk as often as it could
 // pay. So once a lone block has been placed, the chunk waits a while before it gives up its last
 // bit. A lone block is the only voxel that differs from the rest of its chunk.
+//
+// The package's claims hold the numbers below to those in promised.stet.
 import ./packed { Width }
 import ./widths { MaterialCount }
 
 // The voxels that have to be written to pay for one narrowing.
-pub const narrowing_cost = 4096
+const narrowing_cost = 4096
 
 // A chunk starts with this, and can save no more. It pays for narrowing from sixteen bits to none.
-pub const max_credit = 15 * narrowing_cost
+const max_credit = 15 * narrowing_cost
 
 // The voxels that have to be written after a lone block is placed, to go from 1 bit to 0.
-pub const max_wait = 4096
+const max_wait = 4096
 
 // What an edit did, which its chunk no longer shows.
 pub data Change { voxels_written: u32, materials_before: Size }
