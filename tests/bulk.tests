@@ -2,19 +2,7 @@ import random
 import terrain { Chunk, Material, X, Y, Z, volume }
 import ./model { Model, expect_same, set_both }
 import ./plain_save { plain_save }
-
-// Returns a chunk in which this many materials take turns, and its model.
-fn striped(materials: Int) -> (Chunk, Model) {
-  var model = Model.new(0), n = 0
-  chunk = Chunk.generate((x, y, z) => {
-    material = u32(n % materials * 3)
-    n += 1
-    _ = model.set(x, y, z, material)
-    material
-  })
-
-  (chunk, model)
-}
+import ./samples { striped }
 
 test "a generated chunk has the fewest bits, and hasn't been repacked" {
   (materials, bits) = each(

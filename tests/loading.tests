@@ -1,12 +1,11 @@
 import random
 import terrain { Chunk, LoadError, Material }
 import ./model { Model, expect_same }
-import ./plain_save { header, hex, packed, patchy, plain_save, readme_chunk, runs, sealed }
-
-fn all_sevens() -> List<u8> { hex("50 56 54 43 01 00 00 07 00 00 00 be 7c 3f 14") }
+import ./plain_save { header, packed, plain_save, runs, sealed }
+import ./samples { hex, patchy, readme_chunk, saved_sevens }
 
 test "15 bytes load as a chunk of one material" {
-  chunk = Chunk.load(all_sevens())
+  chunk = Chunk.load(saved_sevens())
   expect_same(chunk, Model.new(7))
   expect chunk.bits_per_voxel() == 0 and chunk.repack_count == 0
 }
@@ -52,7 +51,7 @@ fn expect_refused(bytes: [u8], reason: LoadError = :damaged) {
 }
 
 test "a refusal gives the first reason that applies" {
-  bytes = all_sevens()
+  bytes = saved_sevens()
   for size in 0..4 { expect_refused(bytes[..size], :not_a_save) }
   for size in 4..15 { expect_refused(bytes[..size]) }
   expect_refused(concat([bytes, [0]]))
@@ -115,7 +114,7 @@ test "layers that saving wouldn't write are damaged, though the checksum is righ
 }
 
 test "spare bytes are damage, though the checksum is right" {
-  for bytes in [all_sevens(), readme_chunk().save()] {
+  for bytes in [saved_sevens(), readme_chunk().save()] {
     expect_refused(sealed(concat([bytes[..bytes.size - 4], [0]])))
     expect_refused(sealed(bytes))
   }

@@ -1,6 +1,7 @@
 // A lone block is the only voxel that differs from the rest of its chunk, like a torch in the sky.
 import random
 import terrain { Chunk }
+import ./spending { out_of_narrowings, write_air, writes_to_next_narrowing }
 
 fn bits_and_repacks(chunk: Chunk) -> (Int, Int) { (chunk.bits_per_voxel(), chunk.repack_count) }
 
@@ -8,10 +9,6 @@ fn with_torch() -> Chunk {
   var chunk = Chunk.new(0)
   chunk.set(3, 4, 5, 50)
   chunk
-}
-
-fn write_air(edit chunk: Chunk, writes: Int) {
-  for _ in 0..writes { chunk.set(0, 0, 0, 0) }
 }
 
 test "a torch that's cracked, placed twice, mined twice or mined by a box repacks once" {
@@ -87,18 +84,6 @@ test "a torch uses up no narrowings, so a boulder that's dug out afterward leave
   expect bits_and_repacks(chunk) == (0, 2)
 }
 
-// Leaves a chunk of air at the width that some blocks took it to, with no narrowings saved.
-fn out_of_narrowings(blocks: Int) -> Chunk {
-  var chunk = Chunk.new(0)
-  for round in 0..16 {
-    placed = if round < 15 { 2 } else { blocks }
-    for x in 0..placed { chunk.set(x, 0, 0, u32(x + 1)) }
-    for x in 0..placed { chunk.set(x, 0, 0, 0) }
-  }
-
-  chunk
-}
-
 // Places a block, writes under 4,096 voxels in all that leave it alone, and ends with it mined.
 fn tend_block(edit chunk: Chunk, edit rng: random.Rng) {
   at = (rng.below(32), rng.below(64), rng.below(32))
@@ -139,7 +124,8 @@ test "whatever is done to a lone block, the repacking stops, and 0 bits stay in 
 test "a wide chunk stops at 1 bit if mining narrows it, and otherwise goes straight to 0" {
   (idle_writes, bits) = each((0, 1), (1, 0))
   var chunk = out_of_narrowings(2)
-  write_air(edit chunk, 4096 - 60 - 3 - idle_writes)
+  round_writes = 3  // The block is placed, cracked and mined.
+  write_air(edit chunk, writes_to_next_narrowing(2) - round_writes - idle_writes)
   before = chunk.repack_count
   for material in [u32(50), 51] { chunk.set(3, 4, 5, material) }
   expect chunk.bits_per_voxel() == 2

@@ -1,11 +1,9 @@
 import terrain { Chunk, volume }
 import ./model { Model, expect_same, scattered, set_both }
-
-// Material 0 is the background, and each other has one voxel.
-fn with_materials(count: Int) -> (Chunk, Model) {
-  var chunk = Chunk.new(0), model = Model.new(0)
-  for n in 1..count { set_both(edit chunk, edit model, scattered(n), u32(n)) }
-  (chunk, model)
+import ./samples { with_materials }
+import ./spending {
+  after_spending, out_of_narrowings, place_and_mine, saved_narrowings, write_air,
+  writes_to_next_narrowing,
 }
 
 // The oldest materials go first, so every repack has to renumber the ones that are left.
@@ -86,7 +84,7 @@ test "giving up the bit that's kept for a lone block costs a narrowing, unless i
   expect chunk.bits_per_voxel() == 1
   way = each("set", "fill", "compact")
   match way {
-    "set" => for _ in 0..4095 { chunk.set(0, 0, 0, 0) }
+    "set" => write_air(edit chunk, 4095)
     "fill" => chunk.fill_box((0, 0, 0), (31, 3, 31), 0)
     else => chunk.compact()
   }
@@ -95,12 +93,13 @@ test "giving up the bit that's kept for a lone block costs a narrowing, unless i
   expect saved_narrowings(chunk) == if way == "compact" { 15 } else { 14 }
 }
 
-// The extra writes decide whether the block is there when the chunk can first pay for narrowing.
+// Each round is two writes, so one more before them decides whether the block is there when the
+// chunk can first pay for narrowing. That comes after some 2,000 rounds, or else within the first
+// few.
 test "placing and mining a lone block repacks twice at most, in a chunk that's waiting to narrow" {
-  var chunk = Chunk.new(0)
-  for _ in 0..15 { place_and_mine(edit chunk, 2) }
-  place_and_mine(edit chunk, each(2, 8))
-  for _ in 0..each(0, 1, 4018, 4019) { chunk.set(0, 0, 0, 0) }
+  var chunk = out_of_narrowings(each(2, 8))
+  three_rounds_short = writes_to_next_narrowing(8) - 3 * 2
+  write_air(edit chunk, each(0, three_rounds_short) + each(0, 1))
   before = chunk.repack_count
   for _ in 0..10_000 { place_and_mine(edit chunk, 1) }
   expect chunk.repack_count <= before + 2 and chunk.bits_per_voxel() == 1
@@ -141,11 +140,6 @@ test "a chunk's memory goes back to what it was when new" {
   expect chunk.byte_size() == Chunk.new(0).byte_size() and chunk.byte_size() <= 256
 }
 
-fn place_and_mine(edit chunk: Chunk, blocks: Int) {
-  for x in 0..blocks { chunk.set(x, 0, 0, u32(x + 1)) }
-  for x in 0..blocks { expect chunk.set(x, 0, 0, 0) == x + 1 }
-}
-
 test "placing and mining several blocks can't make repacking common" {
   blocks = each(2, 4, 30)
   var chunk = Chunk.new(0), writes = 0
@@ -162,14 +156,13 @@ test "placing and mining several blocks can't make repacking common" {
 }
 
 test "a chunk that has to wait narrows within 4,096 writes, or when it's compacted" {
-  var chunk = Chunk.new(0)
-  for _ in 0..15 { place_and_mine(edit chunk, 2) }
+  var chunk = after_spending(15)
   expect chunk.bits_per_voxel() == 0
   place_and_mine(edit chunk, 2)
   expect chunk.bits_per_voxel() == 2
 
   match each("set", "fill", "compact") {
-    "set" => for _ in 0..4096 { chunk.set(0, 0, 0, 0) }
+    "set" => write_air(edit chunk, 4096)
     "fill" => chunk.fill_box((0, 0, 0), (31, 3, 31), 0)
     else => chunk.compact()
   }
@@ -178,21 +171,10 @@ test "a chunk that has to wait narrows within 4,096 writes, or when it's compact
   expect_same(chunk, Model.new(0))
 }
 
-// Counts a chunk's saved narrowings by spending them. These few writes can't earn another.
-fn saved_narrowings(take chunk: Chunk) -> Int {
-  for spent in 0..100 {
-    place_and_mine(edit chunk, 2)
-    if chunk.bits_per_voxel() > 0 { return spent }
-  }
-
-  panic("narrowing isn't rationed")
-}
-
 test "compacting neither uses up a saved narrowing nor gives one back" {
   spent = each(0, 1, 14, 15)
   has_slack = each(false, true)
-  var chunk = Chunk.new(0)
-  for _ in 0..spent { place_and_mine(edit chunk, 2) }
+  var chunk = after_spending(spent)
   if has_slack {
     chunk.set(0, 0, 0, 1)
     chunk.set(1, 0, 0, 2)
@@ -209,16 +191,14 @@ test "compacting neither uses up a saved narrowing nor gives one back" {
 
 test "each 4,096 voxels written earn a narrowing, and no more than fifteen are saved" {
   (layers, earned) = each((2, 0), (4, 1), (8, 2), (56, 14), (64, 15))
-  var chunk = Chunk.new(0)
-  for _ in 0..15 { place_and_mine(edit chunk, 2) }
+  var chunk = after_spending(15)
   chunk.fill_box((0, 0, 0), (31, layers - 1, 31), 0)
   expect saved_narrowings(chunk) == earned
 }
 
 test "saving keeps a chunk's narrowings as they were, and a loaded chunk has fifteen" {
   spent = each(0, 1, 15)
-  var chunk = Chunk.new(0)
-  for _ in 0..spent { place_and_mine(edit chunk, 2) }
+  chunk = after_spending(spent)
   expect saved_narrowings(Chunk.load(chunk.save())) == 15
   expect saved_narrowings(chunk) == 15 - spent
 }

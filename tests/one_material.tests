@@ -3,7 +3,10 @@ import random
 import sim
 import terrain { Chunk, Material, volume }
 import ./model { Model, expect_same, set_both }
-import ./plain_save { header, hex, readme_chunk, sealed }
+import ./plain_pace { Pace }
+import ./plain_save { header, sealed }
+import ./samples { hex, readme_chunk, saved_sevens }
+import ./spending { after_spending, place_and_mine }
 
 fn expect_only(chunk: Chunk, material: Material, repacks: Int) {
   expect chunk.bits_per_voxel() == 0 and chunk.repack_count == repacks and chunk.byte_size() <= 256
@@ -11,7 +14,7 @@ fn expect_only(chunk: Chunk, material: Material, repacks: Int) {
 }
 
 test "a new, loaded or generated chunk of one material has 0 bits" {
-  bytes = hex("50 56 54 43 01 00 00 07 00 00 00 be 7c 3f 14")
+  bytes = saved_sevens()
   chunk = match each("new", "loaded", "generated") {
     "new" => Chunk.new(7)
     "loaded" => Chunk.load(bytes)
@@ -34,14 +37,9 @@ test "one material is saved and loaded without listing its voxels" (
   material: Material,
   today: Material,
 ) {
-  var chunk = Chunk.new(material)
-  (blocks, bits) = each((0, 0), (1, 1), (2, 2), (300, 9))
-  for round in 0..16 {
-    placed = if round < 15 { min(blocks, 2) } else { blocks }
-    for n in 0..placed { chunk.set(n % 32, n / 32, 0, material ^ u32(n + 1)) }
-    for n in 0..placed { chunk.set(n % 32, n / 32, 0, material) }
-  }
-
+  (spent, blocks, bits) = each((0, 0, 0), (0, 1, 1), (15, 2, 2), (15, 300, 9))
+  var chunk = after_spending(spent, material)
+  place_and_mine(edit chunk, blocks)
   expect chunk.bits_per_voxel() == bits
   bytes = sealed(header([material]))
   var asked = 0
@@ -127,27 +125,6 @@ test "mining a lone block leaves 1 bit, though there's been another write since 
   chunk.set(3, 4, 5, 0)
   expect chunk.bits_per_voxel() == 1 and chunk.repack_count == 1
   expect_same(chunk, Model.new(0))
-}
-
-// The plain version of when a chunk repacks, which follows README.md.
-data Pace { bits: Int = 0, repacks: Int = 0, credit: Int = 61_440, wait: Int = 0 }
-
-fn Pace.follow(edit self, before: Int, counts: [Size], voxels: Int) {
-  (after, differing) = (counts.size, volume - (counts.max() else panic("a chunk has a material")))
-  @credit = min(@credit + voxels, 61_440)
-  @wait = if before == 1 and differing == 1 { 4096 } else { @wait - voxels }
-  if differing > 1 { @wait = 0 }
-  is_mined = before > 1 and after == 1
-  least = Int(@wait > 0 and (@bits == 1 or is_mined))
-  var bits = @bits
-  while 1 << bits < after { bits += 1 }
-  if @credit >= 4096 {
-    while bits > least and (after == 1 or 4 * after <= 1 << bits) { bits -= 1 }
-  }
-
-  if bits < @bits { @credit -= 4096 }
-  if bits != @bits { @repacks += 1 }
-  @bits = bits
 }
 
 // The edits mostly clear a few voxels, so the chunk is often down to one material, and it runs out

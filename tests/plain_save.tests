@@ -1,7 +1,5 @@
-// The plain version of saving, which follows README.md a bit at a time, and some chunks to save.
-import codec
-import random
-import terrain { Chunk, Material, volume }
+// The plain version of saving, which follows README.md a bit at a time.
+import terrain { Material }
 import ./model { Model }
 
 pub fn plain_save(model: Model) -> List<u8> {
@@ -51,34 +49,3 @@ pub fn sealed(bytes: [u8]) -> List<u8> {
 }
 
 fn number(n: Int, size: Size) -> List<u8> { List.filled_by(size, at => u8.wrap(n >> (8 * at))) }
-
-pub fn hex(text: Str) -> List<u8> { codec.from_hex(text.replace(" ", "")) else panic("not hex") }
-
-pub fn readme_chunk() -> Chunk {
-  var chunk = Chunk.generate((_, y, _) => if y < 40 { 1 } else { 0 })
-  chunk.fill_box((4, 30, 4), (5, 39, 5), 0)
-  chunk.set(6, 31, 4, 50)
-  chunk
-}
-
-// Returns a chunk with just this many materials, in no order, and its model. It has each of them
-// once, and then runs whose lengths make some layers shorter packed and some not.
-pub fn patchy(materials: Int, seed: Int) -> (Chunk, Model) {
-  require 1 <= materials <= volume
-
-  var rng = random.new(seed), model = Model.new(0), made = 0, kind = 0
-  chunk = Chunk.generate((x, y, z) => {
-    if made < materials {
-      kind = made
-    } else if rng.below(1 << (y % 12)) == 0 {
-      kind = rng.below(materials)
-    }
-
-    made += 1
-    material = u32(kind) *% 0x9e37_79b9
-    _ = model.set(x, y, z, material)
-    material
-  })
-
-  (chunk, model)
-}

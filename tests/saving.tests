@@ -1,17 +1,15 @@
 import terrain { Chunk }
 import ./model { expect_same, scattered, set_both }
-import ./plain_save { hex, patchy, plain_save, readme_chunk }
+import ./plain_save { plain_save }
+import ./samples { hex, patchy, readme_chunk, saved_sevens }
+import ./spending { out_of_narrowings }
 
 test "a chunk of one material saves to 15 bytes, however wide it is" {
-  var chunk = Chunk.new(7)
-  expect chunk.save() == hex("50 56 54 43 01 00 00 07 00 00 00 be 7c 3f 14")
-  for _ in 0..16 {
-    for x in 0..2 { chunk.set(x, 0, 0, u32(100 * x)) }
-    for x in 0..2 { chunk.set(x, 0, 0, 7) }
-  }
+  chunk = out_of_narrowings(2, ground: 7)
+  expect Chunk.new(7).save() == saved_sevens() and chunk.save() == saved_sevens()
 
-  expect chunk.save() == Chunk.new(7).save()
-  expect chunk.bits_per_voxel() == 2 and chunk.repack_count == 47
+  // It has widened twice in each of sixteen rounds, and narrowed in fifteen of them.
+  expect chunk.bits_per_voxel() == 2 and chunk.repack_count == 2 * 16 + 15
 }
 
 test "README's chunk saves to 507 bytes" {

@@ -1,7 +1,8 @@
 import terrain { Chunk, Material, volume }
 import ../bench/saves/colliding
 import ./model { Model, expect_same }
-import ./plain_save { patchy, plain_save, readme_chunk }
+import ./plain_save { plain_save }
+import ./samples { patchy, readme_chunk }
 
 data Dropped { material: Material }
 

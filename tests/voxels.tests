@@ -2,7 +2,7 @@ import sim
 import tasks
 import terrain { Chunk, Material, X, Y, Z, volume }
 import ./model { Model, expect_same, scattered, set_both }
-import ./plain_save { readme_chunk }
+import ./samples { readme_chunk }
 
 test "a new chunk is all one material, at 0 bits a voxel" {
   material: Material = each(0, 7, u32.max_value())
