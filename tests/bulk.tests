@@ -1,3 +1,4 @@
+// Generating, visiting and filling, and series of all the edits.
 import random
 import terrain { Chunk, Material, X, Y, Z, volume }
 import ./model { Model, expect_same, set_both }

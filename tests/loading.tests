@@ -1,3 +1,4 @@
+// Loading saves, and refusing other bytes.
 import random
 import terrain { Chunk, LoadError, Material }
 import ./model { Model, expect_same }

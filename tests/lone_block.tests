@@ -1,7 +1,11 @@
 // A lone block is the only voxel that differs from the rest of its chunk, like a torch in the sky.
 import random
-import terrain { Chunk }
-import ./spending { out_of_narrowings, write_air, writes_to_next_narrowing }
+import terrain { Chunk, Material }
+import ./model { Model, expect_same, scattered }
+import ./samples { readme_chunk }
+import ./spending {
+  out_of_narrowings, place_and_mine, saved_narrowings, write_air, writes_to_next_narrowing,
+}
 
 fn bits_and_repacks(chunk: Chunk) -> (Int, Int) { (chunk.bits_per_voxel(), chunk.repack_count) }
 
@@ -161,4 +165,75 @@ test "a generated lone block starts no wait, even if it's changed" {
   expect bits_and_repacks(chunk) == (1, 0)
   chunk.set(3, 4, 5, 0)
   expect bits_and_repacks(chunk) == (0, 1)
+}
+
+// These writes earn several narrowings, and none may be spent.
+test "placing and mining a lone block repacks once, by any call and wherever it goes" {
+  (places_by_fill, mines_by_fill, moves) = (each(false, true), each(false, true), each(false, true))
+  var chunk = Chunk.new(0)
+  for round in 0..10_000 {
+    at = scattered(if moves { round } else { 0 })
+    if places_by_fill { chunk.fill_box(at, at, 1) } else { chunk.set(at.0, at.1, at.2, 1) }
+    if mines_by_fill { chunk.fill_box(at, at, 0) } else { chunk.set(at.0, at.1, at.2, 0) }
+  }
+
+  expect chunk.repack_count == 1 and chunk.bits_per_voxel() == 1
+  expect_same(chunk, Model.new(0))
+}
+
+test "mining and placing a lone block repacks twice, and then no more" {
+  var chunk = Chunk.generate((x, y, z) => u32((x, y, z) == (3, 4, 5)))
+  for _ in 0..10_000 {
+    expect chunk.set(3, 4, 5, 0) == 1
+    expect chunk.set(3, 4, 5, 1) == 0
+  }
+
+  expect chunk.repack_count == 2 and chunk.bits_per_voxel() == 1
+}
+
+// Each round is two writes, so one more before them decides whether the block is there when the
+// chunk can first pay for narrowing. That comes after some 2,000 rounds, or else within the first
+// few.
+test "placing and mining a lone block repacks twice at most, in a chunk that's waiting to narrow" {
+  var chunk = out_of_narrowings(each(2, 8))
+  three_rounds_short = writes_to_next_narrowing(8) - 3 * 2
+  write_air(edit chunk, each(0, three_rounds_short) + each(0, 1))
+  before = chunk.repack_count
+  for _ in 0..10_000 { place_and_mine(edit chunk, 1) }
+  expect chunk.repack_count <= before + 2 and chunk.bits_per_voxel() == 1
+}
+
+test "giving up the bit that's kept for a lone block costs a narrowing, unless it's compacted" {
+  var chunk = Chunk.new(0)
+  place_and_mine(edit chunk, 1)
+  expect chunk.bits_per_voxel() == 1
+  way = each("set", "fill", "compact")
+  match way {
+    "set" => write_air(edit chunk, 4095)
+    "fill" => chunk.fill_box((0, 0, 0), (31, 3, 31), 0)
+    else => chunk.compact()
+  }
+
+  expect chunk.bits_per_voxel() == 0 and chunk.repack_count == 2
+  expect saved_narrowings(chunk) == if way == "compact" { 15 } else { 14 }
+}
+
+test "mining a lone block leaves 1 bit, though there's been another write since it was placed" {
+  var chunk = Chunk.new(0)
+  chunk.set(3, 4, 5, 1)
+  (x, material) = each((0, Material(0)), (3, 1), (3, 2))
+  chunk.set(x, 4, 5, material)
+  chunk.set(3, 4, 5, 0)
+  expect chunk.bits_per_voxel() == 1 and chunk.repack_count == 1
+  expect_same(chunk, Model.new(0))
+}
+
+test "a block that a translation leaves alone in its chunk starts no wait" {
+  var chunk =
+    Chunk.load_translated(readme_chunk().save(), saved => if saved == 0 { 1 } else { saved })
+  expect chunk.material_count() == 2 and chunk.count(1) == 65_535
+  expect chunk.bits_per_voxel() == 1 and chunk.repack_count == 0
+  expect chunk.set(6, 31, 4, 1) == 50
+  expect chunk.bits_per_voxel() == 0 and chunk.repack_count == 1
+  expect chunk.save().size == 15 and chunk.save() == Chunk.new(1).save()
 }

@@ -59,6 +59,12 @@ pub fn expect_same(chunk: Chunk, model: Model) {
   expect tally.all((material, count) => chunk.count(material) == count)
 }
 
+// Expects a chunk to be all one material, at 0 bits.
+pub fn expect_only(chunk: Chunk, material: Material, repacks: Int) {
+  expect chunk.bits_per_voxel() == 0 and chunk.repack_count == repacks and chunk.byte_size() <= 256
+  expect_same(chunk, Model.new(material))
+}
+
 // Gives each number below `volume` a position of its own, far from that of the number before.
 pub fn scattered(number: Int) -> (Int, Int, Int) {
   n = number * 40_503 % volume

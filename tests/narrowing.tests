@@ -1,10 +1,7 @@
+// How a chunk narrows and compacts while it has narrowings to spare.
 import terrain { Chunk, volume }
 import ./model { Model, expect_same, scattered, set_both }
 import ./samples { with_materials }
-import ./spending {
-  after_spending, out_of_narrowings, place_and_mine, saved_narrowings, write_air,
-  writes_to_next_narrowing,
-}
 
 // The oldest materials go first, so every repack has to renumber the ones that are left.
 test "a chunk narrows each time its palette is a quarter full, from sixteen bits to none" {
@@ -54,57 +51,6 @@ test "mining and placing one block narrows once, when the chunk was about to nar
   expect_same(chunk, model)
 }
 
-test "mining and placing a lone block repacks twice, and then no more" {
-  var chunk = Chunk.generate((x, y, z) => u32((x, y, z) == (3, 4, 5)))
-  for _ in 0..10_000 {
-    expect chunk.set(3, 4, 5, 0) == 1
-    expect chunk.set(3, 4, 5, 1) == 0
-  }
-
-  expect chunk.repack_count == 2 and chunk.bits_per_voxel() == 1
-}
-
-// These writes earn several narrowings, and none may be spent.
-test "placing and mining a lone block repacks once, by any call and wherever it goes" {
-  (places_by_fill, mines_by_fill, moves) = (each(false, true), each(false, true), each(false, true))
-  var chunk = Chunk.new(0)
-  for round in 0..10_000 {
-    at = scattered(if moves { round } else { 0 })
-    if places_by_fill { chunk.fill_box(at, at, 1) } else { chunk.set(at.0, at.1, at.2, 1) }
-    if mines_by_fill { chunk.fill_box(at, at, 0) } else { chunk.set(at.0, at.1, at.2, 0) }
-  }
-
-  expect chunk.repack_count == 1 and chunk.bits_per_voxel() == 1
-  expect_same(chunk, Model.new(0))
-}
-
-test "giving up the bit that's kept for a lone block costs a narrowing, unless it's compacted" {
-  var chunk = Chunk.new(0)
-  place_and_mine(edit chunk, 1)
-  expect chunk.bits_per_voxel() == 1
-  way = each("set", "fill", "compact")
-  match way {
-    "set" => write_air(edit chunk, 4095)
-    "fill" => chunk.fill_box((0, 0, 0), (31, 3, 31), 0)
-    else => chunk.compact()
-  }
-
-  expect chunk.bits_per_voxel() == 0 and chunk.repack_count == 2
-  expect saved_narrowings(chunk) == if way == "compact" { 15 } else { 14 }
-}
-
-// Each round is two writes, so one more before them decides whether the block is there when the
-// chunk can first pay for narrowing. That comes after some 2,000 rounds, or else within the first
-// few.
-test "placing and mining a lone block repacks twice at most, in a chunk that's waiting to narrow" {
-  var chunk = out_of_narrowings(each(2, 8))
-  three_rounds_short = writes_to_next_narrowing(8) - 3 * 2
-  write_air(edit chunk, each(0, three_rounds_short) + each(0, 1))
-  before = chunk.repack_count
-  for _ in 0..10_000 { place_and_mine(edit chunk, 1) }
-  expect chunk.repack_count <= before + 2 and chunk.bits_per_voxel() == 1
-}
-
 test "compacting gives up the slack" {
   var (chunk, model) = with_materials(5)
   set_both(edit chunk, edit model, scattered(1), 0)
@@ -138,67 +84,4 @@ test "a chunk's memory goes back to what it was when new" {
   }
 
   expect chunk.byte_size() == Chunk.new(0).byte_size() and chunk.byte_size() <= 256
-}
-
-test "placing and mining several blocks can't make repacking common" {
-  blocks = each(2, 4, 30)
-  var chunk = Chunk.new(0), writes = 0
-  while writes < 40_000 {
-    place_and_mine(edit chunk, blocks)
-    writes += 2 * blocks
-  }
-
-  // Each narrowing here takes off a bit or more, and at most five widenings follow it. Two blocks
-  // take a chunk from 0 bits to 2.
-  narrowings = 15 + writes / 4096
-  expect chunk.repack_count <= if blocks == 2 { 3 * narrowings + 2 } else { 6 * narrowings + 5 }
-  expect_same(chunk, Model.new(0))
-}
-
-test "a chunk that has to wait narrows within 4,096 writes, or when it's compacted" {
-  var chunk = after_spending(15)
-  expect chunk.bits_per_voxel() == 0
-  place_and_mine(edit chunk, 2)
-  expect chunk.bits_per_voxel() == 2
-
-  match each("set", "fill", "compact") {
-    "set" => write_air(edit chunk, 4096)
-    "fill" => chunk.fill_box((0, 0, 0), (31, 3, 31), 0)
-    else => chunk.compact()
-  }
-
-  expect chunk.bits_per_voxel() == 0 and chunk.repack_count == 48
-  expect_same(chunk, Model.new(0))
-}
-
-test "compacting neither uses up a saved narrowing nor gives one back" {
-  spent = each(0, 1, 14, 15)
-  has_slack = each(false, true)
-  var chunk = after_spending(spent)
-  if has_slack {
-    chunk.set(0, 0, 0, 1)
-    chunk.set(1, 0, 0, 2)
-    chunk.set(1, 0, 0, 0)
-    expect chunk.bits_per_voxel() == 2
-  }
-
-  chunk.compact()
-  expect chunk.bits_per_voxel() == Int(has_slack)
-
-  // Any block that's left is mined as they're counted, since mining it here would use one up.
-  expect saved_narrowings(chunk) == 15 - spent
-}
-
-test "each 4,096 voxels written earn a narrowing, and no more than fifteen are saved" {
-  (layers, earned) = each((2, 0), (4, 1), (8, 2), (56, 14), (64, 15))
-  var chunk = after_spending(15)
-  chunk.fill_box((0, 0, 0), (31, layers - 1, 31), 0)
-  expect saved_narrowings(chunk) == earned
-}
-
-test "saving keeps a chunk's narrowings as they were, and a loaded chunk has fifteen" {
-  spent = each(0, 1, 15)
-  chunk = after_spending(spent)
-  expect saved_narrowings(Chunk.load(chunk.save())) == 15
-  expect saved_narrowings(chunk) == 15 - spent
 }

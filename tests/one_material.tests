@@ -1,17 +1,9 @@
 // Empty sky and solid rock, which take 0 bits a voxel.
 import random
-import sim
-import terrain { Chunk, Material, volume }
-import ./model { Model, expect_same, set_both }
+import terrain { Chunk, volume }
+import ./model { Model, expect_only, expect_same, set_both }
 import ./plain_pace { Pace }
-import ./plain_save { header, sealed }
-import ./samples { hex, readme_chunk, saved_sevens }
-import ./spending { after_spending, place_and_mine }
-
-fn expect_only(chunk: Chunk, material: Material, repacks: Int) {
-  expect chunk.bits_per_voxel() == 0 and chunk.repack_count == repacks and chunk.byte_size() <= 256
-  expect_same(chunk, Model.new(material))
-}
+import ./samples { readme_chunk, saved_sevens }
 
 test "a new, loaded or generated chunk of one material has 0 bits" {
   bytes = saved_sevens()
@@ -30,35 +22,6 @@ test "a new, loaded or generated chunk of one material has 0 bits" {
   })
 
   expect visited == volume
-}
-
-// Time is simulated here, but listing the voxels in any form takes at least 8 KiB.
-test "one material is saved and loaded without listing its voxels" (
-  material: Material,
-  today: Material,
-) {
-  (spent, blocks, bits) = each((0, 0, 0), (0, 1, 1), (15, 2, 2), (15, 300, 9))
-  var chunk = after_spending(spent, material)
-  place_and_mine(edit chunk, blocks)
-  expect chunk.bits_per_voxel() == bits
-  bytes = sealed(header([material]))
-  var asked = 0
-  expect sim.bytes_allocated(() => {
-    expect chunk.save() == bytes and Chunk.load(bytes).count(material) == volume
-    translated = Chunk.load_translated(bytes, _ => {
-      asked += 1
-      today
-    })
-
-    expect translated.count(today) == volume and asked == 1
-    expect translated.bits_per_voxel() == 0 and translated.repack_count == 0
-  }) < 2048
-}
-
-test "a translation that leaves one material gives 0 bits" {
-  bytes = readme_chunk().save()
-  expect bytes.size == 507 and bytes.ends_with(hex("67 4d 13 30"))
-  expect_only(Chunk.load_translated(bytes, _ => 3), 3, 0)
 }
 
 test "writing the material that it has, or filling it all with another, doesn't repack" {
@@ -115,16 +78,6 @@ test "filling in a cave leaves 0 bits, though the cave was only just dug" {
   chunk.fill_box((4, 4, 4), each((4, 4, 4), (4, 4, 5), (20, 20, 20)), 0)
   chunk.fill_box((4, 4, 4), (20, 20, 20), 1)
   expect_only(chunk, 1, 2)
-}
-
-test "mining a lone block leaves 1 bit, though there's been another write since it was placed" {
-  var chunk = Chunk.new(0)
-  chunk.set(3, 4, 5, 1)
-  (x, material) = each((0, Material(0)), (3, 1), (3, 2))
-  chunk.set(x, 4, 5, material)
-  chunk.set(3, 4, 5, 0)
-  expect chunk.bits_per_voxel() == 1 and chunk.repack_count == 1
-  expect_same(chunk, Model.new(0))
 }
 
 // The edits mostly clear a few voxels, so the chunk is often down to one material, and it runs out

@@ -1,8 +1,10 @@
-import terrain { Chunk }
+// The bytes that saving writes.
+import sim
+import terrain { Chunk, Material, volume }
 import ./model { expect_same, scattered, set_both }
-import ./plain_save { plain_save }
+import ./plain_save { header, plain_save, sealed }
 import ./samples { hex, patchy, readme_chunk, saved_sevens }
-import ./spending { out_of_narrowings }
+import ./spending { after_spending, out_of_narrowings, place_and_mine }
 
 test "a chunk of one material saves to 15 bytes, however wide it is" {
   chunk = out_of_narrowings(2, ground: 7)
@@ -65,4 +67,27 @@ test "a material that's in a dead palette entry and a live one is listed once" {
   chunk.set(0, 0, 0, 8)  // This takes the entry that 9 had.
   fresh = Chunk.generate((x, y, z) => if (x, y, z) == (0, 0, 0) { 8 } else { u32(x % 5) })
   expect chunk.save() == fresh.save()
+}
+
+// Time is simulated here, but listing the voxels in any form takes at least 8 KiB.
+test "one material is saved and loaded without listing its voxels" (
+  material: Material,
+  today: Material,
+) {
+  (spent, blocks, bits) = each((0, 0, 0), (0, 1, 1), (15, 2, 2), (15, 300, 9))
+  var chunk = after_spending(spent, material)
+  place_and_mine(edit chunk, blocks)
+  expect chunk.bits_per_voxel() == bits
+  bytes = sealed(header([material]))
+  var asked = 0
+  expect sim.bytes_allocated(() => {
+    expect chunk.save() == bytes and Chunk.load(bytes).count(material) == volume
+    translated = Chunk.load_translated(bytes, _ => {
+      asked += 1
+      today
+    })
+
+    expect translated.count(today) == volume and asked == 1
+    expect translated.bits_per_voxel() == 0 and translated.repack_count == 0
+  }) < 2048
 }

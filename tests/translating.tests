@@ -1,8 +1,9 @@
+// Loading with today's identifiers, and with ones that a stranger chose to collide.
 import terrain { Chunk, Material, volume }
 import ../bench/saves/colliding
-import ./model { Model, expect_same }
+import ./model { Model, expect_only, expect_same }
 import ./plain_save { plain_save }
-import ./samples { patchy, readme_chunk }
+import ./samples { hex, patchy, readme_chunk }
 
 data Dropped { material: Material }
 
@@ -93,12 +94,8 @@ test "identifiers that collide can be kept, and then buried and compacted" {
   expect_same(chunk, model)
 }
 
-test "a block that a translation leaves alone in its chunk starts no wait" {
-  var chunk =
-    Chunk.load_translated(readme_chunk().save(), saved => if saved == 0 { 1 } else { saved })
-  expect chunk.material_count() == 2 and chunk.count(1) == 65_535
-  expect chunk.bits_per_voxel() == 1 and chunk.repack_count == 0
-  expect chunk.set(6, 31, 4, 1) == 50
-  expect chunk.bits_per_voxel() == 0 and chunk.repack_count == 1
-  expect chunk.save().size == 15 and chunk.save() == Chunk.new(1).save()
+test "a translation that leaves one material gives 0 bits" {
+  bytes = readme_chunk().save()
+  expect bytes.size == 507 and bytes.ends_with(hex("67 4d 13 30"))
+  expect_only(Chunk.load_translated(bytes, _ => 3), 3, 0)
 }

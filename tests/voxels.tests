@@ -1,3 +1,4 @@
+// Reading and writing one voxel at a time.
 import sim
 import tasks
 import terrain { Chunk, Material, X, Y, Z, volume }
