@@ -21,14 +21,23 @@ const min_buckets = 32
 // No walk through the hash table may follow more links than this, whatever the identifiers are.
 const max_walk = 32
 
-// A live entry has its own slot in place of a missing child, since all 65,536 numbers are taken. A
-// dead one's first child is another dead entry.
-type Entry { count: u32, children: [Slot; 2] }
+// A live entry's links are its children in the hash table. A dead one is in no tree, so it uses
+// them for the chain of dead slots. A field for that, or a variant, would take an entry from 8
+// bytes to 12.
+type Entry { count: u32, links: [Slot; 2] }
+
+inline fn Entry.next_dead(self) -> Slot { @links[0] }
+
+inline fn Entry.set_next_dead(edit self, slot: Slot) { @links[0] = slot }
 
 type Side = Int where 0 <= it <= 1
 
 // Where a slot can hang in the table: from a bucket, or from one side of another slot.
 type Link = root(Size) | child(Slot, Side)
+
+// Where a search ends: at the link to its material's slot, or else at the free link where that
+// belongs.
+type Found { link: Link, slot: Slot? }
 
 pub type Palette {
   // Reads need only these, so they share as few cache lines as they can.
@@ -37,6 +46,7 @@ pub type Palette {
   buckets: List<u32>,  // A hash table of the live entries, with a bucket or more for each entry.
   first_dead: Slot,    // This means nothing while every slot is live.
   pub readonly live_count: u32,
+  dead: ProofOnly<List<Slot>>,  // The last of these is reused first.
   trees: ProofOnly<Trees>,
 } where materials.size == entries.size
 
@@ -121,13 +131,9 @@ pub fn Palette.new() -> Palette {
     buckets: List.filled(min_buckets, empty),
     first_dead: 0,
     live_count: 0,
+    dead: proof_only([]),
     trees: proof_only(
-      Trees {
-        slots: SpecMap<Material, Slot>(),
-        places: [],
-        holders: SpecMap<Int, Slot>(),
-        dead: [],
-      }
+      Trees { slots: SpecMap<Material, Slot>(), places: [], holders: SpecMap<Int, Slot>() }
     ),
   }
 }
@@ -156,7 +162,7 @@ pub inline fn Palette.find(self, material: Material) -> Slot? {
   claim result == @slot_of(material)
   claim never panics
 
-  @search(material).1
+  @search(material).slot
 }
 
 // Counts more voxels of a material, and returns its slot, which it's given if it had none.
@@ -298,7 +304,7 @@ pub fn Palette.insert(edit self, material: Material, count: u32) -> Slot {
     and @is_extension(old self, material, result)
     and @has_added(old self, result, count)
 
-  entry = Entry { count, children: [0, 0] }
+  entry = Entry { count, links: [0, 0] }
   var slot = @first_dead
   if @live_count == @entries.size {
     if @entries.size == @buckets.size { @double_buckets() }
@@ -307,10 +313,10 @@ pub fn Palette.insert(edit self, material: Material, count: u32) -> Slot {
     @materials.push(material)
     @trees = proof_only(Trees { ..@trees, places: @trees.places + [-1] })
   } else {
-    @first_dead = @entries[slot].children[0]
+    @first_dead = @entries[slot].next_dead()
+    @dead = proof_only(@dead[..@dead.size - 1])
     @entries[slot] = entry
     @materials[slot] = material
-    @trees = proof_only(Trees { ..@trees, dead: @trees.dead[..@trees.dead.size - 1] })
   }
 
   @trees = proof_only(Trees { ..@trees, slots: @trees.slots.with_entry(material, slot) })
@@ -319,7 +325,7 @@ pub fn Palette.insert(edit self, material: Material, count: u32) -> Slot {
   slot
 }
 
-// Moves a slot from its bucket's tree to the chain of dead slots.
+// Moves a slot from the hash table to the chain of dead slots.
 fn Palette.retire(edit self, slot: Slot) {
   proved require @is_valid() and @is_live(slot) and @count_at(slot) == 0
   claim never panics
@@ -327,14 +333,12 @@ fn Palette.retire(edit self, slot: Slot) {
   claim @materials == old @materials
     and @trees.slots == (old @trees).slots.without(@materials[slot])
 
-  leaf = @leaf_under(slot)
-  @unlink_leaf(leaf)
-  if leaf != slot { @hand_over(slot, leaf) }
-  @entries[slot].children[0] = replace(edit @first_dead, slot)
+  @unlink(slot)
+  @trees = proof_only(Trees { ..@trees, slots: @trees.slots.without(@materials[slot]) })
+  @entries[slot].set_next_dead(@first_dead)
+  @first_dead = slot
+  @dead = proof_only(@dead + [slot])
   @live_count -= 1
-  @trees = proof_only(
-    Trees { ..@trees, slots: @trees.slots.without(@materials[slot]), dead: @trees.dead + [slot] }
-  )
 }
 
 fn Palette.double_buckets(edit self) {
@@ -349,7 +353,7 @@ fn Palette.double_buckets(edit self) {
     Trees { ..@trees, places: @trees.places.map(_ => -1), holders: SpecMap<Int, Slot>() }
   )
   for slot in 0..@entries.size {
-    invariant @has_same_slots(old self) and @has_added(old self, 0, 0) and @trees.dead == []
+    invariant @has_same_slots(old self) and @has_added(old self, 0, 0) and @dead == []
     invariant every other, place in @trees.places { (place >= 0) == (other < slot) }
 
     @link(u16(slot))
@@ -363,11 +367,21 @@ fn Palette.link(edit self, slot: Slot) {
   claim @is_forest() and @is_relinked(old self) and @trees.has(slot)
   claim @trees == (old @trees).with_slot(slot, @trees.places[slot])
 
-  (link, _) = @search(@materials[slot])
+  link = @search(@materials[slot]).link
   proof place_is_small(@place_of(link), @buckets.size)
   @trees = proof_only(@trees.with_slot(slot, @place_of(link)))
-  @entries[slot].children = [slot, slot]
+  @entries[slot].links = [slot, slot]
   @point(link, slot)
+}
+
+// Takes a slot out of its tree. A leaf from under it fills the gap, so that nothing else has to
+// move.
+inline fn Palette.unlink(edit self, slot: Slot) {
+  proved require @is_forest() and @trees.has(slot)
+
+  leaf = @leaf_under(slot)
+  @unlink_leaf(leaf)
+  if leaf != slot { @hand_over(slot, leaf) }
 }
 
 fn Palette.unlink_leaf(edit self, leaf: Slot) {
@@ -375,7 +389,7 @@ fn Palette.unlink_leaf(edit self, leaf: Slot) {
   claim never panics
   claim @is_forest() and @is_relinked(old self) and @trees == (old @trees).without(leaf)
 
-  @point(@search(@materials[leaf]).0, none)
+  @point(@search(@materials[leaf]).link, none)
   @trees = proof_only(@trees.without(leaf))
 }
 
@@ -387,21 +401,21 @@ fn Palette.hand_over(edit self, slot: Slot, heir: Slot) {
   claim @is_forest() and @is_relinked(old self)
   claim @trees == (old @trees).without(slot).with_slot(heir, (old @trees).places[slot])
 
-  (link, _) = @search(@materials[slot])
-  @entries[heir].children = [@child(slot, 0) else heir, @child(slot, 1) else heir]
+  link = @search(@materials[slot]).link
+  @entries[heir].links = [@child(slot, 0) else heir, @child(slot, 1) else heir]
   @point(link, heir)
   @trees = proof_only(@trees.without(slot).with_slot(heir, @trees.places[slot]))
 }
 
-// Returns the link that leads to a material, with its slot, or else the free link where it belongs.
 // This and `leaf_under` are the only walks, and each one's `decreases` starts at `max_walk` or
 // less.
-inline fn Palette.search(self, material: Material) -> (Link, Slot?) {
+inline fn Palette.search(self, material: Material) -> Found {
   proved require @is_forest()
   claim never panics
   claim terminates
-  claim @leads_toward(result.0, material) and result.1 == @trees.holders.get(@place_of(result.0))
-  claim result.1
+  claim @leads_toward(result.link, material)
+  claim result.slot == @trees.holders.get(@place_of(result.link))
+  claim result.slot
     == if @slot_of(material) is some(slot) and @trees.has(slot) { some(slot) } else { none }
 
   var link = Link.root(@bucket_of(material)), depth = 0
@@ -411,7 +425,7 @@ inline fn Palette.search(self, material: Material) -> (Link, Slot?) {
     invariant depth == depth_of(@place_of(link), @buckets.size) and 0 <= depth <= max_walk
     invariant @is_still_ahead(material, depth)
 
-    if @materials[slot] == material { return (link, slot) }
+    if @materials[slot] == material { return Found { link, slot } }
     proof @search_misses_nothing(@place_of(link), material)
     proof paths_part(@place_of(link), material, @materials[slot], @buckets.size)
     proof path_goes_on(@place_of(link), material, @buckets.size)
@@ -421,7 +435,7 @@ inline fn Palette.search(self, material: Material) -> (Link, Slot?) {
 
   // A path has no gaps, so the material can't be further on.
   proof @search_misses_nothing(@place_of(link), material)
-  (link, none)
+  Found { link, slot: none }
 }
 
 // Returns a leaf of the tree under a slot, which is that slot if it has no children.
@@ -457,15 +471,16 @@ inline fn Palette.follow(self, link: Link) -> Slot? {
 inline fn Palette.point(edit self, link: Link, to: Slot?) {
   match link {
     :root(bucket) => @buckets[bucket] = if to is some(slot) { slot } else { empty }
-    :child(parent, side) => @entries[parent].children[side] = to else parent
+    :child(parent, side) => @entries[parent].links[side] = to else parent
   }
 }
 
+// An entry has its own slot in place of a missing child, since all 65,536 numbers are taken.
 inline fn Palette.child(self, parent: Slot, side: Side) -> Slot? {
   proved require parent < @entries.size
   claim never panics
 
-  child = @entries[parent].children[side]
+  child = @entries[parent].links[side]
   if child == parent { none } else { child }
 }
 

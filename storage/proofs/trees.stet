@@ -8,7 +8,6 @@ spec data Trees {
   slots: SpecMap<Material, Slot>,
   places: List<Int>,            // Where each slot hangs, or -1 if it's in no tree.
   holders: SpecMap<Int, Slot>,  // The slot at each place that has one.
-  dead: List<Slot>,             // The last of these is reused first.
 }
 
 spec fn Trees.has(self, slot: Int) -> Bool { 0 <= slot < @places.size and @places[slot] >= 0 }
@@ -116,7 +115,7 @@ spec fn Palette.is_forest(self) -> Bool {
 // Whether just the live slots are in the trees, and the dead ones are in a chain of their own.
 spec fn Palette.is_linked(self) -> Bool {
   opaque
-  dead = @trees.dead
+  dead = @dead
   @is_forest()
     and every slot in 0..@entries.size { (@trees.places[slot] >= 0) == @is_live(u16(slot)) }
     and @live_count == @trees.places.count(place => place >= 0)
@@ -125,7 +124,7 @@ spec fn Palette.is_linked(self) -> Bool {
     and every j in 0..dead.size {
       every i in 0..j { dead[i] != dead[j] }
     }
-    and every i in 1..dead.size { @entries[dead[i]].children[0] == dead[i - 1] }
+    and every i in 1..dead.size { @entries[dead[i]].next_dead() == dead[i - 1] }
     and (dead.size == 0 or @first_dead == dead[dead.size - 1])
 }
 
@@ -135,10 +134,11 @@ spec fn Palette.is_relinked(self, earlier: Palette) -> Bool {
     and @buckets.size == earlier.buckets.size
     and @live_count == earlier.live_count
     and @first_dead == earlier.first_dead
+    and @dead == earlier.dead
     and every slot: Slot {
       if slot < @entries.size {
         @entries[slot].count == earlier.entries[slot].count
-          and (@is_live(slot) or @entries[slot].children[0] == earlier.entries[slot].children[0])
+          and (@is_live(slot) or @entries[slot].next_dead() == earlier.entries[slot].next_dead())
       }
     }
 }
