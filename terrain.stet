@@ -338,22 +338,25 @@ pub fn Chunk.load(bytes: [u8]) -> Chunk fails LoadError {
 // fails. It's never asked if the bytes are refused.
 pub fn Chunk.load_translated<E>(bytes: [u8], translate: fn(Material) -> Material fails E) -> Chunk
     fails LoadError | E {
-  saved = format.decode(bytes)
-  materials = saved.materials.map(material => translate(material))
-  Chunk.from_indices(materials, saved.indices)
+  match format.decode(bytes) {
+    :uniform(material) => Chunk.new(translate(material))
+    :mixed(mixture) => {
+      materials = mixture.materials.map(material => translate(material))
+      Chunk.from_indices(materials, mixture.indices)
+    }
+  }
 }
 
-// Builds a chunk from a listing's indices, and the material that each stands for.
+// Builds a chunk from a mixture's indices, and the material that each stands for.
 fn Chunk.from_indices(materials: [Material], listed: [u16]) -> Chunk {
-  proved require listed.size == listing.index_count(materials.size)
+  proved require listed.size == volume
   proved require every index in listed { index < materials.size }
   claim never panics
   claim result.is_fresh()
   claim every at in 0..volume {
-    result.voxels()[at] == materials[listing.index_at(listed, at)]
+    result.voxels()[at] == materials[listed[layout.scan_index(at)]]
   }
 
-  if materials.size == 1 { return Chunk.new(materials[0]) }
   (indices, palette) = listing.build(materials, listed).finish()
   Chunk { indices, palette }
 }

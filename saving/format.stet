@@ -8,7 +8,7 @@ import ../storage/packed { entry_count }
 import ../storage/palette { Material }
 import ../storage/widths
 import ./layers { Width, four_bytes, layer_size, two_bytes }
-import ./listing { Listing, index_count }
+import ./listing { Listing, Mixture }
 
 const letters: [u8; 4] = ['P', 'V', 'T', 'C']
 const version: u8 = 1
@@ -39,16 +39,21 @@ pub spec fn encodes(bytes: [u8], listed: Listing) -> Bool {
 spec fn form(listed: Listing) -> [u8] {
   opaque
 
-  require listed.indices.size == index_count(listed.materials.size),
-    1 <= listed.materials.size <= entry_count
+  require listed.is_valid()
 
-  count = listed.materials.size
-  body = "PVTC".bytes
-    + [u8(1)]
-    + two_bytes(u16(count - 1))
-    + list_form(listed.materials)
-    + if count == 1 { [] } else { layers_from(listed.indices, widths.needed(count), 0) }
+  body = match listed {
+    :uniform(material) => head_form([material])
+    :mixed(mixture) => head_form(mixture.materials)
+      + layers_from(mixture.indices, widths.needed(mixture.materials.size), 0)
+  }
+
   body + four_bytes(crc.crc32_of(0, body))
+}
+
+spec fn head_form(materials: [Material]) -> [u8] {
+  require 1 <= materials.size <= entry_count
+
+  "PVTC".bytes + [u8(1)] + two_bytes(u16(materials.size - 1)) + list_form(materials)
 }
 
 spec fn list_form(materials: [Material]) -> [u8] {
@@ -81,32 +86,56 @@ pub fn encode(listed: Listing) -> List<u8> {
   claim never panics
   claim encodes(result, listed)
 
-  // A list that grew bit by bit would leave gaps in the heap between the chunks that are loaded.
-  width = widths.needed(listed.materials.size)
-  longest_layer = 1 + layer_size / 8 * width
-  var bytes = List<u8>()
-  bytes.reserve_exact(header_size + 4 * listed.materials.size + size_y * longest_layer + 4)
-  bytes.extend(letters)
-  bytes.push(version)
-  bytes.put_le16(u16(listed.materials.size - 1))
-  spec header = bytes
-  for done, material in listed.materials {
-    invariant bytes == header + list_form(listed.materials[..done])
-
-    bytes.put_le32(material)
-  }
-
-  if listed.materials.size > 1 {
-    spec body = bytes + layers_from(listed.indices, width, 0)
-    for y in 0..size_y {
-      invariant bytes + layers_from(listed.indices, width, y) == body
-
-      layers.write(listed.indices.chunk(y, layer_size), width, edit bytes)
-    }
+  var bytes = match listed {
+    :uniform(material) => encode_head([material], room_for_layers: 0)
+    :mixed(mixture) => encode_mixture(mixture)
   }
 
   bytes.put_le32(crc.crc32(0, bytes))
   bytes.shrink_to_fit()
+  bytes
+}
+
+// Returns all that comes before the layers, with room for them and the checksum. A list that grew
+// bit by bit would leave gaps in the heap between the chunks that are loaded.
+fn encode_head(materials: [Material], room_for_layers: u32) -> List<u8> {
+  proved require 1 <= materials.size <= entry_count
+  claim never panics
+  claim result == head_form(materials)
+
+  var bytes = List<u8>()
+  bytes.reserve_exact(header_size + 4 * materials.size + room_for_layers + 4)
+  bytes.extend(letters)
+  bytes.push(version)
+  bytes.put_le16(u16(materials.size - 1))
+  spec header = bytes
+  for done, material in materials {
+    invariant bytes == header + list_form(materials[..done])
+
+    bytes.put_le32(material)
+  }
+
+  bytes
+}
+
+// Returns all that comes before the checksum.
+fn encode_mixture(mixture: Mixture) -> List<u8> {
+  proved require mixture.is_valid()
+  claim never panics
+  claim result
+    == head_form(mixture.materials)
+      + layers_from(mixture.indices, widths.needed(mixture.materials.size), 0)
+
+  width = widths.needed(mixture.materials.size)
+  longest_layer = 1 + layer_size / 8 * width
+  var bytes = encode_head(mixture.materials, room_for_layers: u32(size_y * longest_layer))
+  spec body = bytes + layers_from(mixture.indices, width, 0)
+  for y in 0..size_y {
+    invariant bytes + layers_from(mixture.indices, width, y) == body
+
+    layers.write(mixture.indices.chunk(y, layer_size), width, edit bytes)
+  }
+
   bytes
 }
 
@@ -125,51 +154,51 @@ pub fn decode(bytes: [u8]) -> Listing fails LoadError {
 
   // Encoding it again checks the checksum, where the bytes end, and the form of every layer and
   // run, by the very rules that saving follows.
-  if not listed.is_sound() or encode(listed) != bytes { fail :damaged }
+  if encode(listed) != bytes { fail :damaged }
   listed
 }
 
-// Returns what some bytes say, and checks only as much as it takes to read them.
+// Returns the listing that some bytes give, if it's valid. They may not be just what `encode` would
+// write for it.
 fn read(bytes: [u8]) -> Listing? {
   claim never panics
-  claim if result is some(listed) {
-    listed.indices.size == index_count(listed.materials.size)
-      and 1 <= listed.materials.size <= entry_count
-  }
-
+  claim if result is some(listed) { listed.is_valid() }
   claim every saved: Listing {
     if encodes(bytes, saved) { result is some(listed) and listed == saved }
   } by {
-    header_reads_back(bytes, saved)
+    listing_reads_back(bytes, saved)
   }
 
   count = Int(try bytes.le16(header_size - 2)) + 1
-  var at: Size = header_size + 4 * count
-  if at > bytes.size { return none }
-  materials = List.filled_by(count, index => bytes.load_le32(header_size + 4 * index))
-  var indices = List<u16>()
-  if count > 1 {
-    indices = List.filled(entry_count, u16(0))
-    width = widths.needed(count)
-    prove every saved: Listing {
-      if encodes(bytes, saved) {
-        saved.materials.size == count and has_layers(bytes, at, saved, width, 0)
-      }
-    } by {
-      header_reads_back(bytes, saved)
-    }
-
-    for y in 0..size_y {
-      invariant every saved: Listing {
-        if encodes(bytes, saved) {
-          has_layers(bytes, at, saved, width, y)
-            and every done in 0..y * layer_size { indices[done] == saved.indices[done] }
-        }
-      }
-
-      at = try layers.read(bytes, at, width, edit indices[y * layer_size..(y + 1) * layer_size])
-    }
+  start: Size = header_size + 4 * count
+  if start > bytes.size { return none }
+  if count == 1 { return :uniform(bytes.load_le32(header_size)) }
+  mixture = Mixture {
+    materials: List.filled_by(count, index => bytes.load_le32(header_size + 4 * index)),
+    indices: try read_layers(bytes, start, widths.needed(count)),
   }
 
-  Listing { materials, indices }
+  if mixture.check_is_valid() { :mixed(mixture) } else { none }
+}
+
+fn read_layers(bytes: [u8], start: Size, width: Width) -> List<u16>? {
+  claim never panics
+  claim if result is some(indices) { indices.size == entry_count }
+  claim every saved: List<u16> {
+    if has_layers(bytes, start, saved, width, 0) { result is some(indices) and indices == saved }
+  }
+
+  var at = start, indices = List.filled(entry_count, u16(0))
+  for y in 0..size_y {
+    invariant every saved: List<u16> {
+      if has_layers(bytes, start, saved, width, 0) {
+        has_layers(bytes, at, saved, width, y)
+          and every done in 0..y * layer_size { indices[done] == saved[done] }
+      }
+    }
+
+    at = try layers.read(bytes, at, width, edit indices[y * layer_size..(y + 1) * layer_size])
+  }
+
+  indices
 }

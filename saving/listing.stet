@@ -6,38 +6,48 @@ import ../storage/blocks { block_size }
 import ../storage/builder { Builder }
 import ../storage/contents { stand_for, voxels_of }
 import ../storage/layout { scan_index, scanned, tile_x }
-import ../storage/packed { Offset, Packed, entry_count }
+import ../storage/packed { Packed, entry_count }
 import ../storage/palette { Material, Palette }
 
-pub data Listing {
+// With one material there's nothing to tell apart, so a uniform chunk has no indices to list.
+pub type Listing = uniform(Material) | mixed(Mixture)
+
+pub data Mixture {
   materials: List<Material>,  // Those that some voxel has, ascending.
 
-  // Each voxel's place in that list, from the bottom with x changing fastest. With one material
-  // there's nothing to tell apart, so this is empty.
+  // Each voxel's place in that list, from the bottom with x changing fastest.
   indices: List<u16>,
 }
 
-pub spec fn index_count(materials: Int) -> Int {
-  if materials == 1 { 0 } else { entry_count }
-}
-
-// Returns the index of the voxel that a chunk stores at an offset.
-pub spec fn index_at(indices: [u16], at: Offset) -> u16 { indices.get(scan_index(at)) else 0 }
-
-// Whether the materials ascend, every index has one of them, and each of them has a voxel.
+// Whether it's a listing that some chunk could have.
 pub spec fn Listing.is_valid(self) -> Bool {
-  @indices.size == index_count(@materials.size)
-    and 1 <= @materials.size <= entry_count
-    and is_ascending(@materials)
-    and every index in @indices { index < @materials.size }
-    and (@materials.size == 1 or every index in 0..@materials.size { @indices.has(u16(index)) })
+  match self {
+    :uniform(_) => true
+    :mixed(mixture) => mixture.is_valid()
+  }
 }
 
 // Whether this is the listing of some voxels, which are in the order that a chunk stores them.
 pub spec fn Listing.lists(self, voxels: [Material]) -> Bool {
+  match self {
+    :uniform(material) => voxels.size == entry_count and every voxel in voxels { voxel == material }
+    :mixed(mixture) => mixture.lists(voxels)
+  }
+}
+
+// Whether two or more materials ascend, every index has one of them, and each of them has a voxel.
+pub spec fn Mixture.is_valid(self) -> Bool {
+  @indices.size == entry_count
+    and 2 <= @materials.size <= entry_count
+    and is_ascending(@materials)
+    and every index in @indices { index < @materials.size }
+    and every index in 0..@materials.size { @indices.has(u16(index)) }
+}
+
+spec fn Mixture.lists(self, voxels: [Material]) -> Bool {
   @is_valid()
     and voxels.size == entry_count
-    and every at in 0..entry_count { voxels[at] == @materials[index_at(@indices, at)] }
+    and every at in 0..entry_count { voxels[at] == @materials[@indices[scan_index(at)]] }
 }
 
 spec fn is_ascending(materials: [Material]) -> Bool { materials.strictly_sorted((a, b) => a < b) }
@@ -49,23 +59,21 @@ pub fn Listing.of(slots: Packed, palette: Palette) -> Listing {
   claim result.lists(voxels_of(slots, palette))
 
   materials = ascending_materials(palette)
-  if materials.size == 1 { return Listing { materials, indices: [] } }
+  if materials.size == 1 { return :uniform(materials[0]) }
 
   // No voxel has a dead slot, so it doesn't matter what index one gets.
   index_of_slot = palette.materials.map(material => index_of(material, materials))
-  indices = scan(slots, index_of_slot)
-  proof every_material_is_used(Listing { materials, indices }, voxels_of(slots, palette))
-  Listing { materials, indices }
+  mixture = Mixture { materials, indices: scan(slots, index_of_slot) }
+  proof every_material_is_used(mixture, voxels_of(slots, palette))
+  :mixed(mixture)
 }
 
-// Tests a listing that was read from outside.
-pub fn Listing.is_sound(self) -> Bool {
-  proved require @indices.size == index_count(@materials.size)
-    and 1 <= @materials.size <= entry_count
+// Tests `is_valid` at run time, for a mixture that was read from outside.
+pub fn Mixture.check_is_valid(self) -> Bool {
+  proved require @indices.size == entry_count and 2 <= @materials.size <= entry_count
   claim never panics
   claim result == @is_valid()
 
-  if @materials.size == 1 { return true }
   for at in 1..@materials.size {
     invariant is_ascending(@materials[..at])
 
