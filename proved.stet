@@ -1,7 +1,7 @@
 // The rules in NOTES.md, as laws about the calls that a game makes. This file is only here for its
 // proofs, so the package's users can't import it.
 import ./saving/format { is_save_of }
-import ./storage/builder
+import ./storage/contents
 import ./storage/layout { is_in_box, offset, position }
 import ./storage/promised
 import ./storage/widths
@@ -158,7 +158,7 @@ proof fn ground_makes_almost_uniform(chunk: Chunk, index: Int, ground: Material)
   claim chunk.is_almost_uniform() and chunk.material_count() <= 2
   claim chunk.voxels().count_of(ground) >= volume - 1
 
-  builder.uniform_counts(chunk.voxels().with_item_at(index, ground), ground, ground)
+  contents.uniform_counts(chunk.voxels().with_item_at(index, ground), ground, ground)
 }
 
 // However a chunk was left, 4,096 writes that change nothing bring it to within a bit of what its

@@ -51,13 +51,6 @@ pub spec fn holds(bytes: [u8], position: Int, word: u64, size: Int) -> Bool {
   every at in position..position + size { bit(bytes, at) == has_bit(word, at - position) }
 }
 
-pub proof fn part_has_bits(word: u64, start: Int, size: Int) {
-  require 0 <= start < 64, 0 <= size <= 16
-  claim every k in 0..64 {
-    has_bit(part(word, start, size), k) == (k < size and has_bit(word, start + k))
-  } by bits
-}
-
 pub proof fn same_bits(a: u16, b: u16) {
   require every k in 0..16 { has_bit(a, k) == has_bit(b, k) }
   claim a == b by bits

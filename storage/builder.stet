@@ -1,6 +1,7 @@
 // Builds a chunk's palette and indices from its materials, which it's given a block at a time.
 import masks
 import ./blocks { Block, Share, block_size, tile_size }
+import ./contents
 import ./packed { Packed, Packer, entry_count }
 import ./palette { Material, Palette }
 import ./widths
@@ -59,7 +60,7 @@ pub fn Builder.add(edit self, materials: [Material; block_size]) {
     prove every material: Material {
       materials.count_of(material) == if material == materials[0] { block_size } else { 0 }
     } by {
-      uniform_counts(materials, materials[0], material)
+      contents.uniform_counts(materials, materials[0], material)
     }
 
     @low_bytes.grow_by(block_size, u8(@palette.acquire(materials[0], block_size)))
@@ -233,11 +234,6 @@ simd fn find_slots(
   }
 
   none
-}
-
-pub proof fn uniform_counts(voxels: [Material], only: Material, material: Material) {
-  require every voxel in voxels { voxel == only }
-  claim voxels.count_of(material) == if material == only { voxels.size } else { 0 }
 }
 
 proof fn same_places_count_the_same(

@@ -88,6 +88,11 @@ pub fn refit(
   palette.find(material) else panic("repacking keeps every live material")
 }
 
+pub proof fn uniform_counts(voxels: [Material], only: Material, material: Material) {
+  require every voxel in voxels { voxel == only }
+  claim voxels.count_of(material) == if material == only { voxels.size } else { 0 }
+}
+
 pub proof fn one_voxel_counts(voxels: [Material], at: Size, material: Material) {
   require at < voxels.size
 

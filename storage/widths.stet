@@ -41,12 +41,3 @@ pub fn after_edit(width: Width, materials: MaterialCount, keeps_bit: Bool) -> Wi
   if materials == 1 { return Int(keeps_bit) }
   if materials > 1 << width { needed(materials) } else { needed(2 * materials) }
 }
-
-// Placing a block and mining it takes a chunk between two numbers of materials that are at most one
-// apart. Once it has been at both, neither changes its width again, so long as it keeps a bit.
-pub proof fn one_block_settles(width: Width, placed: MaterialCount, mined: MaterialCount) {
-  require -1 <= placed - mined <= 1
-
-  spec settled = after_edit(after_edit(width, placed, false), mined, true)
-  claim after_edit(settled, placed, true) == settled and after_edit(settled, mined, true) == settled
-}
