@@ -27,7 +27,7 @@ fn run<V: Voxels>() {
   }
 }
 
-fn report<V: Voxels>(what: Str, start: MonotonicTime, game: Game<V>) {
+fn report<V: Voxels>(what: LogLine, start: MonotonicTime, game: Game<V>) {
   ms = (Clock.monotonic() - start).ms()
   Log.line("{what} in {ms} ms, with {game.chunks.sum(chunk => chunk.bytes()) >> 10} KiB of chunks")
 }

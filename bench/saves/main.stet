@@ -27,7 +27,9 @@ fn main() {
   hostile = relisted(widest.save(), colliding.identifiers(volume))
   chosen = time_vetting("colliding", hostile)
 
-  // Hashing them would take thousands of times as long, so this leaves room for a busy machine.
+  // This catches a load that colliding identifiers stall for a second, as a search through all of
+  // them for each one would. It can't tell whether they're hashed, which only takes a few times as
+  // long, since it has to leave room for a busy machine.
   if chosen > ordinary * 10 + 1s { fail Problem.slowed }
   time_keeping(hostile)
 }

@@ -1,5 +1,5 @@
 #!/bin/sh
-# Plays the same long game on packed chunks and on plain arrays, and compares the checksums.
+# Runs bench/play on packed chunks and on plain arrays, and compares the checksums.
 set -e
 stet build bench/play/main.stet -o tmp/play
 tmp/play audit > tmp/packed.txt

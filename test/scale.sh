@@ -1,5 +1,0 @@
-#!/bin/sh
-# Runs the benchmark, which fails if a world of 4,096 chunks ever disagrees with a plain array.
-set -e
-stet build bench/main.stet -o tmp/bench
-tmp/bench
