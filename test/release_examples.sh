@@ -12,5 +12,6 @@ import game/terrain { Chunk }
 fn main() { Console.print("{Chunk.new(7).get(3, 4, 5)}") }
 END
 
-readme_example 1 | ships first_example 'mined 1, placed 50' '40919 stone, 2 bits'
-readme_example 2 | ships second_example '351 bytes, with 50' 'now 64'
+readme_example 1 | ships first_example 'mined 1, placed 50' '40919 stone, 2 bits' \
+  '507 bytes, with 50'
+readme_example 2 | ships second_example 'now 64'
