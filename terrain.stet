@@ -138,7 +138,7 @@ pub fn Chunk.new(material: Material) -> Chunk {
 // once, so it's faster than setting each voxel. It asks in the order that `each` visits.
 pub fn Chunk.generate<E>(material_at: fn(X, Y, Z) -> Material fails E) -> Chunk fails E {
   claim if succeeds {
-    result.bits_per_voxel() == widths.needed(result.material_count())
+    result.is_fresh() and result.bits_per_voxel() == widths.needed(result.material_count())
   }
 
   var building = Builder.new(), materials = [Material(0); block_size]
