@@ -131,6 +131,7 @@ fn encode_mixture(mixture: Mixture) -> List<u8> {
   var bytes = encode_head(mixture.materials, room_for_layers: u32(size_y * longest_layer))
   spec body = bytes + layers_from(mixture.indices, width, 0)
   for y in 0..size_y {
+    // What has been written and the layers that are still to come always make up the whole.
     invariant bytes + layers_from(mixture.indices, width, y) == body
 
     layers.write(mixture.indices.chunk(y, layer_size), width, edit bytes)

@@ -115,13 +115,13 @@ pub proof fn one_count_tells(palette: Palette, voxels: [Material], material: Mat
 
   kinds = palette.counts().keys()
   prove every other: Material { kinds.has(other) == (voxels.count_of(other) > 0) }
-  prove kinds.has(material)
   if materials <= 2 {
     (first, last) = (kinds[0], kinds[kinds.size - 1])
     two_make_up_all(voxels, first, last)
   } else {
     three_fit(voxels, kinds[0], kinds[1], kinds[2])
     prove every ground: Material { voxels.count_of(ground) < entry_count - 1 } by {
+      // Whichever is the ground, the other materials take two voxels from it.
       three_fit(voxels, ground, kinds[0], kinds[1])
     }
   }

@@ -35,9 +35,6 @@ proof fn head_reads_back(bytes: [u8], materials: [Material]) {
   claim has_head(bytes, materials) and head_form(materials).size == 7 + 4 * materials.size
 
   list_reads_back(materials)
-  prove every index in 0..materials.size { bytes.load_le32(7 + 4 * index) == materials[index] } by {
-    prove appears_at(bytes, four_bytes(materials[index]), 7 + 4 * index)
-  }
 }
 
 proof fn listing_reads_back(bytes: [u8], saved: Listing) {

@@ -139,7 +139,6 @@ proof fn words_fill_strip(
       inner = lane * width + k
       prove 0 <= inner < 32 * width and inner / width == lane and inner % width == k
 
-      bit_is_in_tile(before, width, tile, inner)
       bit_is_in_tile(after, width, tile, inner)
 
       // The mask chooses, bit by bit, between the old word and the filled one.
